@@ -1,0 +1,14 @@
+# Notes
+
+## Open questions about the spec
+- **Does a site that's caught keep its gain?** The spec doesn't say. Here it doesn't, so temptation is `(1 - chance) * gain - chance * penalty`, and some number of inspectors always deters everyone, as the spec implies. Where a site does keep its gain, passing its penalty unchanged would make it look less tempted than it is. README.md says what to pass.
+- **Should inspectors stay home once everyone is deterred?** The spec says "until the staff is used up", so they don't. Coverage goes on rising, and temptations go below zero.
+
+## Rules that must always hold
+1. No site is assigned twice in a day.
+2. A day's visits never outnumber the inspectors, and no inspector has two.
+3. Each site's daily chance is exactly the published fraction, whatever happened yesterday.
+4. Every site gets at least its minimum coverage. If the staff can't give that, there's no plan.
+5. No other use of the same staff leaves a smaller largest temptation.
+6. Adding an inspector never raises the largest remaining temptation.
+7. The staff that's said to deter everyone does, and one fewer doesn't.

@@ -1,0 +1,3 @@
+# rounds
+
+A Stet package that sets inspection chances so that cutting corners pays as little as possible anywhere, and draws daily assignments with exactly those chances.
