@@ -2,3 +2,7 @@
 // daily assignments with exactly those chances.
 
 pub module
+
+import ./fraction
+
+pub type Fraction = fraction.Fraction

@@ -1,0 +1,11 @@
+// The arithmetic on big integers that the rest of the package shares.
+import big { Integer }
+
+// Divides by a number that the caller knows to be a factor, so that nothing is ever rounded away.
+pub fn divide(multiple: Integer, factor: Integer) -> Integer {
+  division = multiple.div_rem_floor(factor) else panic("a factor is never zero")
+  if not division.remainder.is_zero() { panic("a factor leaves no remainder") }
+  division.quotient
+}
+
+pub fn gcd(a: Integer, b: Integer) -> Integer { a.magnitude.gcd(b.magnitude).to_integer() }
