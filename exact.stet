@@ -9,3 +9,15 @@ pub fn divide(multiple: Integer, factor: Integer) -> Integer {
 }
 
 pub fn gcd(a: Integer, b: Integer) -> Integer { a.magnitude.gcd(b.magnitude).to_integer() }
+
+// Returns the least common multiple of the numbers that aren't zero.
+pub fn common_multiple(numbers: [Integer]) -> Integer {
+  var multiple = Integer.from_int(1)
+  for number in numbers {
+    if not number.is_zero() {
+      multiple = multiple.mul(divide(number, gcd(multiple, number)))
+    }
+  }
+
+  multiple
+}
