@@ -1,0 +1,76 @@
+fn chances(plan: Plan) -> List<Text> { plan.outlooks().map(outlook => "{outlook.chance}") }
+
+fn temptations(plan: Plan) -> List<Text> { plan.outlooks().map(outlook => "{outlook.temptation}") }
+
+fn largest(plan: Plan) -> Fraction { plan.largest_temptation() else panic("there are sites") }
+
+fn three_sites() -> List<Site> {
+  [
+    Site { name: "mill", gain: 90, penalty: 10 },
+    Site { name: "quarry", gain: 60, penalty: 40 },
+    Site { name: "dairy", gain: 10, penalty: 90 },
+  ]
+}
+
+fn weekly_sites(count: Int) -> List<Site> {
+  minimum = Rate { visits: 1, days: 7 }
+  List.filled_by(count, at => Site { name: "{at}", gain: at, penalty: 5, minimum })
+}
+
+test "the most tempted sites come down to one level, and the rest get no visits" {
+  plan = Plan(three_sites(), 1)
+  expect chances(plan) == ["13/20", "7/20", "0"]
+  expect temptations(plan) == ["25", "25", "10"]
+  expect "{largest(plan)}" == "25"
+  expect plan.outlooks().map(outlook => outlook.site) == ["mill", "quarry", "dairy"]
+}
+
+test "a minimum is met before anything else" {
+  var sites = three_sites()
+  sites[2].minimum = Rate { visits: 1, days: 5 }
+  expect chances(Plan(sites, 1)) == ["11/20", "1/4", "1/5"]
+}
+
+test "coverage goes on rising once everyone is deterred, but never past a visit every day" {
+  plan = Plan(three_sites(), 2)
+  expect chances(plan) == ["1", "3/4", "1/4"]
+  expect temptations(plan) == ["-10", "-15", "-15"]
+  expect chances(Plan(three_sites(), each(3, 4, Int.max_value()))) == ["1", "1", "1"]
+}
+
+test "with no inspectors, each site is tempted by its whole gain" {
+  expect temptations(Plan(three_sites(), 0)) == ["90", "60", "10"]
+}
+
+test "a site with nothing at stake only gets its minimum" {
+  shed = Site { name: "shed", gain: 0, penalty: 0, minimum: Rate { visits: 1, days: 30 } }
+  expect chances(Plan(three_sites() + [shed], 9)) == ["1", "1", "1", "1/30"]
+}
+
+test "minimums may take all of the staff, but no more" {
+  expect chances(Plan(weekly_sites(7), 1)) == List.filled(7, "1/7")
+  expect Plan(weekly_sites(8), 1) fails :too_few_inspectors(2)
+  expect "{Problem.too_few_inspectors(2)}" == "the sites' minimum coverage takes 2 inspectors"
+}
+
+test "a site can't be listed twice" {
+  expect Plan(three_sites() + three_sites()[1..], 2) fails :duplicate_name("quarry")
+  expect "{Problem.duplicate_name("quarry")}" == "more than one site is named quarry"
+}
+
+test "a plan may have no sites" {
+  plan = Plan([], each(0, 5))
+  expect plan.outlooks().is_empty() and plan.largest_temptation() is none
+}
+
+test "the largest amounts and periods stay exact" {
+  most = Int.max_value()
+  sites: List<Site> = [
+    Site { name: "a", gain: most, penalty: most },
+    Site { name: "b", gain: 0, penalty: most, minimum: Rate { visits: most - 1, days: most } },
+  ]
+
+  plan = Plan(sites, 1)
+  expect chances(plan) == ["1/{most}", "{most - 1}/{most}"]
+  expect temptations(plan) == ["{most - 2}", "{1 - most}"]
+}
