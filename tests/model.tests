@@ -1,0 +1,106 @@
+// Compares plans with a slow model, which follows the spec's words a step at a time.
+import rounds { Amount, Plan, Rate, Site }
+import ./ratio { Ratio, total }
+
+// Small numbers make ties, and sites that reach their limits together.
+type Few = Int where 0 <= it <= 6
+data Sketch { gain: Few, penalty: Few, visits: Few, days_off: Few, has_minimum: Bool }
+type Sketches = List<Sketch> where it.size <= 7
+type AnySites = List<(Amount, Amount, Rate)> where it.size <= 5
+
+fn sites_of(sketches: [Sketch]) -> List<Site> {
+  List.filled_by(sketches.size, at => {
+    Sketch { gain, penalty, visits, days_off, has_minimum } = sketches[at]
+    days = max(visits + days_off, 1)
+    minimum = Rate { visits: if has_minimum { visits } else { 0 }, days }
+    Site { name: "{at}", gain, penalty, minimum }
+  })
+}
+
+fn minimum(site: Site) -> Ratio { Ratio(site.minimum.visits, site.minimum.days) }
+
+fn stake(site: Site) -> Ratio { Ratio(site.gain).add(Ratio(site.penalty)) }
+
+fn temptation(site: Site, chance: Ratio) -> Ratio {
+  Ratio(1).sub(chance).mul(Ratio(site.gain)).sub(chance.mul(Ratio(site.penalty)))
+}
+
+// Each step raises the most tempted sites together, until they meet the next site, one of them is
+// visited every day, or the staff is used up.
+fn model_chances(sites: [Site], inspectors: Int) -> List<Ratio> {
+  var chances = sites.map(site => minimum(site))
+  loop {
+    spare = Ratio(inspectors).sub(total(chances))
+    tempted = List.filled_by(sites.size, at => temptation(sites[at], chances[at]))
+    var open = List.filled_by(sites.size, at => at)
+    open.retain(at => chances[at] != Ratio(1) and stake(sites[at]) != Ratio(0))
+    if open.is_empty() or spare == Ratio(0) { return chances }
+
+    open.sort_with((a, b) => tempted[b].is_below(tempted[a]))
+    worst = tempted[open[0]]
+    raised = open.filter(at => tempted[at] == worst)
+    var drop = spare.div(total(raised.map(at => Ratio(1).div(stake(sites[at])))))
+    for at in open {
+      limit = if raised.has(at) { temptation(sites[at], Ratio(1)) } else { tempted[at] }
+      drop = drop.lesser(worst.sub(limit))
+    }
+
+    for at in raised { chances[at] = chances[at].add(drop.div(stake(sites[at]))) }
+  }
+}
+
+fn expect_like_model(sites: [Site], inspectors: Int) {
+  minimums = total(sites.map(site => minimum(site)))
+  plan = Plan(sites, inspectors) catch e {
+    :too_few_inspectors(needed) = e else panic("the names differ")
+    expect inspectors < needed and Ratio(needed - 1).is_below(minimums)
+    expect not Ratio(needed).is_below(minimums)
+    return
+  }
+
+  expect not Ratio(inspectors).is_below(minimums)
+  expected = model_chances(sites, inspectors)
+  expect plan.outlooks().map(outlook => Ratio.of(outlook.chance)) == expected
+
+  var tempted = List.filled_by(sites.size, at => temptation(sites[at], expected[at]))
+  expect plan.outlooks().map(outlook => Ratio.of(outlook.temptation)) == tempted
+  tempted.sort_with((a, b) => a.is_below(b))
+  expect plan.largest_temptation().map(largest => Ratio.of(largest)) == tempted.last()
+}
+
+test "plans agree with the model, for every size of staff" (sketches: Sketches) {
+  for inspectors in 0..=sketches.size + 1 { expect_like_model(sites_of(sketches), inspectors) }
+}
+
+test "plans agree with the model, for amounts and periods of any size" (parts: AnySites) {
+  sites = List.filled_by(parts.size, at => {
+    Site { name: "{at}", gain: parts[at].0, penalty: parts[at].1, minimum: parts[at].2 }
+  })
+
+  for inspectors in 0..=sites.size { expect_like_model(sites, inspectors) }
+}
+
+test "adding an inspector never raises any site's temptation" (sketches: Sketches) {
+  sites = sites_of(sketches)
+  for inspectors in 0..=sites.size {
+    fewer = Plan(sites, inspectors) catch _ { continue }
+    more = Plan(sites, inspectors + 1).outlooks()
+    for at, outlook in fewer.outlooks() {
+      expect more[at].temptation.compare(outlook.temptation) <= 0
+    }
+  }
+}
+
+test "everyone is deterred by just the staffs that are large enough" (sketches: Sketches) {
+  sites = sites_of(sketches)
+  needed = rounds.staff_to_deter(sites)
+  expect 0 <= needed <= sites.size
+  for inspectors in 0..=sites.size {
+    expect deters_everyone(sites, inspectors) == (inspectors >= needed)
+  }
+}
+
+fn deters_everyone(sites: [Site], inspectors: Int) -> Bool {
+  plan = Plan(sites, inspectors) catch :too_few_inspectors(_) { return false }
+  plan.outlooks().all(outlook => outlook.temptation.sign() <= 0)
+}
