@@ -6,6 +6,7 @@ pub module
 import big { Integer }
 import ./allocation { Allocation }
 import ./fraction
+import ./lottery
 import ./site
 
 pub type Amount = site.Amount
@@ -36,6 +37,9 @@ pub type Plan {
 // What a plan means for one site. `temptation` is what the site can expect to make by cheating for
 // a day, in the unit of its gain. It's deterred if that's zero or less.
 pub data Outlook { site: Text, chance: Fraction, temptation: Fraction }
+
+// One inspector's assignment for a day. Inspectors are numbered from 0.
+pub data Visit { inspector: Int, site: Text }
 
 // Gives each site its minimum, and then raises coverage where cheating is most tempting until the
 // staff is used up. An inspector makes at most one visit a day.
@@ -78,6 +82,16 @@ pub fn Plan.largest_temptation(self) -> Fraction? {
   }
 
   fraction.of(largest, @allocation.whole)
+}
+
+// Draws one day's assignments, in which each site has exactly the chance in its outlook. It takes
+// no seed, since anyone who learned or guessed one would know every day's visits.
+pub fn Plan.draw(self) -> List<Visit> uses Random {
+  picked = lottery.draw(@allocation.shares, @allocation.whole)
+  List.filled_by(picked.size, inspector => Visit {
+    inspector,
+    site: @sites[picked[inspector]].name,
+  })
 }
 
 fn Plan.temptation_at(self, at: Size) -> Integer {

@@ -104,3 +104,17 @@ fn deters_everyone(sites: [Site], inspectors: Int) -> Bool {
   plan = Plan(sites, inspectors) catch :too_few_inspectors(_) { return false }
   plan.outlooks().all(outlook => outlook.temptation.sign() <= 0)
 }
+
+test "a day's visits keep the staff busy, and repeat no site or inspector" (sketches: Sketches) {
+  sites = sites_of(sketches)
+  for inspectors in 0..=sites.size + 1 {
+    plan = Plan(sites, inspectors) catch :too_few_inspectors(_) { continue }
+    visits = plan.draw()
+    expect Set.of(visits.map(visit => visit.site)).size == visits.size
+    expect Set.of(visits.map(visit => visit.inspector)).size == visits.size
+    expect visits.all(visit => 0 <= visit.inspector < inspectors)
+
+    worth_visiting = sites.count(site => site.gain + site.penalty > 0)
+    expect min(inspectors, worth_visiting) <= visits.size <= inspectors
+  }
+}

@@ -1,0 +1,51 @@
+// Draws many days, and looks at them as a site that's trying to learn the rota would.
+import clock { FakeRandom }
+import rounds { Plan, Rate, Site, Visit }
+
+with Random = FakeRandom.new()
+
+fn is_visited(visits: [Visit], name: Str) -> Bool { visits.any(visit => visit.site == name) }
+
+// Allows four standard deviations, which is none at all for a chance of 0 or 1.
+fn is_near(hits: Int, days: Int, chance: F64) -> Bool {
+  expected = F64(days) * chance
+  (F64(hits) - expected).abs() <= 4.0 * (expected * (1.0 - chance)).sqrt()
+}
+
+test "each site is visited as often as published, whether or not it was visited yesterday" {
+  sites: List<Site> = [
+    Site { name: "mill", gain: 9_000_019, penalty: 1_000_003 },
+    Site { name: "quarry", gain: 6_000_011, penalty: 8_000_009 },
+    Site { name: "tannery", gain: 5_000_011, penalty: 9_000_041 },
+    Site { name: "dairy", gain: 10, penalty: 90, minimum: Rate { visits: 1, days: 7 } },
+    Site { name: "bakery", gain: 10, penalty: 90 },
+    Site { name: "reactor", gain: 1, penalty: 1, minimum: Rate { visits: 1, days: 1 } },
+  ]
+
+  plan = Plan(sites, 2)
+  days = List.filled_by(4000, _ => plan.draw())
+  for outlook in plan.outlooks() {
+    visited = days.map(visits => is_visited(visits, outlook.site))
+    for yesterday in [false, true] {
+      var hits = 0, count = 0
+      for day in 1..visited.size {
+        if visited[day - 1] != yesterday { continue }
+        count += 1
+        if visited[day] { hits += 1 }
+      }
+
+      expect is_near(hits, count, outlook.chance.to_float())
+    }
+  }
+}
+
+test "a visit to one site doesn't give away the other inspector's" {
+  plan = Plan(["a", "b", "c", "d"].map(name => Site { name, gain: 1, penalty: 1 }), 2)
+  var pairs = Map<Text, Int>()
+  for _ in 0..2400 {
+    pairs.increment(plan.draw().map(visit => visit.site).join(""))
+  }
+
+  expect pairs.size == 12
+  expect pairs.all((_, count) => is_near(count, 2400, 1.0 / 12.0))
+}
