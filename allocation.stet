@@ -3,42 +3,88 @@
 // Raising coverage wherever cheating is most tempting brings the most tempted sites down together,
 // to one *level* of temptation. So rather than take those steps, this finds the level at which they
 // would use up the staff.
+part proofs/allocation
+
 import big { Integer }
 import ./exact
 import ./site { Site }
+import ./split { Split }
 
 // The shares are in the order of the sites.
-pub type Allocation { pub readonly whole: Integer, pub readonly shares: List<Integer> }
+pub type Allocation {
+  pub readonly whole: Integer,
+  pub readonly shares: List<Integer>,
+  level: ProofOnly<Integer>,
+}
+
+pub spec fn Allocation.split(self) -> Split {
+  Split { whole: @whole.value(), shares: @shares.map(share => share.value()) }
+}
+
+pub spec fn Allocation.is_balanced(self, sites: [Site], inspectors: Int) -> Bool {
+  @split().is_balanced(sites, inspectors, @level.value())
+}
 
 // The sites' minimums alone take `needed` inspectors.
 pub data Understaffed { needed: Int }
 
 pub fn allocate(sites: [Site], inspectors: Int) -> Allocation fails Understaffed {
+  claim if succeeds { result.is_balanced(sites, inspectors) }
+  claim if fails {
+    every rival: Split { not rival.is_possible(sites, inspectors) }
+  }
+
   whole = parts_in_a_day(sites)
   supply = whole.mul_int(inspectors)
   levels = turning_points(sites, whole)
   var low = 0, high = levels.size - 1
 
   least = total_at(sites, levels[high], whole)
-  if least.compare(supply) > 0 { fail Understaffed { needed: staff_for(least, whole) } }
+  if least.compare(supply) > 0 {
+    prove every site in sites {
+      site.is_minimum(site.share_for(levels[high].value(), whole.value()), whole.value())
+    }
+
+    prove every rival: Split { not rival.is_possible(sites, inspectors) } by {
+      minimums_take_least(sites, levels[high].value(), whole.value(), rival, inspectors)
+    }
+
+    fail Understaffed { needed: staff_for(least, whole) }
+  }
+
   most = total_at(sites, levels[low], whole)
   if most.compare(supply) <= 0 { return allocation_at(sites, levels[low], whole) }
 
   // The staff can reach the high level, but not the low one.
   while high - low > 1 {
+    invariant 0 <= low <= high < levels.size
+    invariant total_for(sites, levels[high].value(), whole.value()) <= supply.value()
+    invariant total_for(sites, levels[low].value(), whole.value()) > supply.value()
+
     middle = (low + high) / 2
     is_in_reach = total_at(sites, levels[middle], whole).compare(supply) <= 0
     if is_in_reach { high = middle } else { low = middle }
   }
 
-  interpolate(sites, levels[low], levels[high], whole, supply)
+  prove is_straight(sites, levels[low].value(), levels[high].value(), whole.value())
+  interpolate(sites, levels[low], levels[high], whole, inspectors)
 }
 
 // The levels at which some site's share starts or stops changing, in order. Zero is there too, so
 // that the list is never empty.
 fn turning_points(sites: [Site], whole: Integer) -> List<Integer> {
+  claim result.size > 0
+  claim every j in 0..result.size {
+    every i in 0..j { result[i].value() <= result[j].value() }
+  }
+
+  claim every site in sites { has_turning_points(result, site, whole.value()) }
+
   var levels: List<Integer> = [Integer.from_int(0)]
-  for site in sites {
+  for at, site in sites {
+    invariant levels.size > 0
+    invariant every done in sites[..at] { has_turning_points(levels, done, whole.value()) }
+
     levels.push(site.temptation(site.minimum_share(whole), whole))
     levels.push(site.temptation(whole, whole))
   }
@@ -55,15 +101,47 @@ fn interpolate(
   low: Integer,
   high: Integer,
   whole: Integer,
-  supply: Integer,
+  inspectors: Int,
 ) -> Allocation {
+  proved require whole.value() > 0 and low.value() <= high.value()
+  proved require is_straight(sites, low.value(), high.value(), whole.value())
+  proved require total_for(sites, high.value(), whole.value()) <= inspectors * whole.value()
+  proved require total_for(sites, low.value(), whole.value()) > inspectors * whole.value()
+  claim result.is_balanced(sites, inspectors)
+
+  supply = whole.mul_int(inspectors)
   spare = supply.sub(total_at(sites, high, whole))
   lacking = total_at(sites, low, whole).sub(supply)
-  allocation_at(sites, low.mul(spare).add(high.mul(lacking)), whole.mul(spare.add(lacking)))
+  level = low.mul(spare).add(high.mul(lacking))
+  finer = whole.mul(spare.add(lacking))
+  allocation = allocation_at(sites, level, finer)
+  proof totals_blend(
+    sites,
+    low.value(),
+    high.value(),
+    whole.value(),
+    spare.value(),
+    lacking.value(),
+  )
+  prove total_for(sites, level.value(), finer.value()) == inspectors * finer.value()
+  allocation
 }
 
 fn allocation_at(sites: [Site], level: Integer, whole: Integer) -> Allocation {
-  Allocation { whole, shares: sites.map(site => site.share_at(level, whole)) }
+  proved require whole.value() > 0
+  claim result.whole == whole and result.level == level and result.shares.size == sites.size
+  claim every at in 0..sites.size {
+    result.shares[at].value() == sites[at].share_for(level.value(), whole.value())
+  }
+
+  claim result.split().shares.sum() == total_for(sites, level.value(), whole.value())
+  claim is_exact(sites, level.value(), whole.value())
+
+  Allocation {
+    whole,
+    shares: sites.map(site => site.share_at(level, whole)),
+    level: proof_only(level),
+  }
 }
 
 // The fewest inspectors who can give every site its minimum, and leave none a gain from cheating.
@@ -75,6 +153,8 @@ pub fn staff_to_deter(sites: [Site]) -> Int {
 // Every minimum share is then a multiple of every stake, and so is any temptation at a minimum
 // share or a whole one. That's what lets `share_at` divide such a level by a stake exactly.
 fn parts_in_a_day(sites: [Site]) -> Integer {
+  claim result.value() > 0
+
   stakes = exact.common_multiple(sites.map(site => site.stake()))
   periods = exact.common_multiple(sites.map(site => Integer.from_int(site.minimum.days)))
   stakes.mul(periods)
@@ -82,8 +162,18 @@ fn parts_in_a_day(sites: [Site]) -> Integer {
 
 // The shares that it takes to bring every site's temptation as near to `level` as it can go.
 fn total_at(sites: [Site], level: Integer, whole: Integer) -> Integer {
+  proved require whole.value() > 0
+  claim result.value() == total_for(sites, level.value(), whole.value())
+  claim is_exact(sites, level.value(), whole.value())
+
   var total = Integer.from_int(0)
-  for site in sites { total = total.add(site.share_at(level, whole)) }
+  for at, site in sites {
+    invariant total.value() == total_for(sites[..at], level.value(), whole.value())
+    invariant is_exact(sites[..at], level.value(), whole.value())
+
+    total = total.add(site.share_at(level, whole))
+  }
+
   total
 }
 

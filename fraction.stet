@@ -22,18 +22,25 @@ pub fn Fraction.new(numerator: Int, denominator: Int = 1) -> Fraction {
 
 pub fn of(take numerator: Integer, take denominator: Integer) -> Fraction {
   require denominator.sign() > 0
+  claim result.numerator() == (old numerator).value()
+  claim result.denominator() == (old denominator).value()
 
   Fraction { top: numerator, bottom: denominator }
 }
 
 // Returns the numerator and the denominator, which is positive.
 pub fn Fraction.lowest_terms(self) -> (Integer, Integer) {
+  claim result.1.value() > 0
+  claim result.0.value() * @denominator() == @numerator() * result.1.value()
+
   common = exact.gcd(@top, @bottom)
   (exact.divide(@top, common), exact.divide(@bottom, common))
 }
 
 // Returns -1, 0 or 1, as this fraction is less than, equal to or greater than the other.
 pub fn Fraction.compare(self, other: Fraction) -> Int {
+  claim (result < 0) == @is_below(other) and (result > 0) == other.is_below(self)
+
   @top.mul(other.bottom).compare(other.top.mul(@bottom))
 }
 
@@ -43,4 +50,16 @@ pub fn Fraction.sign(self) -> Int { @top.sign() }
 // Returns the nearest float, for display. Use `sign` or `compare` to make a decision.
 pub fn Fraction.to_float(self) -> F64 {
   @top.divide_to_float(@bottom) else panic("no chance or temptation is beyond an Int's range")
+}
+
+pub spec fn Fraction.numerator(self) -> Int { @top.value() }
+
+pub spec fn Fraction.denominator(self) -> Int {
+  claim result > 0
+
+  @bottom.value()
+}
+
+pub spec fn Fraction.is_below(self, other: Fraction) -> Bool {
+  @numerator() * other.denominator() < other.numerator() * @denominator()
 }

@@ -22,22 +22,72 @@ pub data Site {
 }
 
 // How much worse off a cheating site is for being caught.
-pub fn Site.stake(self) -> Integer { Integer.from_int(@gain).add_int(@penalty) }
+pub fn Site.stake(self) -> Integer {
+  claim result.value() == @gain + @penalty
+
+  Integer.from_int(@gain).add_int(@penalty)
+}
 
 // What the site can expect to make by cheating.
 pub fn Site.temptation(self, share: Integer, whole: Integer) -> Integer {
+  claim result.value() == @payoff(share.value(), whole.value())
+
   whole.mul_int(@gain).sub(share.mul(@stake()))
 }
 
 pub fn Site.minimum_share(self, whole: Integer) -> Integer {
+  claim @is_minimum(result.value(), whole.value())
+  claim result.value() == @least(whole.value())
+
   exact.divide(whole.mul_int(@minimum.visits), Integer.from_int(@minimum.days))
 }
 
 // The share that brings the site's temptation as near to `level` as it can go, between its minimum
 // coverage and a visit every day. A site with nothing at stake stays at its minimum.
 pub fn Site.share_at(self, level: Integer, whole: Integer) -> Integer {
+  proved require whole.value() > 0
+  claim @is_at(level.value(), result.value(), whole.value())
+  claim result.value() == @share_for(level.value(), whole.value())
+  claim @is_minimum(@least(whole.value()), whole.value())
+
   least = @minimum_share(whole)
   if @stake().is_zero() or @temptation(least, whole).compare(level) <= 0 { return least }
   if @temptation(whole, whole).compare(level) >= 0 { return whole }
   exact.divide(whole.mul_int(@gain).sub(level), @stake())
+}
+
+// The site makes its gain in the parts of the day that aren't its share, and pays in those that
+// are.
+pub spec fn Site.payoff(self, share: Int, whole: Int) -> Int {
+  (whole - share) * @gain - share * @penalty
+}
+
+// The share is at least the site's minimum, and at most a visit every day.
+pub spec fn Site.allows(self, share: Int, whole: Int) -> Bool {
+  0 <= share <= whole and share * @minimum.days >= whole * @minimum.visits
+}
+
+pub spec fn Site.is_minimum(self, share: Int, whole: Int) -> Bool {
+  share * @minimum.days == whole * @minimum.visits
+}
+
+// A larger share is allowed, and would lower the site's temptation.
+pub spec fn Site.could_use_more(self, share: Int, whole: Int) -> Bool {
+  share < whole and @gain + @penalty > 0
+}
+
+// The site's temptation is only above the level if more visits can't help, and only below it if
+// that's down to its minimum.
+pub spec fn Site.is_at(self, level: Int, share: Int, whole: Int) -> Bool {
+  @allows(share, whole)
+    and (not @could_use_more(share, whole) or @payoff(share, whole) <= level)
+    and (@is_minimum(share, whole) or (@gain + @penalty > 0 and @payoff(share, whole) >= level))
+}
+
+// These two name what `minimum_share` and `share_at` return, so that claims can add them up.
+pub spec fn Site.least(self, whole: Int) -> Int { whole * @minimum.visits / @minimum.days }
+
+pub spec fn Site.share_for(self, level: Int, whole: Int) -> Int {
+  if @gain + @penalty <= 0 or @payoff(@least(whole), whole) <= level { return @least(whole) }
+  if @payoff(whole, whole) >= level { whole } else { (whole * @gain - level) / (@gain + @penalty) }
 }

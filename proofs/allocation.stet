@@ -1,0 +1,101 @@
+// Why the search in allocation.stet uses up exactly the staff.
+part of allocation
+
+spec fn total_for(sites: [Site], level: Int, whole: Int) -> Int {
+  sites.sum(site => site.share_for(level, whole))
+}
+
+// No site's share at this level was rounded.
+spec fn is_exact(sites: [Site], level: Int, whole: Int) -> Bool {
+  every site in sites {
+    site.is_minimum(site.least(whole), whole)
+      and site.is_at(level, site.share_for(level, whole), whole)
+  }
+}
+
+spec fn has_turning_points(levels: [Integer], site: Site, whole: Int) -> Bool {
+  (any level in levels { level.value() == site.payoff(site.least(whole), whole) })
+    and any level in levels { level.value() == site.payoff(whole, whole) }
+}
+
+// No site has a turning point strictly between the two levels.
+spec fn is_straight(sites: [Site], low: Int, high: Int, whole: Int) -> Bool {
+  every site in sites {
+    not (low < site.payoff(site.least(whole), whole) < high)
+      and not (low < site.payoff(whole, whole) < high)
+  }
+}
+
+// Nothing that gives every site its minimum takes less than the minimums do.
+proof fn minimums_take_least(sites: [Site], level: Int, whole: Int, rival: Split, inspectors: Int) {
+  require whole > 0
+  require every site in sites { site.is_minimum(site.share_for(level, whole), whole) }
+  claim if rival.is_possible(sites, inspectors) {
+    total_for(sites, level, whole) <= inspectors * whole
+  }
+
+  if not rival.is_possible(sites, inspectors) { return }
+  ours = sites.map(site => site.share_for(level, whole))
+  prove every at in 0..sites.size { ours[at] * rival.whole <= rival.shares[at] * whole } by {
+    split.minimum_is_least(sites[at], ours[at], whole, rival.shares[at], rival.whole)
+  }
+
+  split.sums_compare(ours, whole, rival.shares, rival.whole)
+  prove ours.sum() == total_for(sites, level, whole)
+  prove ours.sum() * rival.whole <= inspectors * whole * rival.whole
+}
+
+// Between turning points, the total at a weighted mean of two levels is that mean of their totals.
+proof fn totals_blend(sites: [Site], low: Int, high: Int, whole: Int, a: Int, b: Int) {
+  require whole > 0 and low <= high and a >= 0 and b > 0
+  require is_straight(sites, low, high, whole)
+  require is_exact(sites, low, whole) and is_exact(sites, high, whole)
+  require is_exact(sites, low * a + high * b, whole * (a + b))
+  claim total_for(sites, low * a + high * b, whole * (a + b))
+    == total_for(sites, low, whole) * a + total_for(sites, high, whole) * b
+
+  site = sites.last() else return
+  totals_blend(sites[..sites.size - 1], low, high, whole, a, b)
+  (level, finer) = (low * a + high * b, whole * (a + b))
+  (x, y) = (site.share_for(low, whole), site.share_for(high, whole))
+  shares_blend(site, low, high, whole, a, b, x, y, site.least(whole))
+  share_is_unique(site, level, finer, x * a + y * b, site.share_for(level, finer))
+}
+
+proof fn shares_blend(
+  site: Site,
+  low: Int,
+  high: Int,
+  whole: Int,
+  a: Int,
+  b: Int,
+  x: Int,
+  y: Int,
+  least: Int,
+) {
+  require whole > 0 and low <= high and a >= 0 and b > 0
+  require site.is_minimum(least, whole)
+  require not (low < site.payoff(least, whole) < high)
+    and not (low < site.payoff(whole, whole) < high)
+  require site.is_at(low, x, whole) and site.is_at(high, y, whole)
+  claim site.is_at(low * a + high * b, x * a + y * b, whole * (a + b))
+
+  (level, share, finer) = (low * a + high * b, x * a + y * b, whole * (a + b))
+  prove site.payoff(share, finer) == site.payoff(x, whole) * a + site.payoff(y, whole) * b
+  prove least <= x and least <= y
+  prove site.allows(share, finer)
+  if site.gain + site.penalty == 0 or site.payoff(least, whole) <= low {
+    prove x == least and y == least
+    prove site.is_minimum(share, finer)
+  } else if site.payoff(whole, whole) >= high {
+    prove x == whole and y == whole
+    prove site.payoff(share, finer) >= level
+  } else {
+    prove site.payoff(x, whole) == low and site.payoff(y, whole) == high
+  }
+}
+
+proof fn share_is_unique(site: Site, level: Int, whole: Int, x: Int, y: Int) {
+  require site.is_at(level, x, whole) and site.is_at(level, y, whole)
+  claim x == y
+}
