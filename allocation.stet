@@ -146,8 +146,21 @@ fn allocation_at(sites: [Site], level: Integer, whole: Integer) -> Allocation {
 
 // The fewest inspectors who can give every site its minimum, and leave none a gain from cheating.
 pub fn staff_to_deter(sites: [Site]) -> Int {
+  claim any way: Split { way.is_possible(sites, result) and way.deters(sites) }
+  claim every rival: Split {
+    not (rival.is_possible(sites, result - 1) and rival.deters(sites))
+  }
+
   whole = parts_in_a_day(sites)
-  staff_for(total_at(sites, Integer.from_int(0), whole), whole)
+  staff = staff_for(total_at(sites, Integer.from_int(0), whole), whole)
+  proof level_zero_deters(sites, whole.value(), staff)
+  prove every rival: Split {
+    not (rival.is_possible(sites, staff - 1) and rival.deters(sites))
+  } by {
+    level_zero_takes_least(sites, whole.value(), rival, staff - 1)
+  }
+
+  staff
 }
 
 // Every minimum share is then a multiple of every stake, and so is any temptation at a minimum
@@ -178,6 +191,10 @@ fn total_at(sites: [Site], level: Integer, whole: Integer) -> Integer {
 }
 
 fn staff_for(shares: Integer, whole: Integer) -> Int {
+  claim if whole.value() > 0 {
+    (result - 1) * whole.value() < shares.value() <= result * whole.value()
+  }
+
   staff = shares.div_rounded(whole, :ceiling) else panic("a day has at least one part")
   staff.to_int() else panic("no site needs more than one inspector")
 }

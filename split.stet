@@ -1,4 +1,5 @@
-// What the claims mean by a way to use the staff. None of this is compiled.
+// What the claims mean by a way to use the staff, and why a balanced one is the best. None of this
+// is compiled.
 import ./site { Site }
 
 // Any chances at all: site `at` has `shares[at] / whole`.
@@ -20,6 +21,89 @@ pub spec fn Split.is_balanced(self, sites: [Site], inspectors: Int, level: Int) 
     and (every at in 0..sites.size { sites[at].is_at(level, @shares[at], @whole) })
     and (@shares.sum() == inspectors * @whole
       or every at in 0..sites.size { not sites[at].could_use_more(@shares[at], @whole) })
+}
+
+pub spec fn Split.deters(self, sites: [Site]) -> Bool {
+  every at in 0..sites.size { @payoff(sites, at) <= 0 }
+}
+
+// The temptation of site `at`, times `whole`.
+pub spec fn Split.payoff(self, sites: [Site], at: Int) -> Int {
+  if 0 <= at < min(sites.size, @shares.size) { sites[at].payoff(@shares[at], @whole) } else { 0 }
+}
+
+// This leaves some site with a temptation of at least `top / bottom`.
+pub spec fn Split.tempts(self, sites: [Site], top: Int, bottom: Int) -> Bool {
+  any at in 0..sites.size { @payoff(sites, at) * bottom >= top * @whole }
+}
+
+// Whichever site a balanced split leaves tempted, any rival leaves one that's at least as tempted.
+// To do better there, a rival needs more for that site and for each that's above its minimum, and
+// the staff is already used up.
+pub proof fn balanced_is_best(
+  ours: Split,
+  rival: Split,
+  sites: [Site],
+  inspectors: Int,
+  level: Int,
+  worst: Int,
+) {
+  require ours.is_balanced(sites, inspectors, level) and rival.is_possible(sites, inspectors)
+  require 0 <= worst < sites.size
+  claim rival.tempts(sites, ours.payoff(sites, worst), ours.whole)
+
+  if rival.tempts(sites, ours.payoff(sites, worst), ours.whole) { return }
+  prove rival.payoff(sites, worst) * ours.whole < ours.payoff(sites, worst) * rival.whole
+  less_tempted_takes_more(
+    sites[worst],
+    ours.shares[worst],
+    ours.whole,
+    rival.shares[worst],
+    rival.whole,
+  )
+  prove sites[worst].could_use_more(ours.shares[worst], ours.whole)
+  prove ours.payoff(sites, worst) <= level
+  prove every at in 0..sites.size {
+    ours.shares[at] * rival.whole <= rival.shares[at] * ours.whole
+  } by {
+    prove rival.payoff(sites, at) * ours.whole < ours.payoff(sites, worst) * rival.whole
+    prove rival.payoff(sites, at) * ours.whole <= level * rival.whole
+    level_takes_least(sites[at], level, ours.shares[at], ours.whole, rival.shares[at], rival.whole)
+  }
+
+  sums_compare(ours.shares, ours.whole, rival.shares, rival.whole)
+  prove ours.shares.sum() == inspectors * ours.whole
+  prove rival.shares.sum() * ours.whole <= inspectors * rival.whole * ours.whole
+}
+
+proof fn less_tempted_takes_more(site: Site, share: Int, whole: Int, other: Int, other_whole: Int) {
+  require whole > 0 and other_whole > 0 and other <= other_whole
+  require site.payoff(other, other_whole) * whole < site.payoff(share, whole) * other_whole
+  claim share * other_whole < other * whole and site.could_use_more(share, whole)
+
+  prove (site.gain + site.penalty) * (other * whole - share * other_whole) > 0
+}
+
+// No share that's allowed and keeps the temptation within the level is a smaller chance.
+pub proof fn level_takes_least(
+  site: Site,
+  level: Int,
+  share: Int,
+  whole: Int,
+  other: Int,
+  other_whole: Int,
+) {
+  require whole > 0 and other_whole > 0
+  require site.is_at(level, share, whole) and site.allows(other, other_whole)
+  require site.payoff(other, other_whole) * whole <= level * other_whole
+  claim share * other_whole <= other * whole
+
+  if site.is_minimum(share, whole) {
+    minimum_is_least(site, share, whole, other, other_whole)
+  } else {
+    prove site.payoff(other, other_whole) * whole <= site.payoff(share, whole) * other_whole
+    prove (site.gain + site.penalty) * (other * whole - share * other_whole) >= 0
+  }
 }
 
 // No share that's allowed is a smaller chance than the minimum.

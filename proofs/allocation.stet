@@ -1,4 +1,5 @@
-// Why the search in allocation.stet uses up exactly the staff.
+// Why the search in allocation.stet uses up exactly the staff, and why its counts of staff are
+// right.
 part of allocation
 
 spec fn total_for(sites: [Site], level: Int, whole: Int) -> Int {
@@ -98,4 +99,30 @@ proof fn shares_blend(
 proof fn share_is_unique(site: Site, level: Int, whole: Int, x: Int, y: Int) {
   require site.is_at(level, x, whole) and site.is_at(level, y, whole)
   claim x == y
+}
+
+proof fn level_zero_deters(sites: [Site], whole: Int, staff: Int) {
+  require whole > 0 and is_exact(sites, 0, whole) and total_for(sites, 0, whole) <= staff * whole
+  claim any way: Split { way.is_possible(sites, staff) and way.deters(sites) }
+
+  ours = Split { whole, shares: sites.map(site => site.share_for(0, whole)) }
+  prove ours.is_possible(sites, staff) and ours.deters(sites)
+}
+
+proof fn level_zero_takes_least(sites: [Site], whole: Int, rival: Split, staff: Int) {
+  require whole > 0 and is_exact(sites, 0, whole)
+  claim if rival.is_possible(sites, staff) and rival.deters(sites) {
+    total_for(sites, 0, whole) <= staff * whole
+  }
+
+  if not (rival.is_possible(sites, staff) and rival.deters(sites)) { return }
+  ours = sites.map(site => site.share_for(0, whole))
+  prove every at in 0..sites.size { ours[at] * rival.whole <= rival.shares[at] * whole } by {
+    prove rival.payoff(sites, at) <= 0
+    split.level_takes_least(sites[at], 0, ours[at], whole, rival.shares[at], rival.whole)
+  }
+
+  split.sums_compare(ours, whole, rival.shares, rival.whole)
+  prove ours.sum() == total_for(sites, 0, whole)
+  prove ours.sum() * rival.whole <= staff * whole * rival.whole
 }
