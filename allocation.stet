@@ -14,7 +14,7 @@ import ./split { Split }
 pub type Allocation {
   pub readonly whole: Integer,
   pub readonly shares: List<Integer>,
-  level: ProofOnly<Integer>,
+  pub readonly level: ProofOnly<Integer>,
 }
 
 pub spec fn Allocation.split(self) -> Split {

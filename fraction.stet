@@ -22,8 +22,7 @@ pub fn Fraction.new(numerator: Int, denominator: Int = 1) -> Fraction {
 
 pub fn of(take numerator: Integer, take denominator: Integer) -> Fraction {
   require denominator.sign() > 0
-  claim result.numerator() == (old numerator).value()
-  claim result.denominator() == (old denominator).value()
+  claim result.is_written((old numerator).value(), (old denominator).value())
 
   Fraction { top: numerator, bottom: denominator }
 }
@@ -58,6 +57,10 @@ pub spec fn Fraction.denominator(self) -> Int {
   claim result > 0
 
   @bottom.value()
+}
+
+pub spec fn Fraction.is_written(self, numerator: Int, denominator: Int) -> Bool {
+  @numerator() == numerator and @denominator() == denominator
 }
 
 pub spec fn Fraction.is_below(self, other: Fraction) -> Bool {

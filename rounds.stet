@@ -8,6 +8,7 @@ import ./allocation { Allocation }
 import ./fraction
 import ./lottery
 import ./site
+import ./split
 
 pub type Amount = site.Amount
 pub type Rate = site.Rate
@@ -33,6 +34,8 @@ pub type Plan {
   pub readonly inspectors: Int,
   allocation: Allocation,
 }
+  claim has_distinct_names(@sites)
+  claim @allocation.is_balanced(@sites, @inspectors)
 
 // What a plan means for one site. `temptation` is what the site can expect to make by cheating for
 // a day, in the unit of its gain. It's deterred if that's zero or less.
@@ -45,6 +48,14 @@ pub data Visit { inspector: Int, site: Text }
 // staff is used up. An inspector makes at most one visit a day.
 pub fn Plan.new(take sites: List<Site>, inspectors: Int) -> Plan fails Problem {
   require inspectors >= 0
+  claim if succeeds {
+    result.sites == old sites and result.inspectors == inspectors
+  }
+
+  // It only refuses sites that share a name, or whose minimums this staff can't meet in any way.
+  claim if fails and has_distinct_names(old sites) {
+    every rival: Split { not rival.is_possible(old sites, inspectors) }
+  }
 
   if repeated_name(sites) is some(name) { fail :duplicate_name(name) }
   allocated = allocation.allocate(sites, inspectors) catch e { fail :too_few_inspectors(e.needed) }
@@ -53,8 +64,15 @@ pub fn Plan.new(take sites: List<Site>, inspectors: Int) -> Plan fails Problem {
 
 // A site that was listed twice could be visited twice in a day.
 fn repeated_name(sites: [Site]) -> Text? {
+  claim (result is none) == has_distinct_names(sites)
+
   var seen = Set<Text>()
-  for site in sites {
+  for at, site in sites {
+    invariant has_distinct_names(sites[..at])
+    invariant every name: Text {
+      seen.has(name) == any i in 0..at { sites[i].name == name }
+    }
+
     if seen.has(site.name) { return site.name }
     seen.add(site.name)
   }
@@ -64,6 +82,13 @@ fn repeated_name(sites: [Site]) -> Text? {
 
 // Returns each site's chance and remaining temptation, in the order that the sites were given.
 pub fn Plan.outlooks(self) -> List<Outlook> {
+  claim result.size == @sites.size
+  claim every at, outlook in result {
+    outlook.site == @sites[at].name
+      and outlook.chance.is_written(@split().shares[at], @split().whole)
+      and outlook.temptation.is_written(@split().payoff(@sites, at), @split().whole)
+  }
+
   List.filled_by(@sites.size, at => Outlook {
     site: @sites[at].name,
     chance: fraction.of(@allocation.shares[at], @allocation.whole),
@@ -73,10 +98,20 @@ pub fn Plan.outlooks(self) -> List<Outlook> {
 
 // Returns the most that any site can expect to make by cheating, or none if there are no sites.
 pub fn Plan.largest_temptation(self) -> Fraction? {
+  claim (result is none) == @sites.is_empty()
+  claim if result is some(largest) {
+    (any at in 0..@sites.size {
+      largest.is_written(@split().payoff(@sites, at), @split().whole)
+    }) and every at in 0..@sites.size { @split().payoff(@sites, at) <= largest.numerator() }
+  }
+
   if @sites.is_empty() { return none }
 
   var largest = @temptation_at(0)
   for at in 1..@sites.size {
+    invariant any i in 0..at { largest.value() == @split().payoff(@sites, i) }
+    invariant every i in 0..at { @split().payoff(@sites, i) <= largest.value() }
+
     temptation = @temptation_at(at)
     if temptation.compare(largest) > 0 { largest = temptation }
   }
@@ -95,9 +130,90 @@ pub fn Plan.draw(self) -> List<Visit> uses Random {
 }
 
 fn Plan.temptation_at(self, at: Size) -> Integer {
+  claim result.value() == @split().payoff(@sites, at)
+
   @sites[at].temptation(@allocation.shares[at], @allocation.whole)
 }
 
 // Returns the fewest inspectors whose plan leaves no site anything to gain by cheating, and gives
 // each its minimum coverage.
 pub fn staff_to_deter(sites: [Site]) -> Int { allocation.staff_to_deter(sites) }
+
+// The rest of this file is for claims, and is never compiled.
+
+// Any chances at all, to compare a plan with.
+pub type Split = split.Split
+
+// The plan's chances.
+pub spec fn Plan.split(self) -> Split { @allocation.split() }
+
+pub spec fn has_distinct_names(sites: [Site]) -> Bool {
+  every j in 0..sites.size {
+    every i in 0..j { sites[i].name != sites[j].name }
+  }
+}
+
+// No way to use the same staff, or fewer, leaves a smaller largest temptation.
+pub proof fn no_plan_is_better(plan: Plan, rival: Split) {
+  require rival.is_possible(plan.sites, plan.inspectors)
+  claim if plan.largest_temptation() returns some(largest) {
+    rival.tempts(plan.sites, largest.numerator(), largest.denominator())
+  }
+
+  prove every at in 0..plan.sites.size {
+    rival.tempts(plan.sites, plan.split().payoff(plan.sites, at), plan.split().whole)
+  } by {
+    split.balanced_is_best(
+      plan.split(),
+      rival,
+      plan.sites,
+      plan.inspectors,
+      plan.allocation.level.value(),
+      at,
+    )
+  }
+}
+
+// Adding inspectors never raises the largest remaining temptation.
+pub proof fn more_staff_never_tempts_more(fewer: Plan, more: Plan) {
+  require fewer.sites == more.sites and fewer.inspectors <= more.inspectors
+  claim if fewer.largest_temptation() returns some(before)
+      and more.largest_temptation() returns some(after) {
+    not before.is_below(after)
+  }
+
+  prove fewer.split().is_possible(more.sites, more.inspectors)
+
+  no_plan_is_better(more, fewer.split())
+}
+
+// A plan deters everyone exactly when it has at least the staff that `staff_to_deter` names.
+pub proof fn enough_staff_deters(plan: Plan) {
+  claim if staff_to_deter(plan.sites) returns needed {
+    plan.split().deters(plan.sites) == (plan.inspectors >= needed)
+  }
+
+  if staff_to_deter(plan.sites) returns needed {
+    if plan.inspectors < needed {
+      prove plan.split().is_possible(plan.sites, needed - 1)
+    } else {
+      prove every way: Split {
+        if way.is_possible(plan.sites, needed) and way.deters(plan.sites) {
+          plan.split().deters(plan.sites)
+        }
+      } by {
+        prove way.is_possible(plan.sites, plan.inspectors)
+        prove every at in 0..plan.sites.size { plan.split().payoff(plan.sites, at) <= 0 } by {
+          split.balanced_is_best(
+            plan.split(),
+            way,
+            plan.sites,
+            plan.inspectors,
+            plan.allocation.level.value(),
+            at,
+          )
+        }
+      }
+    }
+  }
+}
