@@ -3,6 +3,17 @@ import big { Integer, Nat }
 
 // Returns the positions of the sites to visit. Nothing is kept from one draw to the next.
 pub fn draw(shares: [Integer], whole: Integer) -> List<Size> uses Random {
+  proved require are_chances(shares, whole)
+  claim has_no_repeats(result) and every position in result { position < shares.size }
+  claim (result.size - 1) * whole.value() < shares.sum(share => share.value())
+  claim any random_order(_) returned order {
+    any random_below(limit) returned offset {
+      limit == whole
+        and is_order(order, shares.size)
+        and is_sample(result, shares, whole.value(), order, offset.value())
+    }
+  }
+
   // Any order gives the same chances. But in a fixed one, a site that saw where one inspector went
   // could work out where the others are going.
   sample(shares, whole, random_order(shares.size), random_below(whole))
@@ -11,8 +22,29 @@ pub fn draw(shares: [Integer], whole: Integer) -> List<Size> uses Random {
 // Lays the shares end to end in this order, and picks those that lie under `offset`,
 // `offset + whole`, `offset + 2 * whole` and so on.
 fn sample(shares: [Integer], whole: Integer, order: [Size], offset: Integer) -> List<Size> {
+  proved require are_chances(shares, whole) and 0 <= offset.value() < whole.value()
+  proved require is_order(order, shares.size)
+  claim has_no_repeats(result) and every position in result { position < shares.size }
+  claim (result.size - 1) * whole.value() < shares.sum(share => share.value())
+  claim is_sample(result, shares, whole.value(), order, offset.value())
+
   var picked = List<Size>(), to_next_point = copy offset
-  for position in order {
+  for at, position in order {
+    invariant 0 <= to_next_point.value() < whole.value()
+    invariant length(shares, order[..at]) + to_next_point.value()
+      == offset.value() + picked.size * whole.value()
+    invariant has_no_repeats(picked) and every done in picked { order[..at].has(done) }
+    invariant every i in 0..at {
+      picked.has(order[i]) == has_point(
+        length(shares, order[..i]),
+        shares[order[i]].value(),
+        whole.value(),
+        offset.value(),
+      )
+    }
+
+    prove (offset.value() - length(shares, order[..at])).floor_mod(whole.value())
+      == to_next_point.value()
     to_next_point = to_next_point.sub(shares[position])
     if to_next_point.sign() < 0 {
       picked.push(position)
@@ -20,19 +52,29 @@ fn sample(shares: [Integer], whole: Integer, order: [Size], offset: Integer) -> 
     }
   }
 
+  proof any_order_has_same_length(shares, order)
   picked
 }
 
 // The Fisher-Yates shuffle.
 fn random_order(count: Size) -> List<Size> {
+  claim is_order(result, count)
+
   var order = List.filled_by(count, at => Size(at))
-  for at in 1..count { order.swap(at, Random.below(at + 1)) }
+  for at in 1..count {
+    invariant is_order(order, count)
+
+    order.swap(at, Random.below(at + 1))
+  }
+
   order
 }
 
 // Tries again when a number is too large, since taking a remainder would favor the small ones. More
 // than half of the tries succeed.
 fn random_below(limit: Integer) -> Integer {
+  claim 0 <= result.value() < limit.value()
+
   bits = limit.sub_int(1).magnitude.bit_length()
   loop {
     number = random_bits(bits).to_integer()
@@ -51,4 +93,85 @@ fn random_bits(count: Size) -> Nat {
   }
 
   Nat.from_bytes(bytes).low_bits(count)
+}
+
+pub spec fn are_chances(shares: [Integer], whole: Integer) -> Bool {
+  whole.value() > 0 and every share in shares { 0 <= share.value() <= whole.value() }
+}
+
+pub spec fn has_no_repeats(positions: [Size]) -> Bool {
+  every j in 0..positions.size {
+    every i in 0..j { positions[i] != positions[j] }
+  }
+}
+
+// Each position below `count` is there once.
+spec fn is_order(order: [Size], count: Int) -> Bool {
+  order.size == count
+    and has_no_repeats(order)
+    and (every position in order { position < count })
+    and is_permutation(order.map(position => Int(position)), range_list(0, count))
+}
+
+// The length of these positions' shares, laid end to end.
+spec fn length(shares: [Integer], positions: [Size]) -> Int {
+  positions.sum(position => share_of(shares, position))
+}
+
+spec fn share_of(shares: [Integer], position: Int) -> Int {
+  if 0 <= position < shares.size { shares[position].value() } else { 0 }
+}
+
+// Whether a share that begins at `start` lies under one of the points, which are `whole` apart.
+spec fn has_point(start: Int, share: Int, whole: Int, offset: Int) -> Bool {
+  (offset - start).floor_mod(whole) < share
+}
+
+// Exactly the shares that lie under a point are picked.
+spec fn is_sample(
+  picked: [Size],
+  shares: [Integer],
+  whole: Int,
+  order: [Size],
+  offset: Int,
+) -> Bool {
+  every at in 0..order.size {
+    picked.has(order[at])
+      == has_point(length(shares, order[..at]), share_of(shares, order[at]), whole, offset)
+  }
+}
+
+// Wherever a share begins, it lies under a point for exactly that many of the `whole` offsets.
+pub proof fn chance_is_exact(start: Int, share: Int, whole: Int) {
+  require 0 <= share <= whole and whole > 0
+  claim range_list(0, whole).count(offset => has_point(start, share, whole, offset)) == share
+
+  offsets_with_point(start, share, whole, whole)
+}
+
+// The offsets that pick a share are a run that begins at `first`, and may wrap around to zero.
+proof fn offsets_with_point(start: Int, share: Int, whole: Int, limit: Int) {
+  require 0 <= share <= whole and whole > 0 and 0 <= limit <= whole
+  decreases limit
+
+  spec first = start.floor_mod(whole)
+  claim range_list(0, limit).count(offset => has_point(start, share, whole, offset))
+    == max(0, min(limit, first + share) - first) + max(0, min(limit, first + share - whole))
+
+  if limit == 0 { return }
+  offsets_with_point(start, share, whole, limit - 1)
+  last = limit - 1
+  prove (last - start).floor_mod(whole)
+    == if last >= first { last - first } else { last - first + whole }
+}
+
+proof fn any_order_has_same_length(shares: [Integer], order: [Size]) {
+  require is_order(order, shares.size)
+  claim length(shares, order) == shares.sum(share => share.value())
+
+  positions = order.map(position => Int(position))
+  permutation_sum(positions, range_list(0, shares.size), at => share_of(shares, at))
+  prove positions.sum(at => share_of(shares, at)) == length(shares, order)
+  prove range_list(0, shares.size).sum(at => share_of(shares, at))
+    == shares.sum(share => share.value())
 }

@@ -122,6 +122,22 @@ pub fn Plan.largest_temptation(self) -> Fraction? {
 // Draws one day's assignments, in which each site has exactly the chance in its outlook. It takes
 // no seed, since anyone who learned or guessed one would know every day's visits.
 pub fn Plan.draw(self) -> List<Visit> uses Random {
+  claim result.size <= @inspectors
+  claim every at, visit in result { visit.inspector == at }
+  claim every j in 0..result.size {
+    every i in 0..j { result[i].site != result[j].site }
+  }
+
+  // The lottery is run on the published chances, and the visits are to just the sites that it
+  // picks.
+  claim lottery.draw.calls.size == 1
+  claim any lottery.draw(shares, whole) returned picked {
+    shares.map(share => share.value()) == @split().shares
+      and whole.value() == @split().whole
+      and result.size == picked.size
+      and every at in 0..picked.size { result[at].site == @sites[picked[at]].name }
+  }
+
   picked = lottery.draw(@allocation.shares, @allocation.whole)
   List.filled_by(picked.size, inspector => Visit {
     inspector,
