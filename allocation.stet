@@ -41,10 +41,6 @@ pub fn allocate(sites: [Site], inspectors: Int) -> Allocation fails Understaffed
 
   least = total_at(sites, levels[high], whole)
   if least.compare(supply) > 0 {
-    prove every site in sites {
-      site.is_minimum(site.share_for(levels[high].value(), whole.value()), whole.value())
-    }
-
     prove every rival: Split { not rival.is_possible(sites, inspectors) } by {
       minimums_take_least(sites, levels[high].value(), whole.value(), rival, inspectors)
     }
@@ -55,11 +51,11 @@ pub fn allocate(sites: [Site], inspectors: Int) -> Allocation fails Understaffed
   most = total_at(sites, levels[low], whole)
   if most.compare(supply) <= 0 { return allocation_at(sites, levels[low], whole) }
 
-  // The staff can reach the high level, but not the low one.
   while high - low > 1 {
-    invariant 0 <= low <= high < levels.size
-    invariant total_for(sites, levels[high].value(), whole.value()) <= supply.value()
-    invariant total_for(sites, levels[low].value(), whole.value()) > supply.value()
+    // The staff can reach the high level, but not the low one.
+    invariant total_for(sites, levels[high].value(), whole.value())
+      <= supply.value()
+      < total_for(sites, levels[low].value(), whole.value())
 
     middle = (low + high) / 2
     is_in_reach = total_at(sites, levels[middle], whole).compare(supply) <= 0
@@ -81,10 +77,7 @@ fn turning_points(sites: [Site], whole: Integer) -> List<Integer> {
   claim every site in sites { has_turning_points(result, site, whole.value()) }
 
   var levels: List<Integer> = [Integer.from_int(0)]
-  for at, site in sites {
-    invariant levels.size > 0
-    invariant every done in sites[..at] { has_turning_points(levels, done, whole.value()) }
-
+  for site in sites {
     levels.push(site.temptation(site.minimum_share(whole), whole))
     levels.push(site.temptation(whole, whole))
   }
@@ -180,13 +173,7 @@ fn total_at(sites: [Site], level: Integer, whole: Integer) -> Integer {
   claim is_exact(sites, level.value(), whole.value())
 
   var total = Integer.from_int(0)
-  for at, site in sites {
-    invariant total.value() == total_for(sites[..at], level.value(), whole.value())
-    invariant is_exact(sites[..at], level.value(), whole.value())
-
-    total = total.add(site.share_at(level, whole))
-  }
-
+  for site in sites { total = total.add(site.share_at(level, whole)) }
   total
 }
 

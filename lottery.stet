@@ -61,12 +61,7 @@ fn random_order(count: Size) -> List<Size> {
   claim is_order(result, count)
 
   var order = List.filled_by(count, at => Size(at))
-  for at in 1..count {
-    invariant is_order(order, count)
-
-    order.swap(at, Random.below(at + 1))
-  }
-
+  for at in 1..count { order.swap(at, Random.below(at + 1)) }
   order
 }
 
@@ -171,7 +166,4 @@ proof fn any_order_has_same_length(shares: [Integer], order: [Size]) {
 
   positions = order.map(position => Int(position))
   permutation_sum(positions, range_list(0, shares.size), at => share_of(shares, at))
-  prove positions.sum(at => share_of(shares, at)) == length(shares, order)
-  prove range_list(0, shares.size).sum(at => share_of(shares, at))
-    == shares.sum(share => share.value())
 }

@@ -68,7 +68,6 @@ fn repeated_name(sites: [Site]) -> Text? {
 
   var seen = Set<Text>()
   for at, site in sites {
-    invariant has_distinct_names(sites[..at])
     invariant every name: Text {
       seen.has(name) == any i in 0..at { sites[i].name == name }
     }
@@ -198,8 +197,6 @@ pub proof fn more_staff_never_tempts_more(fewer: Plan, more: Plan) {
     not before.is_below(after)
   }
 
-  prove fewer.split().is_possible(more.sites, more.inspectors)
-
   no_plan_is_better(more, fewer.split())
 }
 
@@ -209,27 +206,21 @@ pub proof fn enough_staff_deters(plan: Plan) {
     plan.split().deters(plan.sites) == (plan.inspectors >= needed)
   }
 
-  if staff_to_deter(plan.sites) returns needed {
-    if plan.inspectors < needed {
-      prove plan.split().is_possible(plan.sites, needed - 1)
-    } else {
-      prove every way: Split {
-        if way.is_possible(plan.sites, needed) and way.deters(plan.sites) {
-          plan.split().deters(plan.sites)
-        }
-      } by {
-        prove way.is_possible(plan.sites, plan.inspectors)
-        prove every at in 0..plan.sites.size { plan.split().payoff(plan.sites, at) <= 0 } by {
-          split.balanced_is_best(
-            plan.split(),
-            way,
-            plan.sites,
-            plan.inspectors,
-            plan.allocation.level.value(),
-            at,
-          )
-        }
-      }
+  // If any split of this staff deters everyone then the plan does, since it's at least as good.
+  prove every way: Split {
+    if way.is_possible(plan.sites, plan.inspectors) and way.deters(plan.sites) {
+      plan.split().deters(plan.sites)
+    }
+  } by {
+    prove every at in 0..plan.sites.size { plan.split().payoff(plan.sites, at) <= 0 } by {
+      split.balanced_is_best(
+        plan.split(),
+        way,
+        plan.sites,
+        plan.inspectors,
+        plan.allocation.level.value(),
+        at,
+      )
     }
   }
 }

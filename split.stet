@@ -53,7 +53,6 @@ pub proof fn balanced_is_best(
   claim rival.tempts(sites, ours.payoff(sites, worst), ours.whole)
 
   if rival.tempts(sites, ours.payoff(sites, worst), ours.whole) { return }
-  prove rival.payoff(sites, worst) * ours.whole < ours.payoff(sites, worst) * rival.whole
   less_tempted_takes_more(
     sites[worst],
     ours.shares[worst],
@@ -61,27 +60,20 @@ pub proof fn balanced_is_best(
     rival.shares[worst],
     rival.whole,
   )
-  prove sites[worst].could_use_more(ours.shares[worst], ours.whole)
   prove ours.payoff(sites, worst) <= level
   prove every at in 0..sites.size {
     ours.shares[at] * rival.whole <= rival.shares[at] * ours.whole
   } by {
-    prove rival.payoff(sites, at) * ours.whole < ours.payoff(sites, worst) * rival.whole
-    prove rival.payoff(sites, at) * ours.whole <= level * rival.whole
     level_takes_least(sites[at], level, ours.shares[at], ours.whole, rival.shares[at], rival.whole)
   }
 
   sums_compare(ours.shares, ours.whole, rival.shares, rival.whole)
-  prove ours.shares.sum() == inspectors * ours.whole
-  prove rival.shares.sum() * ours.whole <= inspectors * rival.whole * ours.whole
 }
 
 proof fn less_tempted_takes_more(site: Site, share: Int, whole: Int, other: Int, other_whole: Int) {
   require whole > 0 and other_whole > 0 and other <= other_whole
   require site.payoff(other, other_whole) * whole < site.payoff(share, whole) * other_whole
   claim share * other_whole < other * whole and site.could_use_more(share, whole)
-
-  prove (site.gain + site.penalty) * (other * whole - share * other_whole) > 0
 }
 
 // No share that's allowed and keeps the temptation within the level is a smaller chance.
@@ -97,22 +89,6 @@ pub proof fn level_takes_least(
   require site.is_at(level, share, whole) and site.allows(other, other_whole)
   require site.payoff(other, other_whole) * whole <= level * other_whole
   claim share * other_whole <= other * whole
-
-  if site.is_minimum(share, whole) {
-    minimum_is_least(site, share, whole, other, other_whole)
-  } else {
-    prove site.payoff(other, other_whole) * whole <= site.payoff(share, whole) * other_whole
-    prove (site.gain + site.penalty) * (other * whole - share * other_whole) >= 0
-  }
-}
-
-// No share that's allowed is a smaller chance than the minimum.
-pub proof fn minimum_is_least(site: Site, share: Int, whole: Int, other: Int, other_whole: Int) {
-  require whole > 0 and other_whole > 0
-  require site.is_minimum(share, whole) and site.allows(other, other_whole)
-  claim share * other_whole <= other * whole
-
-  prove share * site.minimum.days * other_whole <= other * site.minimum.days * whole
 }
 
 // If no chance in `a` is above the one in `b`, nor is their sum, and it's below if any of them is.

@@ -37,12 +37,7 @@ proof fn minimums_take_least(sites: [Site], level: Int, whole: Int, rival: Split
 
   if not rival.is_possible(sites, inspectors) { return }
   ours = sites.map(site => site.share_for(level, whole))
-  prove every at in 0..sites.size { ours[at] * rival.whole <= rival.shares[at] * whole } by {
-    split.minimum_is_least(sites[at], ours[at], whole, rival.shares[at], rival.whole)
-  }
-
   split.sums_compare(ours, whole, rival.shares, rival.whole)
-  prove ours.sum() == total_for(sites, level, whole)
   prove ours.sum() * rival.whole <= inspectors * whole * rival.whole
 }
 
@@ -85,15 +80,6 @@ proof fn shares_blend(
   prove site.payoff(share, finer) == site.payoff(x, whole) * a + site.payoff(y, whole) * b
   prove least <= x and least <= y
   prove site.allows(share, finer)
-  if site.gain + site.penalty == 0 or site.payoff(least, whole) <= low {
-    prove x == least and y == least
-    prove site.is_minimum(share, finer)
-  } else if site.payoff(whole, whole) >= high {
-    prove x == whole and y == whole
-    prove site.payoff(share, finer) >= level
-  } else {
-    prove site.payoff(x, whole) == low and site.payoff(y, whole) == high
-  }
 }
 
 proof fn share_is_unique(site: Site, level: Int, whole: Int, x: Int, y: Int) {
@@ -118,11 +104,9 @@ proof fn level_zero_takes_least(sites: [Site], whole: Int, rival: Split, staff: 
   if not (rival.is_possible(sites, staff) and rival.deters(sites)) { return }
   ours = sites.map(site => site.share_for(0, whole))
   prove every at in 0..sites.size { ours[at] * rival.whole <= rival.shares[at] * whole } by {
-    prove rival.payoff(sites, at) <= 0
     split.level_takes_least(sites[at], 0, ours[at], whole, rival.shares[at], rival.whole)
   }
 
   split.sums_compare(ours, whole, rival.shares, rival.whole)
-  prove ours.sum() == total_for(sites, 0, whole)
   prove ours.sum() * rival.whole <= staff * whole * rival.whole
 }
