@@ -1,3 +1,66 @@
 # rounds
 
 A Stet package that sets inspection chances so that cutting corners pays as little as possible anywhere, and draws daily assignments with exactly those chances.
+
+It gives each site its minimum coverage, and then raises coverage where cheating is most tempting until the staff is used up. To draw a day, it lays the chances end to end in a fresh random order, and samples them at even spacing from a random start. Nothing is rounded along the way.
+
+## Using it
+Add it to your project with `stet add PATH/TO/THIS/FOLDER agency/rounds`. To draw visits, also put an indented line `may use Random` below its entry in your package.stet.
+
+```stet
+import agency/rounds { Plan, Rate, Site }
+
+fn main() {
+  sites: List<Site> = [
+    Site { name: "mill", gain: 90, penalty: 10 },
+    Site { name: "quarry", gain: 60, penalty: 40 },
+    Site { name: "dairy", gain: 10, penalty: 90, minimum: Rate { visits: 1, days: 5 } },
+  ]
+
+  plan = Plan.new(sites, inspectors: 1)
+  for outlook in plan.outlooks() {
+    Console.print("{outlook.site}: chance {outlook.chance}, temptation {outlook.temptation}")
+  }
+
+  Console.print("{rounds.staff_to_deter(sites)} inspectors would deter everyone.")
+  for visit in plan.draw() { Console.print("Inspector {visit.inspector} visits the {visit.site}.") }
+}
+```
+```
+mill: chance 11/20, temptation 35
+quarry: chance 1/4, temptation 35
+dairy: chance 1/5, temptation -10
+2 inspectors would deter everyone.
+Inspector 0 visits the mill.
+```
+The last line changes from run to run. demo/main.stet plans for five inspectors and eighty sites, and `stet build demo/main.stet -o tmp/demo` builds it.
+
+| Call | What it does |
+|-|-|
+| `Plan.new(sites, inspectors)` | Sets the chances. It fails with `:duplicate_name(name)`, or with `:too_few_inspectors(needed)` if the minimums alone take more staff. |
+| `plan.outlooks()` | Returns each site's chance and remaining temptation, in the order given. |
+| `plan.largest_temptation()` | Returns the largest of those temptations, or none if there are no sites. |
+| `plan.draw()` | Returns one day's visits. Inspectors are numbered from 0, and each makes at most one. |
+| `rounds.staff_to_deter(sites)` | Returns the fewest inspectors who meet every minimum and deter every site. |
+
+- **Gains and penalties** are whole numbers from 0 up, all in one unit, such as dollars or cents. Check a number from outside with `rounds.Amount.of(n)`. A negative amount or staff panics, and so does a `Rate` of less than none or more than one visit a day.
+- **Temptation** is what a site can expect to make by cheating for a day: `(1 - chance) * gain - chance * penalty`. It's deterred if that's zero or less. So a visit always catches a cheat, who then loses the gain as well. If your sites keep their gain when they're caught, pass `penalty - gain` as the penalty. (If that's negative, no inspection can deter the site, and this package can't plan for it.)
+- **A minimum** is a daily chance. One visit in five days means 1/5 each day, and not that five days never pass without a visit, since a site could learn from that.
+- **A `Fraction`** prints exactly, and has `lowest_terms()`, `compare(other)`, `sign()` and `to_float()`. With real amounts it can run to hundreds of digits, so show people the float.
+
+Exact fractions grow with the number of sites, so time and memory grow with its square. With unrelated amounts of up to a million dollars in cents, a plan for 80 sites took 0.5 ms, one for 1,000 took 44 ms, and one for 10,000 took 3.5 s, and 1.5 GB with its outlooks.
+
+## What's proved
+These hold for any sites and any staff, whenever the call returns.
+- No site is assigned twice in a day, no inspector has two visits, and visits never outnumber the inspectors.
+- Each site's chance is at least its minimum and at most 1, and its published temptation follows from that chance. The chances use up the staff, unless more visits would lower no site's temptation.
+- No other chances that meet the minimums with the same staff leave a smaller largest temptation.
+- Adding an inspector never raises the largest remaining temptation.
+- A plan deters everyone exactly when it has at least the staff that `staff_to_deter` returns.
+- A plan is only refused if two sites share a name, or no use of the staff could meet the minimums.
+- In any order of the sites, the fraction of the possible starts that pick a site is exactly its published chance. A draw depends on nothing but the plan and fresh random numbers, so yesterday has no bearing on it.
+
+## What's only tested, or checked as it runs
+- That every start is equally likely, given fair numbers from `Random`, is tested. "Each site's daily chance is exactly the published fraction" rests on that and on the last proof above. That every order is equally likely is tested too.
+- That no division leaves a remainder is checked on every call, which would panic rather than round. That valid input never panics, and that a call ends, are tested.
+- Also tested: that the chances equal those of a model which raises coverage a step at a time, the name or number that a refusal carries, and how a fraction prints or converts to a float.
