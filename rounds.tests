@@ -74,3 +74,30 @@ test "the largest amounts and periods stay exact" {
   expect chances(plan) == ["1/{most}", "{most - 1}/{most}"]
   expect temptations(plan) == ["{most - 2}", "{1 - most}"]
 }
+
+// Counting visits over random days can't see a start that's unfair, since the shuffle hides nearly
+// all of it. So this gives each start once, with the same order, and the counts have to be exact.
+test "over all of the starts, each of eighty sites is visited exactly as often as published" {
+  sites = List.filled_by(80, at => Site {
+    name: "{at}",
+    gain: 2 + at % 3,
+    penalty: 2 - at % 3,
+    minimum: Rate { visits: if at % 10 == 0 { 1 } else { 0 }, days: 2 },
+  })
+
+  plan = Plan(sites, 5)
+  starts = plan.allocation.whole.to_int() else panic("the amounts are small")
+  expect 256 < starts <= 65_536
+
+  var times = Map<Text, Int>()
+  for start in 0..starts {
+    for at in 1..80 { Random.below.answer_next(at * 5 / 8) }
+    Random.bytes.answer_next(copy u16(start).be_bytes()[..])
+    for visit in plan.draw() { times.increment(visit.site) }
+  }
+
+  expect Random.bytes.calls.size == starts
+  for outlook in plan.outlooks() {
+    expect Fraction.new(times.get(outlook.site) else 0, starts).compare(outlook.chance) == 0
+  }
+}

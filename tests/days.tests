@@ -1,28 +1,19 @@
 // Draws many days, and looks at them as a site that's trying to learn the rota would.
 import clock { FakeRandom }
 import rounds { Plan, Rate, Site, Visit }
+import ./large { unrelated_sites }
 
 with Random = FakeRandom.new()
 
 fn is_visited(visits: [Visit], name: Str) -> Bool { visits.any(visit => visit.site == name) }
 
-// Allows four standard deviations, which is none at all for a chance of 0 or 1.
-fn is_near(hits: Int, days: Int, chance: F64) -> Bool {
+// Allows so many standard deviations, which is none at all for a chance of 0 or 1.
+fn is_near(hits: Int, days: Int, chance: F64, deviations: F64 = 4.0) -> Bool {
   expected = F64(days) * chance
-  (F64(hits) - expected).abs() <= 4.0 * (expected * (1.0 - chance)).sqrt()
+  (F64(hits) - expected).abs() <= deviations * (expected * (1.0 - chance)).sqrt()
 }
 
-test "each site is visited as often as published, whether or not it was visited yesterday" {
-  sites: List<Site> = [
-    Site { name: "mill", gain: 9_000_019, penalty: 1_000_003 },
-    Site { name: "quarry", gain: 6_000_011, penalty: 8_000_009 },
-    Site { name: "tannery", gain: 5_000_011, penalty: 9_000_041 },
-    Site { name: "dairy", gain: 10, penalty: 90, minimum: Rate { visits: 1, days: 7 } },
-    Site { name: "bakery", gain: 10, penalty: 90 },
-    Site { name: "reactor", gain: 1, penalty: 1, minimum: Rate { visits: 1, days: 1 } },
-  ]
-
-  plan = Plan(sites, 2)
+fn expect_published_chances(plan: Plan) {
   days = List.filled_by(4000, _ => plan.draw())
   for outlook in plan.outlooks() {
     visited = days.map(visits => is_visited(visits, outlook.site))
@@ -39,6 +30,23 @@ test "each site is visited as often as published, whether or not it was visited 
   }
 }
 
+test "each site is visited as often as published, whether or not it was visited yesterday" {
+  sites: List<Site> = [
+    Site { name: "mill", gain: 9_000_019, penalty: 1_000_003 },
+    Site { name: "quarry", gain: 6_000_011, penalty: 8_000_009 },
+    Site { name: "tannery", gain: 5_000_011, penalty: 9_000_041 },
+    Site { name: "dairy", gain: 10, penalty: 90, minimum: Rate { visits: 1, days: 7 } },
+    Site { name: "bakery", gain: 10, penalty: 90 },
+    Site { name: "reactor", gain: 1, penalty: 1, minimum: Rate { visits: 1, days: 1 } },
+  ]
+
+  expect_published_chances(Plan(sites, 2))
+}
+
+test "each of eighty sites with unrelated amounts is visited as often as published" {
+  expect_published_chances(Plan(unrelated_sites(80), 5))
+}
+
 test "a visit to one site doesn't give away the other inspector's" {
   plan = Plan(["a", "b", "c", "d"].map(name => Site { name, gain: 1, penalty: 1 }), 2)
   var pairs = Map<Text, Int>()
@@ -48,4 +56,28 @@ test "a visit to one site doesn't give away the other inspector's" {
 
   expect pairs.size == 12
   expect pairs.all((_, count) => is_near(count, 2400, 1.0 / 12.0))
+}
+
+test "among eighty sites that are alike, no pair or inspector can be learned" {
+  set_time_limit(120s)
+
+  days = 16_000
+  plan = Plan(List.filled_by(80, at => Site { name: "{at}", gain: 1, penalty: 1 }), 5)
+  var pairs = Map<(Text, Text), Int>(), assignments = Map<(Int, Text), Int>()
+  for _ in 0..days {
+    visits = plan.draw()
+    for visit in visits {
+      assignments.increment((visit.inspector, visit.site))
+      for other in visits {
+        if visit.site < other.site { pairs.increment((visit.site, other.site)) }
+      }
+    }
+  }
+
+  expect assignments.size == 5 * 80
+  expect assignments.all((_, count) => is_near(count, days, 1.0 / 80.0))
+
+  // Of 3,160 fair counts, one would often be four deviations out.
+  expect pairs.size == 80 * 79 / 2
+  expect pairs.all((_, count) => is_near(count, days, 5.0 / 80.0 * 4.0 / 79.0, deviations: 5.0))
 }

@@ -3,7 +3,7 @@ import random
 import rounds { Plan, Rate, Site }
 import ./ratio { Ratio, total }
 
-fn unrelated_sites(count: Int) -> List<Site> {
+pub fn unrelated_sites(count: Int) -> List<Site> {
   var rng = random.new(1), sites = List<Site>()
   for at in 0..count {
     sites.push(Site {
