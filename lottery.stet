@@ -1,11 +1,17 @@
 // Draws one day's sites, each with a chance of exactly its share out of `whole`.
-import big { Integer, Nat }
+part proofs/lottery
+
+import big { Integer, Nat, power }
 
 // Returns the positions of the sites to visit. Nothing is kept from one draw to the next.
 pub fn draw(shares: [Integer], whole: Integer) -> List<Size> uses Random {
   proved require are_chances(shares, whole)
   claim has_no_repeats(result) and every position in result { position < shares.size }
   claim (result.size - 1) * whole.value() < shares.sum(share => share.value())
+
+  // Drawing either of these again until it suited would change the chances.
+  claim random_order.calls.size == 1 and random_below.calls.size == 1
+  claim never uses Random except [random_order, random_below]
   claim any random_order(_) returned order {
     any random_below(limit) returned offset {
       limit == whole
@@ -65,10 +71,21 @@ fn random_order(count: Size) -> List<Size> {
   order
 }
 
-// Tries again when a number is too large, since taking a remainder would favor the small ones. More
-// than half of the tries succeed.
+// Tries again when a number is too large, since taking a remainder would favor the small ones.
 fn random_below(limit: Integer) -> Integer {
+  proved require limit.value() > 0
   claim 0 <= result.value() < limit.value()
+
+  // A try can give any number below the limit, and more than half of the tries succeed.
+  claim before random_bits(count) { limit.value() <= power(2, count) < 2 * limit.value() }
+
+  // The result is the first try that's small enough, so no number is favored.
+  claim before random_bits(_) {
+    every random_bits(_) returned earlier { earlier.value() >= limit.value() }
+  }
+
+  claim last random_bits returned kept and kept.value() == result.value()
+  claim never uses Random except [random_bits]
 
   bits = limit.sub_int(1).magnitude.bit_length()
   loop {
@@ -81,13 +98,37 @@ fn random_below(limit: Integer) -> Integer {
 const bytes_per_call = 1 << 20
 
 fn random_bits(count: Size) -> Nat {
+  // Every byte that's drawn is used, and there are enough of them.
+  claim bytes_drawn(Random.bytes.calls).size == count.ceil_div(8)
+  claim result.value() == big_endian(bytes_drawn(Random.bytes.calls)) % power(2, count)
+  claim never uses Random except [Random.bytes]
+
   size = count.ceil_div(8)
   var bytes = List<u8>()
   while bytes.size < size {
+    invariant bytes == bytes_drawn(Random.bytes.calls) and bytes.size <= size
+
     bytes.append(Random.bytes(min(size - bytes.size, bytes_per_call)))
   }
 
   Nat.from_bytes(bytes).low_bits(count)
+}
+
+spec fn bytes_drawn(calls: [CallOf<Random.bytes>]) -> [u8] {
+  calls.flat_map(call => call.result else [])
+}
+
+// Each number of `count` bits comes from equally many values of the bytes that `random_bits` draws.
+pub proof fn bits_are_even(count: Int, number: Int) {
+  require count >= 0 and 0 <= number < power(2, count)
+
+  spec size = count.ceil_div(8)
+  claim range_list(0, pow256(size)).count(bytes => bytes % power(2, count) == number)
+    == power(2, 8 * size - count)
+
+  big.exponents_add(2, 8 * size - count, count)
+  big.pow256_is_power_of_two(size)
+  remainders_are_even(power(2, count), power(2, 8 * size - count), number)
 }
 
 pub spec fn are_chances(shares: [Integer], whole: Integer) -> Bool {
@@ -142,28 +183,4 @@ pub proof fn chance_is_exact(start: Int, share: Int, whole: Int) {
   claim range_list(0, whole).count(offset => has_point(start, share, whole, offset)) == share
 
   offsets_with_point(start, share, whole, whole)
-}
-
-// The offsets that pick a share are a run that begins at `first`, and may wrap around to zero.
-proof fn offsets_with_point(start: Int, share: Int, whole: Int, limit: Int) {
-  require 0 <= share <= whole and whole > 0 and 0 <= limit <= whole
-  decreases limit
-
-  spec first = start.floor_mod(whole)
-  claim range_list(0, limit).count(offset => has_point(start, share, whole, offset))
-    == max(0, min(limit, first + share) - first) + max(0, min(limit, first + share - whole))
-
-  if limit == 0 { return }
-  offsets_with_point(start, share, whole, limit - 1)
-  last = limit - 1
-  prove (last - start).floor_mod(whole)
-    == if last >= first { last - first } else { last - first + whole }
-}
-
-proof fn any_order_has_same_length(shares: [Integer], order: [Size]) {
-  require is_order(order, shares.size)
-  claim length(shares, order) == shares.sum(share => share.value())
-
-  positions = order.map(position => Int(position))
-  permutation_sum(positions, range_list(0, shares.size), at => share_of(shares, at))
 }

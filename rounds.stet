@@ -130,6 +130,7 @@ pub fn Plan.draw(self) -> List<Visit> uses Random {
   // The lottery is run on the published chances, and the visits are to just the sites that it
   // picks.
   claim lottery.draw.calls.size == 1
+  claim never uses Random except [lottery.draw]
   claim any lottery.draw(shares, whole) returned picked {
     shares.map(share => share.value()) == @split().shares
       and whole.value() == @split().whole
