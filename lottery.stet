@@ -62,12 +62,30 @@ fn sample(shares: [Integer], whole: Integer, order: [Size], offset: Integer) -> 
   picked
 }
 
-// The Fisher-Yates shuffle.
+// The Fisher-Yates shuffle. Every order is equally likely, since each comes from exactly one run of
+// rolls, as `every_order_is_rolled` and `no_order_is_rolled_twice` show.
 fn random_order(count: Size) -> List<Size> {
   claim is_order(result, count)
 
+  // It rolls a die of two sides, then one of three, and so on, and the order follows from those.
+  claim before Random.below(sides) { sides == Random.below.calls.size + 2 }
+  claim are_rolls(rolls_made())
+  claim if count > 0 {
+    result.map(position => Int(position)) == shuffled(rolls_made())
+  }
+
+  claim never uses Random except [Random.below]
+
   var order = List.filled_by(count, at => Size(at))
-  for at in 1..count { order.swap(at, Random.below(at + 1)) }
+  for at in 1..count {
+    invariant Random.below.calls.size == at - 1 and are_rolls(rolls_made())
+    invariant every i in 0..count {
+      order[i] == if i < at { shuffled(rolls_made())[i] } else { i }
+    }
+
+    order.swap(at, Random.below(at + 1))
+  }
+
   order
 }
 
@@ -99,14 +117,14 @@ const bytes_per_call = 1 << 20
 
 fn random_bits(count: Size) -> Nat {
   // Every byte that's drawn is used, and there are enough of them.
-  claim bytes_drawn(Random.bytes.calls).size == count.ceil_div(8)
-  claim result.value() == big_endian(bytes_drawn(Random.bytes.calls)) % power(2, count)
+  claim bytes_drawn().size == count.ceil_div(8)
+  claim result.value() == big_endian(bytes_drawn()) % power(2, count)
   claim never uses Random except [Random.bytes]
 
   size = count.ceil_div(8)
   var bytes = List<u8>()
   while bytes.size < size {
-    invariant bytes == bytes_drawn(Random.bytes.calls) and bytes.size <= size
+    invariant bytes == bytes_drawn() and bytes.size <= size
 
     bytes.append(Random.bytes(min(size - bytes.size, bytes_per_call)))
   }
@@ -114,9 +132,54 @@ fn random_bits(count: Size) -> Nat {
   Nat.from_bytes(bytes).low_bits(count)
 }
 
-spec fn bytes_drawn(calls: [CallOf<Random.bytes>]) -> [u8] {
-  calls.flat_map(call => call.result else [])
+spec fn rolls_made() -> [Int] { Random.below.calls.map(call => call.result else 0) }
+
+// The first roll is below 2, the next is below 3, and so on.
+spec fn are_rolls(rolls: [Int]) -> Bool {
+  every at, roll in rolls { 0 <= roll < at + 2 }
 }
+
+// Each roll says where the next position goes, and whatever was there moves to the end.
+spec fn shuffled(rolls: [Int]) -> [Int] {
+  claim result.size == rolls.size + 1
+  claim every position in result { 0 <= position <= rolls.size }
+
+  roll = rolls.last() else return [0]
+  (earlier, next) = (shuffled(rolls[..rolls.size - 1]), rolls.size)
+  if 0 <= roll < next {
+    earlier.with_item_at(roll, next) + [earlier[roll]]
+  } else {
+    earlier + [next]
+  }
+}
+
+pub proof fn every_order_is_rolled(order: [Size]) {
+  require order.size > 0 and is_order(order, order.size)
+
+  spec positions = order.map(position => Int(position))
+  claim are_rolls(rolls_for(positions)) and shuffled(rolls_for(positions)) == positions
+
+  rolls_for_undoes_shuffled(positions)
+}
+
+pub proof fn no_order_is_rolled_twice(a: [Int], b: [Int]) {
+  require are_rolls(a) and are_rolls(b) and shuffled(a) == shuffled(b)
+  decreases a.size
+  claim a == b
+
+  if a.size == 0 { return }
+  last = a.size - 1
+  prove shuffled(a)[a[last]] == a.size and shuffled(b)[b[last]] == a.size
+  prove a[last] == b[last]
+  prove every i in 0..a.size { shuffled(a[..last])[i] == shuffled(b[..last])[i] } by {
+    prove shuffled(a[..last])[i] == shuffled(a)[if i == a[last] { a.size } else { i }]
+    prove shuffled(b[..last])[i] == shuffled(b)[if i == a[last] { a.size } else { i }]
+  }
+
+  no_order_is_rolled_twice(a[..last], b[..last])
+}
+
+spec fn bytes_drawn() -> [u8] { Random.bytes.calls.flat_map(call => call.result else []) }
 
 // Each number of `count` bits comes from equally many values of the bytes that `random_bits` draws.
 pub proof fn bits_are_even(count: Int, number: Int) {

@@ -40,3 +40,35 @@ proof fn any_order_has_same_length(shares: [Integer], order: [Size]) {
   positions = order.map(position => Int(position))
   permutation_sum(positions, range_list(0, shares.size), at => share_of(shares, at))
 }
+
+// Works a shuffle backward. The last roll is where the highest position is.
+spec fn rolls_for(order: [Int]) -> [Int] {
+  decreases order.size
+
+  if order.size <= 1 { return [] }
+  last = order.size - 1
+  roll = order.find(last) else last
+  rolls_for(order.with_item_at(roll, order[last])[..last]) + [roll]
+}
+
+proof fn rolls_for_undoes_shuffled(order: [Int]) {
+  require order.size > 0 and every position in order { 0 <= position < order.size }
+  require every j in 0..order.size {
+    every i in 0..j { order[i] != order[j] }
+  }
+
+  decreases order.size
+  claim are_rolls(rolls_for(order)) and shuffled(rolls_for(order)) == order
+
+  if order.size == 1 { return }
+  last = order.size - 1
+  prove order.has(last) by {
+    if not order.has(last) { pigeonhole_in_range(order, position => position, 0, last) }
+  }
+
+  roll = order.find(last) else last
+  earlier = order.with_item_at(roll, order[last])[..last]
+  rolls_for_undoes_shuffled(earlier)
+  prove rolls_for(order) == rolls_for(earlier) + [roll]
+  prove rolls_for(order)[..last - 1] == rolls_for(earlier)
+}
