@@ -12,11 +12,15 @@ pub fn draw(shares: [Integer], whole: Integer) -> List<Size> uses Random {
   // Drawing either of these again until it suited would change the chances.
   claim random_order.calls.size == 1 and random_below.calls.size == 1
   claim never uses Random except [random_order, random_below]
-  claim any random_order(_) returned order {
+  claim any random_order(count) returned order {
     any random_below(limit) returned offset {
-      limit == whole
+      count == shares.size
+        and limit == whole
         and is_order(order, shares.size)
-        and is_sample(result, shares, whole.value(), order, offset.value())
+        and 0 <= offset.value() < whole.value()
+        and every position in 0..shares.size {
+          result.has(position) == is_picked(position, shares, whole.value(), order, offset.value())
+        }
     }
   }
 
@@ -32,7 +36,9 @@ fn sample(shares: [Integer], whole: Integer, order: [Size], offset: Integer) -> 
   proved require is_order(order, shares.size)
   claim has_no_repeats(result) and every position in result { position < shares.size }
   claim (result.size - 1) * whole.value() < shares.sum(share => share.value())
-  claim is_sample(result, shares, whole.value(), order, offset.value())
+  claim every position in 0..shares.size {
+    result.has(position) == is_picked(position, shares, whole.value(), order, offset.value())
+  }
 
   var picked = List<Size>(), to_next_point = copy offset
   for at, position in order {
@@ -59,6 +65,7 @@ fn sample(shares: [Integer], whole: Integer, order: [Size], offset: Integer) -> 
   }
 
   proof any_order_has_same_length(shares, order)
+  prove every position in 0..shares.size { order.has(position) }
   picked
 }
 
@@ -226,24 +233,30 @@ spec fn has_point(start: Int, share: Int, whole: Int, offset: Int) -> Bool {
   (offset - start).floor_mod(whole) < share
 }
 
-// Exactly the shares that lie under a point are picked.
-spec fn is_sample(
-  picked: [Size],
+// Whether this position's share lies under a point, when the shares are laid out in this order.
+pub spec fn is_picked(
+  position: Int,
   shares: [Integer],
   whole: Int,
   order: [Size],
   offset: Int,
 ) -> Bool {
-  every at in 0..order.size {
-    picked.has(order[at])
-      == has_point(length(shares, order[..at]), share_of(shares, order[at]), whole, offset)
-  }
+  whole > 0
+    and has_point(start_of(position, shares, order), share_of(shares, position), whole, offset)
 }
 
-// Wherever a share begins, it lies under a point for exactly that many of the `whole` offsets.
-pub proof fn chance_is_exact(start: Int, share: Int, whole: Int) {
-  require 0 <= share <= whole and whole > 0
-  claim range_list(0, whole).count(offset => has_point(start, share, whole, offset)) == share
+spec fn start_of(position: Int, shares: [Integer], order: [Size]) -> Int {
+  length(shares, order[..order.find_where(other => other == position) else 0])
+}
 
-  offsets_with_point(start, share, whole, whole)
+// In any order, a position is picked by exactly as many of the `whole` offsets as its share.
+pub proof fn chance_is_exact(position: Int, shares: [Integer], whole: Integer, order: [Size]) {
+  require are_chances(shares, whole) and 0 <= position < shares.size
+
+  spec offsets = range_list(0, whole.value())
+  claim offsets.count(offset => is_picked(position, shares, whole.value(), order, offset))
+    == shares[position].value()
+
+  (start, share) = (start_of(position, shares, order), shares[position].value())
+  offsets_with_point(start, share, whole.value(), whole.value())
 }

@@ -127,10 +127,33 @@ pub fn Plan.draw(self) -> List<Visit> uses Random {
     every i in 0..j { result[i].site != result[j].site }
   }
 
+  // It draws one order and one start, and nothing else is left to chance. lottery.stet shows that
+  // no order or start is favored.
+  claim lottery.random_order.calls.size == 1 and lottery.random_below.calls.size == 1
+  claim never uses Random except [lottery.random_order, lottery.random_below]
+
+  // Those two decide whether a site is visited.
+  claim any lottery.random_order(count) returned order {
+    any lottery.random_below(starts) returned start {
+      count == @sites.size and starts.value() == @split().whole and every at, site in @sites {
+        result.any(visit => visit.site == site.name) == @is_visited(at, order, start.value())
+      }
+    }
+  }
+
+  // Whatever the order is, the fraction of the starts that lead to a visit is the published chance.
+  claim every order: List<Size> {
+    every at, outlook in @outlooks() {
+      outlook.site == @sites[at].name
+        and outlook.chance.is_written(@starts_with_visit(at, order), @split().whole)
+    }
+  } by {
+    lottery.chance_is_exact(at, @allocation.shares, @allocation.whole, order)
+  }
+
   // The lottery is run on the published chances, and the visits are to just the sites that it
   // picks.
   claim lottery.draw.calls.size == 1
-  claim never uses Random except [lottery.draw]
   claim any lottery.draw(shares, whole) returned picked {
     shares.map(share => share.value()) == @split().shares
       and whole.value() == @split().whole
@@ -139,6 +162,10 @@ pub fn Plan.draw(self) -> List<Visit> uses Random {
   }
 
   picked = lottery.draw(@allocation.shares, @allocation.whole)
+  prove every at, site in @sites {
+    picked.has(at) == any i in 0..picked.size { @sites[picked[i]].name == site.name }
+  }
+
   List.filled_by(picked.size, inspector => Visit {
     inspector,
     site: @sites[picked[inspector]].name,
@@ -162,6 +189,15 @@ pub type Split = split.Split
 
 // The plan's chances.
 pub spec fn Plan.split(self) -> Split { @allocation.split() }
+
+// Whether a day that has this order and this start includes a visit to site `at`.
+spec fn Plan.is_visited(self, at: Int, order: [Size], start: Int) -> Bool {
+  lottery.is_picked(at, @allocation.shares, @allocation.whole.value(), order, start)
+}
+
+spec fn Plan.starts_with_visit(self, at: Int, order: [Size]) -> Int {
+  range_list(0, @split().whole).count(start => @is_visited(at, order, start))
+}
 
 pub spec fn has_distinct_names(sites: [Site]) -> Bool {
   every j in 0..sites.size {
