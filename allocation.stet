@@ -161,8 +161,8 @@ pub fn staff_to_deter(sites: [Site]) -> Int {
 fn parts_in_a_day(sites: [Site]) -> Integer {
   claim result.value() > 0
 
-  stakes = exact.common_multiple(sites.map(site => site.stake()))
-  periods = exact.common_multiple(sites.map(site => Integer.from_int(site.minimum.days)))
+  stakes = exact.common_multiple(sites.map(site => u64(site.gain) + u64(site.penalty)))
+  periods = exact.common_multiple(sites.map(site => u64(site.minimum.days)))
   stakes.mul(periods)
 }
 

@@ -1,5 +1,5 @@
 // The arithmetic on big integers that the rest of the package shares.
-import big { Integer }
+import big { Integer, Nat }
 
 // Divides by a number that the caller knows to be a factor, so that nothing is ever rounded away.
 pub fn divide(multiple: Integer, factor: Integer) -> Integer {
@@ -13,15 +13,78 @@ pub fn divide(multiple: Integer, factor: Integer) -> Integer {
 pub fn gcd(a: Integer, b: Integer) -> Integer { a.magnitude.gcd(b.magnitude).to_integer() }
 
 // Returns the least common multiple of the numbers that aren't zero.
-pub fn common_multiple(numbers: [Integer]) -> Integer {
-  claim if every number in numbers { number.value() >= 0 } { result.value() > 0 }
+pub fn common_multiple(numbers: [u64]) -> Integer {
+  claim never panics except ["deep recursion"]
+  claim result.value() > 0
+  claim every number in numbers { number == 0 or is_multiple(result.value(), number) }
 
-  var multiple = Integer.from_int(1)
-  for number in numbers {
-    if not number.is_zero() {
-      multiple = multiple.mul(divide(number, gcd(multiple, number)))
+  var multiple = Nat.from_u64(1)
+  for at, number in numbers {
+    invariant multiple.value() > 0
+    invariant every done in numbers[..at] { done == 0 or is_multiple(multiple.value(), done) }
+
+    if number == 0 { continue }
+    factor = missing_factor(multiple, number)
+    prove every done in numbers[..at] {
+      done == 0 or is_multiple(multiple.value() * factor, done)
+    } by {
+      if done != 0 { multiples_add(multiple.value(), factor, 0, 0, done) }
     }
+
+    multiple = multiple.mul(Nat.from_u64(factor))
   }
 
-  multiple
+  multiple.to_integer()
+}
+
+// What it takes to make `product` a multiple of `number`.
+fn missing_factor(product: Nat, number: u64) -> u64 {
+  require number > 0
+  claim result > 0 and is_multiple(product.value() * result, number)
+
+  division = product.div_rem(Nat.from_u64(number)) else panic("the number isn't zero")
+  remainder = division.remainder.to_u64() else panic("a remainder is below its divisor")
+  common = common_factor(number, remainder)
+  proof multiples_add(number, division.quotient.value(), remainder, 1, common)
+  prove product.value() * (number / common) == product.value() / common * number
+  proof multiples_add(number, product.value() / common, 0, 0, number)
+  number / common
+}
+
+// Euclid's algorithm. The library has it too, but doesn't prove that its result divides both.
+fn common_factor(a: u64, b: u64) -> u64 {
+  require a > 0
+  claim is_multiple(a, result) and is_multiple(b, result)
+
+  var kept = a, rest = b
+  while rest > 0 {
+    invariant kept > 0
+    invariant every factor: u64 {
+      if is_multiple(kept, factor) and is_multiple(rest, factor) {
+        is_multiple(a, factor) and is_multiple(b, factor)
+      }
+    }
+
+    prove every factor: u64 {
+      if is_multiple(rest, factor) and is_multiple(kept % rest, factor) {
+        is_multiple(kept, factor)
+      }
+    } by {
+      multiples_add(rest, kept / rest, kept % rest, 1, factor)
+    }
+
+    (kept, rest) = (rest, kept % rest)
+  }
+
+  kept
+}
+
+pub spec fn is_multiple(number: Int, factor: Int) -> Bool { factor > 0 and number % factor == 0 }
+
+// Any number of one multiple, plus any number of another, is a multiple too.
+pub proof fn multiples_add(x: Int, a: Int, y: Int, b: Int, factor: Int) {
+  require is_multiple(x, factor) and is_multiple(y, factor)
+  claim is_multiple(x * a + y * b, factor)
+
+  prove x * a + y * b == (x / factor * a + y / factor * b) * factor
 }
