@@ -6,7 +6,7 @@
 part proofs/allocation
 
 import big { Integer }
-import ./exact
+import ./exact { is_multiple }
 import ./site { Site }
 import ./split { Split }
 
@@ -29,6 +29,7 @@ pub spec fn Allocation.is_balanced(self, sites: [Site], inspectors: Int) -> Bool
 pub data Understaffed { needed: Int }
 
 pub fn allocate(sites: [Site], inspectors: Int) -> Allocation fails Understaffed {
+  claim never panics except ["deep recursion"]
   claim if succeeds { result.is_balanced(sites, inspectors) }
   claim if fails {
     every rival: Split { not rival.is_possible(sites, inspectors) }
@@ -69,6 +70,9 @@ pub fn allocate(sites: [Site], inspectors: Int) -> Allocation fails Understaffed
 // The levels at which some site's share starts or stops changing, in order. Zero is there too, so
 // that the list is never empty.
 fn turning_points(sites: [Site], whole: Integer) -> List<Integer> {
+  proved require is_fine_enough(sites, whole.value())
+  claim never panics except ["deep recursion"]
+  claim every level in result { stakes_divide(sites, level.value()) }
   claim result.size > 0
   claim every j in 0..result.size {
     every i in 0..j { result[i].value() <= result[j].value() }
@@ -78,6 +82,10 @@ fn turning_points(sites: [Site], whole: Integer) -> List<Integer> {
 
   var levels: List<Integer> = [Integer.from_int(0)]
   for site in sites {
+    invariant every level in levels { stakes_divide(sites, level.value()) }
+
+    proof stakes_divide_payoff(sites, site, site.least(whole.value()), whole.value())
+    proof stakes_divide_payoff(sites, site, whole.value(), whole.value())
     levels.push(site.temptation(site.minimum_share(whole), whole))
     levels.push(site.temptation(whole, whole))
   }
@@ -97,9 +105,12 @@ fn interpolate(
   inspectors: Int,
 ) -> Allocation {
   proved require whole.value() > 0 and low.value() <= high.value()
+  proved require divides_evenly(sites, low.value(), whole.value())
+  proved require divides_evenly(sites, high.value(), whole.value())
   proved require is_straight(sites, low.value(), high.value(), whole.value())
   proved require total_for(sites, high.value(), whole.value()) <= inspectors * whole.value()
   proved require total_for(sites, low.value(), whole.value()) > inspectors * whole.value()
+  claim never panics except ["deep recursion"]
   claim result.is_balanced(sites, inspectors)
 
   supply = whole.mul_int(inspectors)
@@ -107,6 +118,14 @@ fn interpolate(
   lacking = total_at(sites, low, whole).sub(supply)
   level = low.mul(spare).add(high.mul(lacking))
   finer = whole.mul(spare.add(lacking))
+  proof blend_divides_evenly(
+    sites,
+    low.value(),
+    high.value(),
+    whole.value(),
+    spare.value(),
+    lacking.value(),
+  )
   allocation = allocation_at(sites, level, finer)
   proof totals_blend(
     sites,
@@ -121,7 +140,8 @@ fn interpolate(
 }
 
 fn allocation_at(sites: [Site], level: Integer, whole: Integer) -> Allocation {
-  proved require whole.value() > 0
+  proved require whole.value() > 0 and divides_evenly(sites, level.value(), whole.value())
+  claim never panics except ["deep recursion"]
   claim result.whole == whole and result.level == level and result.shares.size == sites.size
   claim every at in 0..sites.size {
     result.shares[at].value() == sites[at].share_for(level.value(), whole.value())
@@ -139,6 +159,7 @@ fn allocation_at(sites: [Site], level: Integer, whole: Integer) -> Allocation {
 
 // The fewest inspectors who can give every site its minimum, and leave none a gain from cheating.
 pub fn staff_to_deter(sites: [Site]) -> Int {
+  claim never panics except ["deep recursion"]
   claim any way: Split { way.is_possible(sites, result) and way.deters(sites) }
   claim every rival: Split {
     not (rival.is_possible(sites, result - 1) and rival.deters(sites))
@@ -159,28 +180,37 @@ pub fn staff_to_deter(sites: [Site]) -> Int {
 // Every minimum share is then a multiple of every stake, and so is any temptation at a minimum
 // share or a whole one. That's what lets `share_at` divide such a level by a stake exactly.
 fn parts_in_a_day(sites: [Site]) -> Integer {
-  claim result.value() > 0
+  claim never panics except ["deep recursion"]
+  claim is_fine_enough(sites, result.value())
 
   stakes = exact.common_multiple(sites.map(site => u64(site.gain) + u64(site.penalty)))
   periods = exact.common_multiple(sites.map(site => u64(site.minimum.days)))
+  proof product_is_fine_enough(sites, stakes.value(), periods.value())
   stakes.mul(periods)
 }
 
 // The shares that it takes to bring every site's temptation as near to `level` as it can go.
 fn total_at(sites: [Site], level: Integer, whole: Integer) -> Integer {
-  proved require whole.value() > 0
+  proved require whole.value() > 0 and divides_evenly(sites, level.value(), whole.value())
+  claim never panics except ["deep recursion"]
+  claim 0 <= result.value() <= sites.size * whole.value()
   claim result.value() == total_for(sites, level.value(), whole.value())
   claim is_exact(sites, level.value(), whole.value())
 
   var total = Integer.from_int(0)
-  for site in sites { total = total.add(site.share_at(level, whole)) }
+  for at, site in sites {
+    invariant 0 <= total.value() <= at * whole.value()
+
+    total = total.add(site.share_at(level, whole))
+  }
+
   total
 }
 
 fn staff_for(shares: Integer, whole: Integer) -> Int {
-  claim if whole.value() > 0 {
-    (result - 1) * whole.value() < shares.value() <= result * whole.value()
-  }
+  proved require whole.value() > 0 and 0 <= shares.value() <= Int.max_value() * whole.value()
+  claim never panics except ["deep recursion"]
+  claim (result - 1) * whole.value() < shares.value() <= result * whole.value()
 
   staff = shares.div_rounded(whole, :ceiling) else panic("a day has at least one part")
   staff.to_int() else panic("no site needs more than one inspector")

@@ -1,12 +1,24 @@
 // The arithmetic on big integers that the rest of the package shares.
 import big { Integer, Nat }
 
-// Divides by a number that the caller knows to be a factor, so that nothing is ever rounded away.
+// Divides by a number that the caller proves to be a factor, so that nothing is ever rounded away.
 pub fn divide(multiple: Integer, factor: Integer) -> Integer {
+  proved require is_multiple(multiple.value(), factor.value())
+  claim never panics except ["deep recursion"]
   claim factor.value() != 0 and result.value() * factor.value() == multiple.value()
 
-  division = multiple.div_rem_floor(factor) else panic("a factor is never zero")
-  if not division.remainder.is_zero() { panic("a factor leaves no remainder") }
+  checked_divide(multiple, factor) else panic("a factor leaves no remainder")
+}
+
+// Returns none if the divisor is zero, or would leave a remainder.
+pub fn checked_divide(number: Integer, divisor: Integer) -> Integer? {
+  claim if is_multiple(number.value(), divisor.value()) { result is not none }
+  claim if result is some(quotient) {
+    divisor.value() != 0 and quotient.value() * divisor.value() == number.value()
+  }
+
+  division = try number.div_rem_floor(divisor)
+  if not division.remainder.is_zero() { return none }
   division.quotient
 }
 

@@ -32,8 +32,11 @@ pub fn Fraction.lowest_terms(self) -> (Integer, Integer) {
   claim result.1.value() > 0
   claim result.0.value() * @denominator() == @numerator() * result.1.value()
 
+  // The library doesn't prove its greatest common divisor, so this checks it.
   common = exact.gcd(@top, @bottom)
-  (exact.divide(@top, common), exact.divide(@bottom, common))
+  top = exact.checked_divide(@top, common) else panic("a common divisor divides the top")
+  bottom = exact.checked_divide(@bottom, common) else panic("a common divisor divides the bottom")
+  (top, bottom)
 }
 
 // Returns -1, 0 or 1, as this fraction is less than, equal to or greater than the other.

@@ -48,6 +48,7 @@ pub data Visit { inspector: Int, site: Text }
 // staff is used up. An inspector makes at most one visit a day.
 pub fn Plan.new(take sites: List<Site>, inspectors: Int) -> Plan fails Problem {
   require inspectors >= 0
+  claim never panics except ["deep recursion"]
   claim if succeeds {
     result.sites == old sites and result.inspectors == inspectors
   }

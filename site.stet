@@ -4,7 +4,7 @@
 // *share* is how many of them it gets. So its chance is `share / whole`. Temptations are multiplied
 // by `whole` too, which makes them integers.
 import big { Integer }
-import ./exact
+import ./exact { is_multiple }
 
 // Money, in any unit that all the sites have in common, such as dollars or cents.
 pub type Amount = Int where it >= 0
@@ -36,6 +36,8 @@ pub fn Site.temptation(self, share: Integer, whole: Integer) -> Integer {
 }
 
 pub fn Site.minimum_share(self, whole: Integer) -> Integer {
+  proved require is_multiple(whole.value(), @minimum.days)
+  claim never panics except ["deep recursion"]
   claim @is_minimum(result.value(), whole.value())
   claim result.value() == @least(whole.value())
 
@@ -45,15 +47,22 @@ pub fn Site.minimum_share(self, whole: Integer) -> Integer {
 // The share that brings the site's temptation as near to `level` as it can go, between its minimum
 // coverage and a visit every day. A site with nothing at stake stays at its minimum.
 pub fn Site.share_at(self, level: Integer, whole: Integer) -> Integer {
-  proved require whole.value() > 0
+  proved require whole.value() > 0 and @divides_evenly(level.value(), whole.value())
+  claim never panics except ["deep recursion"]
   claim @is_at(level.value(), result.value(), whole.value())
   claim result.value() == @share_for(level.value(), whole.value())
-  claim @is_minimum(@least(whole.value()), whole.value())
 
   least = @minimum_share(whole)
   if @stake().is_zero() or @temptation(least, whole).compare(level) <= 0 { return least }
   if @temptation(whole, whole).compare(level) >= 0 { return whole }
-  exact.divide(whole.mul_int(@gain).sub(level), @stake())
+  proof exact.multiples_add(whole.value(), @gain, level.value(), -1, @gain + @penalty)
+  share = exact.divide(whole.mul_int(@gain).sub(level), @stake())
+
+  // Without these steps, the proof takes a long search.
+  prove @payoff(share.value(), whole.value()) == level.value()
+  prove least.value() < share.value() < whole.value()
+  prove least.value() * @minimum.days <= share.value() * @minimum.days
+  share
 }
 
 // The site makes its gain in the parts of the day that aren't its share, and pays in those that
@@ -82,6 +91,15 @@ pub spec fn Site.is_at(self, level: Int, share: Int, whole: Int) -> Bool {
   @allows(share, whole)
     and (not @could_use_more(share, whole) or @payoff(share, whole) <= level)
     and (@is_minimum(share, whole) or (@gain + @penalty > 0 and @payoff(share, whole) >= level))
+}
+
+pub spec fn Site.stake_divides(self, number: Int) -> Bool {
+  @gain + @penalty == 0 or is_multiple(number, @gain + @penalty)
+}
+
+// The day has enough parts that the site's minimum, and its share at this level, are whole numbers.
+pub spec fn Site.divides_evenly(self, level: Int, whole: Int) -> Bool {
+  is_multiple(whole, @minimum.days) and @stake_divides(whole) and @stake_divides(level)
 }
 
 // These two name what `minimum_share` and `share_at` return, so that claims can add them up.
