@@ -41,6 +41,8 @@ pub fn Fraction.lowest_terms(self) -> (Integer, Integer) {
 
 // Returns -1, 0 or 1, as this fraction is less than, equal to or greater than the other.
 pub fn Fraction.compare(self, other: Fraction) -> Int {
+  claim never panics except ["deep recursion"]
+  claim terminates
   claim (result < 0) == @is_below(other) and (result > 0) == other.is_below(self)
 
   @top.mul(other.bottom).compare(other.top.mul(@bottom))

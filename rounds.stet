@@ -49,6 +49,7 @@ pub data Visit { inspector: Int, site: Text }
 pub fn Plan.new(take sites: List<Site>, inspectors: Int) -> Plan fails Problem {
   require inspectors >= 0
   claim never panics except ["deep recursion"]
+  claim terminates
   claim if succeeds {
     result.sites == old sites and result.inspectors == inspectors
   }
@@ -82,6 +83,8 @@ fn repeated_name(sites: [Site]) -> Text? {
 
 // Returns each site's chance and remaining temptation, in the order that the sites were given.
 pub fn Plan.outlooks(self) -> List<Outlook> {
+  claim never panics except ["deep recursion"]
+  claim terminates
   claim result.size == @sites.size
   claim every at, outlook in result {
     outlook.site == @sites[at].name
@@ -98,6 +101,8 @@ pub fn Plan.outlooks(self) -> List<Outlook> {
 
 // Returns the most that any site can expect to make by cheating, or none if there are no sites.
 pub fn Plan.largest_temptation(self) -> Fraction? {
+  claim never panics except ["deep recursion"]
+  claim terminates
   claim (result is none) == @sites.is_empty()
   claim if result is some(largest) {
     (any at in 0..@sites.size {
@@ -122,6 +127,7 @@ pub fn Plan.largest_temptation(self) -> Fraction? {
 // Draws one day's assignments, in which each site has exactly the chance in its outlook. It takes
 // no seed, since anyone who learned or guessed one would know every day's visits.
 pub fn Plan.draw(self) -> List<Visit> uses Random {
+  claim never panics
   claim result.size <= @inspectors
   claim every at, visit in result { visit.inspector == at }
   claim every j in 0..result.size {
@@ -181,7 +187,12 @@ fn Plan.temptation_at(self, at: Size) -> Integer {
 
 // Returns the fewest inspectors whose plan leaves no site anything to gain by cheating, and gives
 // each its minimum coverage.
-pub fn staff_to_deter(sites: [Site]) -> Int { allocation.staff_to_deter(sites) }
+pub fn staff_to_deter(sites: [Site]) -> Int {
+  claim never panics except ["deep recursion"]
+  claim terminates
+
+  allocation.staff_to_deter(sites)
+}
 
 // The rest of this file is for claims, and is never compiled.
 
