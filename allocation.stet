@@ -35,6 +35,10 @@ pub fn allocate(sites: [Site], inspectors: Int) -> Allocation fails Understaffed
     every rival: Split { not rival.is_possible(sites, inspectors) }
   }
 
+  claim if fails Understaffed { needed } {
+    needed > inspectors and split.is_fewest_possible(sites, needed)
+  }
+
   whole = parts_in_a_day(sites)
   supply = whole.mul_int(inspectors)
   levels = turning_points(sites, whole)
@@ -46,7 +50,9 @@ pub fn allocate(sites: [Site], inspectors: Int) -> Allocation fails Understaffed
       minimums_take_least(sites, levels[high].value(), whole.value(), rival, inspectors)
     }
 
-    fail Understaffed { needed: staff_for(least, whole) }
+    needed = staff_for(least, whole)
+    proof minimums_take_this_staff(sites, levels[high].value(), whole.value(), needed)
+    fail Understaffed { needed }
   }
 
   most = total_at(sites, levels[low], whole)

@@ -59,6 +59,12 @@ pub fn Plan.new(take sites: List<Site>, inspectors: Int) -> Plan fails Problem {
     every rival: Split { not rival.is_possible(old sites, inspectors) }
   }
 
+  // A refusal names a site that's listed twice, or the fewest inspectors who can meet the minimums.
+  claim if fails :duplicate_name(name) { is_listed_twice(old sites, name) }
+  claim if fails :too_few_inspectors(needed) {
+    needed > inspectors and split.is_fewest_possible(old sites, needed)
+  }
+
   if repeated_name(sites) is some(name) { fail :duplicate_name(name) }
   allocated = allocation.allocate(sites, inspectors) catch e { fail :too_few_inspectors(e.needed) }
   Plan { sites, inspectors, allocation: allocated }
@@ -67,6 +73,7 @@ pub fn Plan.new(take sites: List<Site>, inspectors: Int) -> Plan fails Problem {
 // A site that was listed twice could be visited twice in a day.
 fn repeated_name(sites: [Site]) -> Text? {
   claim (result is none) == has_distinct_names(sites)
+  claim if result is some(name) { is_listed_twice(sites, name) }
 
   var seen = Set<Text>()
   for at, site in sites {
@@ -190,6 +197,10 @@ fn Plan.temptation_at(self, at: Size) -> Integer {
 pub fn staff_to_deter(sites: [Site]) -> Int {
   claim never panics except ["deep recursion"]
   claim terminates
+  claim any way: Split { way.is_possible(sites, result) and way.deters(sites) }
+  claim every rival: Split {
+    not (rival.is_possible(sites, result - 1) and rival.deters(sites))
+  }
 
   allocation.staff_to_deter(sites)
 }
@@ -214,6 +225,12 @@ spec fn Plan.starts_with_visit(self, at: Int, order: [Size]) -> Int {
 pub spec fn has_distinct_names(sites: [Site]) -> Bool {
   every j in 0..sites.size {
     every i in 0..j { sites[i].name != sites[j].name }
+  }
+}
+
+spec fn is_listed_twice(sites: [Site], name: Str) -> Bool {
+  any j in 0..sites.size {
+    sites[j].name == name and any i in 0..j { sites[i].name == name }
   }
 }
 

@@ -14,6 +14,12 @@ pub spec fn Split.is_possible(self, sites: [Site], inspectors: Int) -> Bool {
     and @shares.sum() <= inspectors * @whole
 }
 
+// This many inspectors can meet every minimum, and one fewer can't.
+pub spec fn is_fewest_possible(sites: [Site], inspectors: Int) -> Bool {
+  (any way: Split { way.is_possible(sites, inspectors) })
+    and every rival: Split { not rival.is_possible(sites, inspectors - 1) }
+}
+
 // The sites are as near to one level of temptation as they can be, and the staff is used up unless
 // no site could use more.
 pub spec fn Split.is_balanced(self, sites: [Site], inspectors: Int, level: Int) -> Bool {

@@ -41,6 +41,19 @@ proof fn minimums_take_least(sites: [Site], level: Int, whole: Int, rival: Split
   prove ours.sum() * rival.whole <= inspectors * whole * rival.whole
 }
 
+proof fn minimums_take_this_staff(sites: [Site], level: Int, whole: Int, staff: Int) {
+  require whole > 0 and is_exact(sites, level, whole)
+  require every site in sites { site.is_minimum(site.share_for(level, whole), whole) }
+  require (staff - 1) * whole < total_for(sites, level, whole) <= staff * whole
+  claim split.is_fewest_possible(sites, staff)
+
+  ours = Split { whole, shares: sites.map(site => site.share_for(level, whole)) }
+  prove ours.is_possible(sites, staff)
+  prove every rival: Split { not rival.is_possible(sites, staff - 1) } by {
+    minimums_take_least(sites, level, whole, rival, staff - 1)
+  }
+}
+
 // Between turning points, the total at a weighted mean of two levels is that mean of their totals.
 proof fn totals_blend(sites: [Site], low: Int, high: Int, whole: Int, a: Int, b: Int) {
   require whole > 0 and low <= high and a >= 0 and b > 0
