@@ -16,6 +16,8 @@ pub Fraction is Shown {
 
 pub fn Fraction.new(numerator: Int, denominator: Int = 1) -> Fraction {
   require denominator > 0
+  claim never panics
+  claim result.is_written(numerator, denominator)
 
   of(Integer.from_int(numerator), Integer.from_int(denominator))
 }
@@ -43,13 +45,19 @@ pub fn Fraction.lowest_terms(self) -> (Integer, Integer) {
 pub fn Fraction.compare(self, other: Fraction) -> Int {
   claim never panics except ["deep recursion"]
   claim terminates
+  claim -1 <= result <= 1
   claim (result < 0) == @is_below(other) and (result > 0) == other.is_below(self)
 
   @top.mul(other.bottom).compare(other.top.mul(@bottom))
 }
 
 // Returns -1, 0 or 1, as this fraction is negative, zero or positive.
-pub fn Fraction.sign(self) -> Int { @top.sign() }
+pub fn Fraction.sign(self) -> Int {
+  claim never panics
+  claim result == @numerator().sign()
+
+  @top.sign()
+}
 
 // Returns the nearest float, for display. Use `sign` or `compare` to make a decision.
 pub fn Fraction.to_float(self) -> F64 {

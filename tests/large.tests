@@ -1,6 +1,7 @@
 // Unrelated amounts are the hardest case, since the fractions then have the most digits.
+import big { Integer }
 import random
-import rounds { Plan, Rate, Site }
+import rounds { Fraction, Plan, Rate, Site }
 import ./ratio { Ratio, total }
 
 pub fn unrelated_sites(count: Int) -> List<Site> {
@@ -22,6 +23,33 @@ test "eighty sites' chances add up to exactly five inspectors" {
   expect total(plan.outlooks().map(outlook => Ratio.of(outlook.chance))) == Ratio(5)
   for _ in 0..100 {
     expect Set.of(plan.draw().map(visit => visit.site)).size == 5
+  }
+}
+
+fn read_back(fraction: Fraction) -> Ratio {
+  text = "{fraction}"
+  (top, bottom) = text.cut('/')
+  Ratio {
+    top: Integer.parse_decimal(top) else panic("a numerator is a number"),
+    bottom: Integer.parse_decimal(bottom else "1") else panic("a denominator is a number"),
+  }
+}
+
+// People see the text or the float, which no proof covers.
+test "eighty sites' fractions print exactly, and their floats are close" {
+  sites = unrelated_sites(80)
+  outlooks = Plan(sites, 5).outlooks()
+  expect outlooks.any(outlook => "{outlook.chance}".size > 100)
+  expect total(outlooks.map(outlook => read_back(outlook.chance))) == Ratio(5)
+  expect (outlooks.sum(outlook => outlook.chance.to_float()) - 5.0).abs() < 1e-12
+
+  for at, outlook in outlooks {
+    Site { gain, penalty, .. } = sites[at]
+    lost = read_back(outlook.chance).mul(Ratio(gain + penalty))
+    expect read_back(outlook.temptation) == Ratio(gain).sub(lost)
+
+    expected = F64(gain) - outlook.chance.to_float() * F64(gain + penalty)
+    expect (outlook.temptation.to_float() - expected).abs() < 1e-6
   }
 }
 
