@@ -87,8 +87,9 @@ fn turning_points(sites: [Site], whole: Integer) -> List<Integer> {
   claim every site in sites { has_turning_points(result, site, whole.value()) }
 
   var levels: List<Integer> = [Integer.from_int(0)]
-  for site in sites {
+  for at, site in sites {
     invariant every level in levels { stakes_divide(sites, level.value()) }
+    invariant every done in sites[..at] { has_turning_points(levels, done, whole.value()) }
 
     proof stakes_divide_payoff(sites, site, site.least(whole.value()), whole.value())
     proof stakes_divide_payoff(sites, site, whole.value(), whole.value())
