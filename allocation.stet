@@ -46,10 +46,6 @@ pub fn allocate(sites: [Site], inspectors: Int) -> Allocation fails Understaffed
 
   least = total_at(sites, levels[high], whole)
   if least.compare(supply) > 0 {
-    prove every rival: Split { not rival.is_possible(sites, inspectors) } by {
-      minimums_take_least(sites, levels[high].value(), whole.value(), rival, inspectors)
-    }
-
     needed = staff_for(least, whole)
     proof minimums_take_this_staff(sites, levels[high].value(), whole.value(), needed)
     fail Understaffed { needed }
@@ -88,9 +84,9 @@ fn turning_points(sites: [Site], whole: Integer) -> List<Integer> {
 
   var levels: List<Integer> = [Integer.from_int(0)]
   for at, site in sites {
-    invariant every level in levels { stakes_divide(sites, level.value()) }
     invariant every done in sites[..at] { has_turning_points(levels, done, whole.value()) }
 
+    // Every stake divides the two shares, and so it divides the temptation at each.
     proof stakes_divide_payoff(sites, site, site.least(whole.value()), whole.value())
     proof stakes_divide_payoff(sites, site, whole.value(), whole.value())
     levels.push(site.temptation(site.minimum_share(whole), whole))

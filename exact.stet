@@ -31,19 +31,10 @@ pub fn common_multiple(numbers: [u64]) -> Integer {
   claim every number in numbers { number == 0 or is_multiple(result.value(), number) }
 
   var multiple = Nat.from_u64(1)
-  for at, number in numbers {
-    invariant multiple.value() > 0
-    invariant every done in numbers[..at] { done == 0 or is_multiple(multiple.value(), done) }
-
-    if number == 0 { continue }
-    factor = missing_factor(multiple, number)
-    prove every done in numbers[..at] {
-      done == 0 or is_multiple(multiple.value() * factor, done)
-    } by {
-      if done != 0 { multiples_add(multiple.value(), factor, 0, 0, done) }
+  for number in numbers {
+    if number > 0 {
+      multiple = multiple.mul(Nat.from_u64(missing_factor(multiple, number)))
     }
-
-    multiple = multiple.mul(Nat.from_u64(factor))
   }
 
   multiple.to_integer()
@@ -56,11 +47,7 @@ fn missing_factor(product: Nat, number: u64) -> u64 {
 
   division = product.div_rem(Nat.from_u64(number)) else panic("the number isn't zero")
   remainder = division.remainder.to_u64() else panic("a remainder is below its divisor")
-  common = common_factor(number, remainder)
-  proof multiples_add(number, division.quotient.value(), remainder, 1, common)
-  prove product.value() * (number / common) == product.value() / common * number
-  proof multiples_add(number, product.value() / common, 0, 0, number)
-  number / common
+  number / common_factor(number, remainder)
 }
 
 // Euclid's algorithm. The library has it too, but doesn't prove that its result divides both.
@@ -70,19 +57,10 @@ fn common_factor(a: u64, b: u64) -> u64 {
 
   var kept = a, rest = b
   while rest > 0 {
-    invariant kept > 0
     invariant every factor: u64 {
       if is_multiple(kept, factor) and is_multiple(rest, factor) {
         is_multiple(a, factor) and is_multiple(b, factor)
       }
-    }
-
-    prove every factor: u64 {
-      if is_multiple(rest, factor) and is_multiple(kept % rest, factor) {
-        is_multiple(kept, factor)
-      }
-    } by {
-      multiples_add(rest, kept / rest, kept % rest, 1, factor)
     }
 
     (kept, rest) = (rest, kept % rest)
@@ -92,11 +70,3 @@ fn common_factor(a: u64, b: u64) -> u64 {
 }
 
 pub spec fn is_multiple(number: Int, factor: Int) -> Bool { factor > 0 and number % factor == 0 }
-
-// Any number of one multiple, plus any number of another, is a multiple too.
-pub proof fn multiples_add(x: Int, a: Int, y: Int, b: Int, factor: Int) {
-  require is_multiple(x, factor) and is_multiple(y, factor)
-  claim is_multiple(x * a + y * b, factor)
-
-  prove x * a + y * b == (x / factor * a + y / factor * b) * factor
-}

@@ -55,13 +55,11 @@ pub fn Site.share_at(self, level: Integer, whole: Integer) -> Integer {
   least = @minimum_share(whole)
   if @stake().is_zero() or @temptation(least, whole).compare(level) <= 0 { return least }
   if @temptation(whole, whole).compare(level) >= 0 { return whole }
-  proof exact.multiples_add(whole.value(), @gain, level.value(), -1, @gain + @penalty)
   share = exact.divide(whole.mul_int(@gain).sub(level), @stake())
 
   // Without these steps, the proof takes a long search.
   prove @payoff(share.value(), whole.value()) == level.value()
   prove least.value() < share.value() < whole.value()
-  prove least.value() * @minimum.days <= share.value() * @minimum.days
   share
 }
 

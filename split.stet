@@ -66,6 +66,9 @@ pub proof fn balanced_is_best(
     rival.shares[worst],
     rival.whole,
   )
+
+  // More visits would help that site, so it's within the level, and so is every site of the
+  // rival's.
   prove ours.payoff(sites, worst) <= level
   prove every at in 0..sites.size {
     ours.shares[at] * rival.whole <= rival.shares[at] * ours.whole

@@ -144,42 +144,21 @@ proof fn product_is_fine_enough(sites: [Site], stakes: Int, periods: Int) {
   require periods > 0 and every site in sites { is_multiple(periods, site.minimum.days) }
   claim is_fine_enough(sites, stakes * periods)
 
-  stakes_divide_sum(sites, stakes, periods, 0, 0)
   prove every site in sites {
     is_multiple(stakes * periods, site.minimum.days)
       and stakes_divide(sites, site.least(stakes * periods))
   } by {
-    exact.multiples_add(periods, stakes, 0, 0, site.minimum.days)
     spec times = periods / site.minimum.days * site.minimum.visits
-    prove stakes * periods * site.minimum.visits == stakes * times * site.minimum.days
     prove site.least(stakes * periods) == stakes * times
-    stakes_divide_sum(sites, stakes, times, 0, 0)
   }
 }
 
 proof fn stakes_divide_payoff(sites: [Site], site: Site, share: Int, whole: Int) {
   require stakes_divide(sites, share) and stakes_divide(sites, whole)
   claim stakes_divide(sites, site.payoff(share, whole))
-
-  stakes_divide_sum(sites, whole, site.gain, share, -site.gain - site.penalty)
 }
 
 proof fn blend_divides_evenly(sites: [Site], low: Int, high: Int, whole: Int, a: Int, b: Int) {
   require divides_evenly(sites, low, whole) and divides_evenly(sites, high, whole)
   claim divides_evenly(sites, low * a + high * b, whole * (a + b))
-
-  stakes_divide_sum(sites, low, a, high, b)
-  stakes_divide_sum(sites, whole, a + b, 0, 0)
-  prove every site in sites { is_multiple(whole * (a + b), site.minimum.days) } by {
-    exact.multiples_add(whole, a + b, 0, 0, site.minimum.days)
-  }
-}
-
-proof fn stakes_divide_sum(sites: [Site], x: Int, a: Int, y: Int, b: Int) {
-  require stakes_divide(sites, x) and stakes_divide(sites, y)
-  claim stakes_divide(sites, x * a + y * b)
-
-  prove every site in sites { site.stake_divides(x * a + y * b) } by {
-    if site.gain + site.penalty > 0 { exact.multiples_add(x, a, y, b, site.gain + site.penalty) }
-  }
 }

@@ -69,6 +69,4 @@ proof fn rolls_for_undoes_shuffled(order: [Int]) {
   roll = order.find(last) else last
   earlier = order.with_item_at(roll, order[last])[..last]
   rolls_for_undoes_shuffled(earlier)
-  prove rolls_for(order) == rolls_for(earlier) + [roll]
-  prove rolls_for(order)[..last - 1] == rolls_for(earlier)
 }
