@@ -51,16 +51,34 @@ The last line changes from run to run. demo/main.stet plans for five inspectors 
 Exact fractions grow with the number of sites, so time and memory grow with its square. With unrelated amounts of up to a million dollars in cents, a plan for 80 sites took 0.5 ms, one for 1,000 took 44 ms, and one for 10,000 took 3.5 s, and 1.5 GB with its outlooks.
 
 ## What's proved
-These hold for any sites and any staff, whenever the call returns.
-- No site is assigned twice in a day, no inspector has two visits, and visits never outnumber the inspectors.
+These hold for any sites and any staff.
+
+**Plans**
 - Each site's chance is at least its minimum and at most 1, and its published temptation follows from that chance. The chances use up the staff, unless more visits would lower no site's temptation.
 - No other chances that meet the minimums with the same staff leave a smaller largest temptation.
 - Adding an inspector never raises the largest remaining temptation.
-- A plan deters everyone exactly when it has at least the staff that `staff_to_deter` returns.
-- A plan is only refused if two sites share a name, or no use of the staff could meet the minimums.
-- In any order of the sites, the fraction of the possible starts that pick a site is exactly its published chance. A draw depends on nothing but the plan and fresh random numbers, so yesterday has no bearing on it.
+- A plan deters everyone exactly when it has at least the staff that `staff_to_deter` returns, and that many can meet every minimum.
+- A plan is only refused if two sites share a name, or no use of the staff could meet the minimums. The refusal gives such a name, or the fewest inspectors who could meet them.
+- A fraction's `compare` and `sign` are exact, and `lowest_terms` keeps its value.
+
+**Draws**
+- No site is assigned twice in a day, no inspector has two visits, and visits never outnumber the inspectors.
+- A draw takes one random order of the sites and one random start, and never throws either away. Those two and the plan decide which sites are visited, so yesterday has no bearing on it.
+- In any order, the fraction of the possible starts for which `draw` visits a site is exactly the chance that `outlooks` publishes for it.
+- No start is favored. A try makes a number from fresh random bytes, and each number comes from equally many values of those bytes. The start is the first try that's in range, and more than half of the numbers are.
+- No order is favored. Each order of all the sites comes from exactly one run of answers from `Random.below`.
+
+**Panics and ending**
+- With valid input, `Plan.new`, `outlooks`, `largest_temptation`, `draw`, `staff_to_deter` and a fraction's `compare` and `sign` never panic. No division that's meant to be exact in them leaves a remainder.
+- All of those but `draw` come to an end.
+
+## Where the proofs stop
+- They count starts and orders, and don't speak of probability. "Each site's daily chance is exactly the published fraction" follows from those counts if `Random` gives fair and independent numbers, which is assumed. A program that provides its own `Random` answers for that, and for its not panicking.
+- A draw isn't proved to end, since any try for a start could be out of range. With fair numbers it takes fewer than two tries on average.
+- They don't rule out running out of memory, or out of stack where the `big` library multiplies or divides by recursion. They take that library's claims about its arithmetic as given.
 
 ## What's only tested, or checked as it runs
-- That every start is equally likely, given fair numbers from `Random`, is tested. "Each site's daily chance is exactly the published fraction" rests on that and on the last proof above. That every order is equally likely is tested too.
-- That no division leaves a remainder is checked on every call, which would panic rather than round. That valid input never panics, and that a call ends, are tested.
-- Also tested: that the chances equal those of a model which raises coverage a step at a time, the name or number that a refusal carries, and how a fraction prints or converts to a float.
+- `lowest_terms`, and so printing a fraction, uses a greatest common divisor that `big` doesn't prove. That it divides both parts is checked on every call, which would panic rather than round. That the terms are the lowest is tested, and so are the printed text and `to_float`, and that they don't panic.
+- Which inspector gets which of the day's visits, and how often two sites are visited together, are only tested. Among eighty sites that are alike, no pair of sites and no inspector's site comes up more or less often than chance allows.
+- That the chances equal those of a model which raises coverage a step at a time is tested.
+- Whole draws are tested as well as proved. For eighty sites, the tests count each site's visits over every start, and over thousands of random days.
