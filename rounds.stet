@@ -266,6 +266,13 @@ pub proof fn more_staff_never_tempts_more(fewer: Plan, more: Plan) {
   no_plan_is_better(more, fewer.split())
 }
 
+// An agency that hires the staff that `staff_to_deter` names always gets a plan for those sites.
+pub proof fn named_staff_gets_a_plan(sites: List<Site>) {
+  claim if staff_to_deter(sites) returns needed {
+    needed >= 0 and not (Plan.new(sites, needed) fails)
+  }
+}
+
 // A plan deters everyone exactly when it has at least the staff that `staff_to_deter` names.
 pub proof fn enough_staff_deters(plan: Plan) {
   claim if staff_to_deter(plan.sites) returns needed {
