@@ -11,11 +11,10 @@
 4. Every site gets at least its minimum coverage. If the staff can't give that, there's no plan.
 5. No other use of the same staff leaves a smaller largest temptation.
 6. Adding an inspector never raises the largest remaining temptation.
-7. The staff that's said to deter everyone does, and one fewer doesn't.
+7. The staff that's said to deter everyone gets a plan that does, and one fewer doesn't.
 
 ## Other rules
 - A site with no gain and no penalty only gets its minimum, even if that leaves inspectors idle, since a visit there changes nothing.
 - When there are fewer visits than inspectors, the idle ones are those with the highest numbers.
 - Names are compared exactly as they're spelled, so "Mill" and "mill" are two sites.
-- `staff_to_deter` doesn't look at names, so it counts a site that's listed twice as two.
 - A draw can't be seeded or repeated, and each call is a new one. The caller keeps the day's visits, since drawing again until the result suits would change the chances.

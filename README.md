@@ -41,7 +41,7 @@ The last line changes from run to run. demo/main.stet plans for five inspectors 
 | `plan.outlooks()` | Returns each site's chance and remaining temptation, in the order given. |
 | `plan.largest_temptation()` | Returns the largest of those temptations, or none if there are no sites. |
 | `plan.draw()` | Returns one day's visits. Inspectors are numbered from 0, and each makes at most one. |
-| `rounds.staff_to_deter(sites)` | Returns the fewest inspectors who meet every minimum and deter every site. |
+| `rounds.staff_to_deter(sites)` | Returns the fewest inspectors who meet every minimum and deter every site. It fails with `:duplicate_name(name)`, as `Plan.new` does. |
 
 - **Gains and penalties** are whole numbers from 0 up, all in one unit, such as dollars or cents. Check a number from outside with `rounds.Amount.of(n)`. A negative amount or staff panics, and so does a `Rate` of less than none or more than one visit a day.
 - **Temptation** is what a site can expect to make by cheating for a day: `(1 - chance) * gain - chance * penalty`. It's deterred if that's zero or less. So a visit always catches a cheat, who then loses the gain as well. If your sites keep their gain when they're caught, pass `penalty - gain` as the penalty. (If that's negative, no inspection can deter the site, and this package can't plan for it.)
@@ -57,7 +57,7 @@ These hold for any sites and any staff.
 - Each site's chance is at least its minimum and at most 1, and its published temptation follows from that chance. The chances use up the staff, unless more visits would lower no site's temptation.
 - No other chances that meet the minimums with the same staff leave a smaller largest temptation.
 - Adding an inspector never raises the largest remaining temptation.
-- A plan deters everyone exactly when it has at least the staff that `staff_to_deter` returns, and that many can meet every minimum.
+- A plan deters everyone exactly when it has at least the staff that `staff_to_deter` returns, and a plan for that many is never refused. `staff_to_deter` fails exactly when two sites share a name, and gives such a name.
 - A plan is only refused if two sites share a name, or no use of the staff could meet the minimums. The refusal gives such a name, or the fewest inspectors who could meet them.
 - A fraction's `compare` and `sign` are exact, and `lowest_terms` keeps its value.
 

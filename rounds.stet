@@ -70,7 +70,7 @@ pub fn Plan.new(take sites: List<Site>, inspectors: Int) -> Plan fails Problem {
   Plan { sites, inspectors, allocation: allocated }
 }
 
-// A site that was listed twice could be visited twice in a day.
+// A site that was listed twice would be staffed twice, and could be visited twice in a day.
 fn repeated_name(sites: [Site]) -> Text? {
   claim (result is none) == has_distinct_names(sites)
   claim if result is some(name) { is_listed_twice(sites, name) }
@@ -193,15 +193,26 @@ fn Plan.temptation_at(self, at: Size) -> Integer {
 }
 
 // Returns the fewest inspectors whose plan leaves no site anything to gain by cheating, and gives
-// each its minimum coverage.
-pub fn staff_to_deter(sites: [Site]) -> Int {
+// each its minimum coverage. It only fails with `:duplicate_name`.
+pub fn staff_to_deter(sites: [Site]) -> Int fails Problem {
   claim never panics except ["deep recursion"]
   claim terminates
-  claim any way: Split { way.is_possible(sites, result) and way.deters(sites) }
-  claim every rival: Split {
-    not (rival.is_possible(sites, result - 1) and rival.deters(sites))
+  claim succeeds == has_distinct_names(sites)
+  claim if fails problem {
+    problem is :duplicate_name(name) and is_listed_twice(sites, name)
   }
 
+  claim if succeeds {
+    any way: Split { way.is_possible(sites, result) and way.deters(sites) }
+  }
+
+  claim if succeeds {
+    every rival: Split {
+      not (rival.is_possible(sites, result - 1) and rival.deters(sites))
+    }
+  }
+
+  if repeated_name(sites) is some(name) { fail :duplicate_name(name) }
   allocation.staff_to_deter(sites)
 }
 

@@ -58,12 +58,9 @@ test "a site can't be listed twice" {
   expect "{Problem.duplicate_name("quarry")}" == "more than one site is named quarry"
 }
 
-// `expect … fails` only compiles for a call that's declared able to fail.
-fn staff_or_refusal(sites: [Site]) -> Int fails Problem { staff_to_deter(sites) }
-
 test "no staff is named for a list that has a site twice" {
-  expect staff_or_refusal(three_sites()) == 2
-  expect staff_or_refusal(three_sites() + three_sites()[..1]) fails :duplicate_name("mill")
+  expect staff_to_deter(three_sites()) == 2
+  expect staff_to_deter(three_sites() + three_sites()[..1]) fails :duplicate_name("mill")
 }
 
 test "a plan may have no sites" {
