@@ -58,6 +58,16 @@ test "a site can't be listed twice" {
   expect "{Problem.duplicate_name("quarry")}" == "more than one site is named quarry"
 }
 
+test "a name is the same whether its accent was typed as one character or two" {
+  sites: List<Site> = [
+    Site { name: "caf\u{e9}", gain: 90, penalty: 10 },
+    Site { name: "cafe\u{301}", gain: 90, penalty: 10 },
+  ]
+
+  expect Plan(sites, 2) fails :duplicate_name("cafe\u{301}")
+  expect staff_to_deter(sites) fails :duplicate_name("cafe\u{301}")
+}
+
 test "no staff is named for a list that has a site twice" {
   expect staff_to_deter(three_sites()) == 2
   expect staff_to_deter(three_sites() + three_sites()[..1]) fails :duplicate_name("mill")
