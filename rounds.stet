@@ -4,6 +4,7 @@
 pub module
 
 import big { Integer }
+import unicode
 import ./allocation { Allocation }
 import ./fraction
 import ./lottery
@@ -138,7 +139,7 @@ pub fn Plan.draw(self) -> List<Visit> uses Random {
   claim result.size <= @inspectors
   claim every at, visit in result { visit.inspector == at }
   claim every j in 0..result.size {
-    every i in 0..j { result[i].site != result[j].site }
+    every i in 0..j { not is_same_name(result[i].site, result[j].site) }
   }
 
   // It draws one order and one start, and nothing else is left to chance. lottery.stet shows that
@@ -232,6 +233,9 @@ spec fn Plan.is_visited(self, at: Int, order: [Size], start: Int) -> Bool {
 spec fn Plan.starts_with_visit(self, at: Int, order: [Size]) -> Int {
   range_list(0, @split().whole).count(start => @is_visited(at, order, start))
 }
+
+// Unicode counts these as the same text, though an accent may be stored differently in each.
+pub spec fn is_same_name(a: Str, b: Str) -> Bool { unicode.nfc(a) == unicode.nfc(b) }
 
 pub spec fn has_distinct_names(sites: [Site]) -> Bool {
   every j in 0..sites.size {
