@@ -16,5 +16,4 @@
 ## Other rules
 - A site with no gain and no penalty only gets its minimum, even if that leaves inspectors idle, since a visit there changes nothing.
 - When there are fewer visits than inspectors, the idle ones are those with the highest numbers.
-- Names are compared exactly as they're spelled, so "Mill" and "mill" are two sites.
 - A draw can't be seeded or repeated, and each call is a new one. The caller keeps the day's visits, since drawing again until the result suits would change the chances.

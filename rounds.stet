@@ -79,11 +79,12 @@ fn repeated_name(sites: [Site]) -> Text? {
   var seen = Set<Text>()
   for at, site in sites {
     invariant every name: Text {
-      seen.has(name) == any i in 0..at { sites[i].name == name }
+      seen.has(name) == any i in 0..at { unicode.nfc_spec(sites[i].name) == name }
     }
 
-    if seen.has(site.name) { return site.name }
-    seen.add(site.name)
+    spelling = unicode.nfc(site.name)
+    if seen.has(spelling) { return site.name }
+    seen.add(spelling)
   }
 
   none
@@ -235,17 +236,17 @@ spec fn Plan.starts_with_visit(self, at: Int, order: [Size]) -> Int {
 }
 
 // Unicode counts these as the same text, though an accent may be stored differently in each.
-pub spec fn is_same_name(a: Str, b: Str) -> Bool { unicode.nfc(a) == unicode.nfc(b) }
+pub spec fn is_same_name(a: Str, b: Str) -> Bool { unicode.nfc_spec(a) == unicode.nfc_spec(b) }
 
 pub spec fn has_distinct_names(sites: [Site]) -> Bool {
   every j in 0..sites.size {
-    every i in 0..j { sites[i].name != sites[j].name }
+    every i in 0..j { not is_same_name(sites[i].name, sites[j].name) }
   }
 }
 
 spec fn is_listed_twice(sites: [Site], name: Str) -> Bool {
   any j in 0..sites.size {
-    sites[j].name == name and any i in 0..j { sites[i].name == name }
+    sites[j].name == name and any i in 0..j { is_same_name(sites[i].name, name) }
   }
 }
 

@@ -68,6 +68,13 @@ test "a name is the same whether its accent was typed as one character or two" {
   expect staff_to_deter(sites) fails :duplicate_name("cafe\u{301}")
 }
 
+test "names that are spelled differently are different sites, and come back as they were given" {
+  names: List<Text> = ["cafe\u{301}", "cafe", "Cafe", "cafe "]
+  plan = Plan(names.map(name => Site { name, gain: 1, penalty: 1 }), 4)
+  expect plan.outlooks().map(outlook => outlook.site) == names
+  expect plan.draw().map(visit => visit.site).sorted() == names.sorted()
+}
+
 test "no staff is named for a list that has a site twice" {
   expect staff_to_deter(three_sites()) == 2
   expect staff_to_deter(three_sites() + three_sites()[..1]) fails :duplicate_name("mill")
