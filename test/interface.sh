@@ -1,21 +1,19 @@
 #!/bin/sh
-# Checks what a program that imports the package can call. It runs in the package's folder.
+# Checks that importers are offered just these functions. A type's alias in rounds.stet exports all
+# of its pub methods, so one that only the package should call has to say `internal`.
 set -eu
 
-# Site.temptation answers in parts of a day, so an importer would read 700 where it means 35.
 mkdir -p tmp
-cat > tmp/misuse.stet <<'END'
-import big { Integer }
-import rounds { Site }
-
-fn main() {
-  mill = Site { name: "mill", gain: 90, penalty: 10 }
-  Console.print("{mill.temptation(Integer.from_int(11), Integer.from_int(20))}")
-}
+stet doc rounds.stet --quiet | sed -n 's/^pub fn \([A-Za-z0-9_.]*\).*/\1/p' > tmp/offered.txt
+diff - tmp/offered.txt <<'END'
+Plan.new
+Plan.outlooks
+Plan.largest_temptation
+Plan.draw
+staff_to_deter
+Fraction.new
+Fraction.lowest_terms
+Fraction.compare
+Fraction.sign
+Fraction.to_float
 END
-
-if stet check tmp/misuse.stet > tmp/misuse.txt 2>&1; then
-  echo "An importer can call Site.temptation."
-  exit 1
-fi
-grep 'temptation.*internal' tmp/misuse.txt
