@@ -22,20 +22,20 @@ pub data Site {
 }
 
 // How much worse off a cheating site is for being caught.
-pub fn Site.stake(self) -> Integer {
+internal fn Site.stake(self) -> Integer {
   claim result.value() == @gain + @penalty
 
   Integer.from_int(@gain).add_int(@penalty)
 }
 
-// What the site can expect to make by cheating.
-pub fn Site.temptation(self, share: Integer, whole: Integer) -> Integer {
+// What the site can expect to make by cheating, times `whole`.
+internal fn Site.temptation(self, share: Integer, whole: Integer) -> Integer {
   claim result.value() == @payoff(share.value(), whole.value())
 
   whole.mul_int(@gain).sub(share.mul(@stake()))
 }
 
-pub fn Site.minimum_share(self, whole: Integer) -> Integer {
+internal fn Site.minimum_share(self, whole: Integer) -> Integer {
   proved require is_multiple(whole.value(), @minimum.days)
   claim never panics except ["deep recursion"]
   claim @is_minimum(result.value(), whole.value())
@@ -46,7 +46,7 @@ pub fn Site.minimum_share(self, whole: Integer) -> Integer {
 
 // The share that brings the site's temptation as near to `level` as it can go, between its minimum
 // coverage and a visit every day. A site with nothing at stake stays at its minimum.
-pub fn Site.share_at(self, level: Integer, whole: Integer) -> Integer {
+internal fn Site.share_at(self, level: Integer, whole: Integer) -> Integer {
   proved require whole.value() > 0 and @divides_evenly(level.value(), whole.value())
   claim never panics except ["deep recursion"]
   claim @is_at(level.value(), result.value(), whole.value())
