@@ -3,6 +3,7 @@
 ## Open questions about the spec
 - **Does a site that's caught keep its gain?** The spec doesn't say. Here it doesn't, so temptation is `(1 - chance) * gain - chance * penalty`, and some number of inspectors always deters everyone, as the spec implies. Where a site does keep its gain, passing its penalty unchanged would make it look less tempted than it is. README.md says what to pass.
 - **Should inspectors stay home once everyone is deterred?** The spec says "until the staff is used up", so they don't. Coverage goes on rising, and temptations go below zero.
+- **Should each inspector be equally likely to visit a given site?** The spec only sets each site's chance. Inspectors are numbered along the line of chances, so a site with a large chance sees those in the middle more often. With 79 alike sites and one that's visited daily, five inspectors get about 13, 25, 25, 25 and 13% of its visits, and three get 25, 50 and 25%. That matters if a site could bribe one. Shuffling the inspectors each day would even it out, and change no site's chance.
 
 ## Rules that must always hold
 1. No site is assigned twice in a day.

@@ -80,6 +80,6 @@ These hold for any sites and any staff.
 
 ## What's only tested, or checked as it runs
 - `lowest_terms`, and so printing a fraction, uses a greatest common divisor that `big` doesn't prove. That it divides both parts is checked on every call, which would panic rather than round. That the terms are the lowest is tested, and so are the printed text and `to_float`, and that they don't panic.
-- Which inspector gets which of the day's visits, and how often two sites are visited together, are only tested. Among eighty sites that are alike, no pair of sites and no inspector's site comes up more or less often than chance allows.
+- Which inspector gets which of the day's visits, and how often two sites are visited together, are only tested. Among eighty sites that are alike, no pair of sites and no inspector's site comes up more or less often than chance allows. At a site that's visited every day, every inspector takes turns, but not equally often.
 - That the chances equal those of a model which raises coverage a step at a time is tested.
 - Whole draws are tested as well as proved. For eighty sites, the tests count each site's visits over every start, and over thousands of random days.

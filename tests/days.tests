@@ -81,3 +81,18 @@ test "among eighty sites that are alike, no pair or inspector can be learned" {
   expect pairs.size == 80 * 79 / 2
   expect pairs.all((_, count) => is_near(count, days, 5.0 / 80.0 * 4.0 / 79.0, deviations: 5.0))
 }
+
+// The turns needn't be equal, and NOTES.md asks whether they should be.
+test "every inspector takes turns at a site that's visited every day" {
+  var sites = List.filled_by(79, at => Site { name: "{at}", gain: 1, penalty: 1 })
+  sites.push(Site { name: "reactor", gain: 1, penalty: 1, minimum: Rate { visits: 1, days: 1 } })
+  plan = Plan(sites, 5)
+
+  var turns = List.filled(5, 0)
+  for _ in 0..1000 {
+    visit = plan.draw().first_where(visit => visit.site == "reactor") else panic("its chance is 1")
+    turns[visit.inspector] += 1
+  }
+
+  expect turns.all(count => 80 <= count <= 320)
+}
