@@ -54,6 +54,7 @@ pub fn Fraction.compare(self, other: Fraction) -> Int {
 // Returns -1, 0 or 1, as this fraction is negative, zero or positive.
 pub fn Fraction.sign(self) -> Int {
   claim never panics
+  claim terminates
   claim result == @numerator().sign()
 
   @top.sign()
