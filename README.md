@@ -44,12 +44,12 @@ The last line changes from run to run. demo/main.stet plans for five inspectors 
 | `rounds.staff_to_deter(sites)` | Returns the fewest inspectors who meet every minimum and deter every site. It fails with `:duplicate_name(name)`, as `Plan.new` does. |
 
 - **A name** is all that tells one site from another. "Mill", "mill" and "mill " are three sites, so tidy names that people typed before you pass them. An accented letter is the same whether it's stored as one character or two.
-- **Gains and penalties** are whole numbers from 0 up, all in one unit, such as dollars or cents. Check a number from outside with `rounds.Amount.of(n)`. A negative amount or staff panics, and so does a `Rate` of less than none or more than one visit a day.
+- **Gains and penalties** are whole numbers from 0 up, all in one unit, such as dollars or cents. Check a number from outside with `rounds.Amount.of(n)`. A negative amount or staff panics. So does a `Rate`, unless `days` is at least 1 and `visits` is from 0 to `days`, so check those yourself. For no minimum, leave it out.
 - **Temptation** is what a site can expect to make by cheating for a day: `(1 - chance) * gain - chance * penalty`. It's deterred if that's zero or less. So a visit always catches a cheat, who then loses the gain as well. If your sites keep their gain when they're caught, pass `penalty - gain` as the penalty. (If that's negative, no inspection can deter the site, and this package can't plan for it.)
 - **A minimum** is a daily chance. One visit in five days means 1/5 each day, and not that five days never pass without a visit, since a site could learn from that.
 - **A `Fraction`** prints exactly, and has `lowest_terms()`, `compare(other)`, `sign()` and `to_float()`. With real amounts it can run to hundreds of digits, so show people the float.
 
-Exact fractions grow with the number of sites, so time and memory grow with its square. With unrelated amounts of up to a million dollars in cents, a plan for 80 sites took 0.5 ms, one for 1,000 took 44 ms, and one for 10,000 took 3.5 s, and 1.5 GB with its outlooks.
+Exact fractions grow with the number of sites, so time and memory grow with its square. With unrelated amounts of up to a million dollars in cents, a plan for 80 sites took 0.5 ms, one for 1,000 took 44 ms, and one for 10,000 took 3.5 s, and 1.5 GB with its outlooks. Printing every exact fraction grows faster still: it took 1 ms for 80 sites, 0.6 s for 1,000, and about 30 ms a site for 10,000. `to_float` doesn't have that cost.
 
 ## What's proved
 These hold for any sites and any staff.
@@ -76,10 +76,10 @@ These hold for any sites and any staff.
 ## Where the proofs stop
 - They count starts and orders, and don't speak of probability. "Each site's daily chance is exactly the published fraction" follows from those counts if `Random` gives fair and independent numbers, which is assumed. A program that provides its own `Random` answers for that, and for its not panicking.
 - A draw isn't proved to end, since any try for a start could be out of range. With fair numbers it takes fewer than two tries on average.
-- They don't rule out running out of memory, or out of stack where the `big` library multiplies or divides by recursion. They take that library's claims about its arithmetic as given, and `unicode`'s about which texts are the same.
+- They don't rule out running out of memory. Except in `draw` and `sign`, they also allow any recursion to run out of stack. The package has none of its own, but the `big` library multiplies and divides that way. They take that library's claims about its arithmetic as given, and `unicode`'s about which texts are the same.
 
 ## What's only tested, or checked as it runs
-- `lowest_terms`, and so printing a fraction, uses a greatest common divisor that `big` doesn't prove. That it divides both parts is checked on every call, which would panic rather than round. That the terms are the lowest is tested, and so are the printed text and `to_float`, and that they don't panic.
+- `lowest_terms`, and so printing a fraction, uses a greatest common divisor that `big` doesn't prove. That it divides both parts is checked on every call, which would panic rather than round. That the terms are the lowest is tested, and so are the printed text and `to_float`, and that they don't panic. So is the wording of a refusal.
 - Which inspector gets which of the day's visits, and how often two sites are visited together, are only tested. Among eighty sites that are alike, no pair of sites and no inspector's site comes up more or less often than chance allows. At a site that's visited every day, every inspector takes turns, but not equally often.
 - That the chances equal those of a model which raises coverage a step at a time is tested.
 - Whole draws are tested as well as proved. For eighty sites, the tests count each site's visits over every start, and over thousands of random days.
