@@ -8,6 +8,7 @@ import unicode
 import ./allocation { Allocation }
 import ./fraction
 import ./lottery
+import ./roster
 import ./site
 import ./split
 
@@ -133,22 +134,28 @@ pub fn Plan.largest_temptation(self) -> Fraction? {
   fraction.of(largest, @allocation.whole)
 }
 
-// Draws one day's assignments, in which each site has exactly the chance in its outlook. It takes
-// no seed, since anyone who learned or guessed one would know every day's visits.
+// Draws one day's assignments, in rising order of inspector. Each site has exactly the chance in
+// its outlook, and every inspector is equally likely to be the one who goes. It takes no seed,
+// since anyone who learned or guessed one would know every day's visits.
 pub fn Plan.draw(self) -> List<Visit> uses Random {
   claim never panics
   claim result.size <= @inspectors
-  claim every at, visit in result { visit.inspector == at }
+  claim every visit in result { 0 <= visit.inspector < @inspectors }
+  claim every j in 0..result.size {
+    every i in 0..j { result[i].inspector < result[j].inspector }
+  }
+
   claim every j in 0..result.size {
     every i in 0..j { not is_same_name(result[i].site, result[j].site) }
   }
 
-  // It draws one order and one start, and nothing else is left to chance. lottery.stet shows that
-  // no order or start is favored.
+  // It draws one order, one start and one roster, and nothing else is left to chance. lottery.stet
+  // shows that no order or start is favored.
   claim lottery.random_order.calls.size == 1 and lottery.random_below.calls.size == 1
-  claim never uses Random except [lottery.random_order, lottery.random_below]
+  claim roster.draw.calls.size == 1
+  claim never uses Random except [lottery.random_order, lottery.random_below, roster.draw]
 
-  // Those two decide whether a site is visited.
+  // The order and the start decide whether a site is visited.
   claim any lottery.random_order(count) returned order {
     any lottery.random_below(starts) returned start {
       count == @sites.size and starts.value() == @split().whole and every at, site in @sites {
@@ -167,14 +174,26 @@ pub fn Plan.draw(self) -> List<Visit> uses Random {
     lottery.chance_is_exact(at, @allocation.shares, @allocation.whole, order)
   }
 
-  // The lottery is run on the published chances, and the visits are to just the sites that it
-  // picks.
+  // The lottery is run on the published chances, and there's one visit for each site that it picks.
   claim lottery.draw.calls.size == 1
   claim any lottery.draw(shares, whole) returned picked {
     shares.map(share => share.value()) == @split().shares
       and whole.value() == @split().whole
       and result.size == picked.size
-      and every at in 0..picked.size { result[at].site == @sites[picked[at]].name }
+  }
+
+  // The sites are settled before the roster is drawn from the whole staff, and each goes to the
+  // inspector that it names. So it doesn't matter what order the lottery returns them in.
+  claim before roster.draw(count, staff) {
+    staff == @inspectors and any lottery.draw(_, _) returned picked { count == picked.size }
+  }
+
+  claim any lottery.draw(_, _) returned picked {
+    any roster.draw(_, _) returned sent {
+      every at in 0..picked.size {
+        result.any(visit => visit.inspector == sent[at] and visit.site == @sites[picked[at]].name)
+      }
+    }
   }
 
   picked = lottery.draw(@allocation.shares, @allocation.whole)
@@ -182,10 +201,12 @@ pub fn Plan.draw(self) -> List<Visit> uses Random {
     picked.has(at) == any i in 0..picked.size { @sites[picked[i]].name == site.name }
   }
 
-  List.filled_by(picked.size, inspector => Visit {
-    inspector,
-    site: @sites[picked[inspector]].name,
-  })
+  sent = roster.draw(picked.size, @inspectors)
+  var visits =
+    List.filled_by(picked.size, at => Visit { inspector: sent[at], site: @sites[picked[at]].name })
+
+  visits.sort_by_int(visit => visit.inspector)
+  visits
 }
 
 fn Plan.temptation_at(self, at: Size) -> Integer {

@@ -82,17 +82,108 @@ test "among eighty sites that are alike, no pair or inspector can be learned" {
   expect pairs.all((_, count) => is_near(count, days, 5.0 / 80.0 * 4.0 / 79.0, deviations: 5.0))
 }
 
-// The turns needn't be equal, and NOTES.md asks whether they should be.
-test "every inspector takes turns at a site that's visited every day" {
-  var sites = List.filled_by(79, at => Site { name: "{at}", gain: 1, penalty: 1 })
-  sites.push(Site { name: "reactor", gain: 1, penalty: 1, minimum: Rate { visits: 1, days: 1 } })
-  plan = Plan(sites, 5)
-
-  var turns = List.filled(5, 0)
-  for _ in 0..1000 {
-    visit = plan.draw().first_where(visit => visit.site == "reactor") else panic("its chance is 1")
-    turns[visit.inspector] += 1
+fn expect_equal_turns(plan: Plan, days: Int) {
+  var turns = Map<(Int, Text), Int>()
+  for _ in 0..days {
+    for visit in plan.draw() { turns.increment((visit.inspector, visit.site)) }
   }
 
-  expect turns.all(count => 80 <= count <= 320)
+  for outlook in plan.outlooks() {
+    chance = outlook.chance.to_float() / F64(plan.inspectors)
+    for inspector in 0..plan.inspectors {
+      expect is_near(turns.get((inspector, outlook.site)) else 0, days, chance)
+    }
+  }
+}
+
+fn chances(plan: Plan) -> List<Text> { plan.outlooks().map(outlook => "{outlook.chance}") }
+
+const mill = Site { name: "mill", gain: 90, penalty: 10 }
+const quarry = Site { name: "quarry", gain: 60, penalty: 40 }
+
+test "inspectors take equal turns at a site that's visited every day, and at all the others" {
+  set_time_limit(120s)
+
+  staff = each(3, 5)
+  var sites = List.filled_by(79, at => Site { name: "{at}", gain: 1, penalty: 1 })
+  sites.push(Site { name: "reactor", gain: 1, penalty: 1, minimum: Rate { visits: 1, days: 1 } })
+  plan = Plan(sites, staff)
+  expect chances(plan) == List.filled(79, "{staff - 1}/79") + ["1"]
+  expect_equal_turns(plan, 6000)
+}
+
+test "inspectors take equal turns at a site that's visited on most days" {
+  plan = Plan([mill, quarry, Site { ..quarry, name: "tannery" }], 2)
+  expect chances(plan) == ["13/15", "17/30", "17/30"]
+  expect_equal_turns(plan, 12_000)
+}
+
+fn described(visits: [Visit]) -> Text {
+  visits.map(visit => "{visit.inspector} {visit.site}").join(", ")
+}
+
+// The six ways to send two of three inspectors to the mill and one other site.
+fn days_with_mill_and(other: Str) -> List<Text> {
+  [(0, 1), (0, 2), (1, 2)].flat_map(((low, high)) => {
+    ["{low} mill, {high} {other}", "{low} {other}, {high} mill"]
+  })
+}
+
+test "each way to send two of three inspectors is equally likely, whichever came up yesterday" {
+  plan = Plan([mill, quarry], 3)
+  days = List.filled_by(12_000, _ => described(plan.draw()))
+  ways = days_with_mill_and("quarry")
+  expect Set.of(days) == Set.of(ways)
+
+  var runs = Map<(Text, Text), Int>()
+  for day in 1..days.size { runs.increment((days[day - 1], days[day])) }
+  for yesterday in ways {
+    count = days[..days.size - 1].count(day => day == yesterday)
+    expect is_near(count, days.size - 1, 1.0 / 6.0)
+    for today in ways {
+      expect is_near(runs.get((yesterday, today)) else 0, count, 1.0 / 6.0)
+    }
+  }
+}
+
+test "inspectors are idle equally often when the number of visits varies" {
+  shed = Site { name: "shed", gain: 0, penalty: 0, minimum: Rate { visits: 1, days: 2 } }
+  plan = Plan([mill, shed], 3)
+  expect chances(plan) == ["1", "1/2"]
+
+  days = 12_000
+  var times = Map<Text, Int>(), worked = List.filled(3, 0)
+  for _ in 0..days {
+    visits = plan.draw()
+    times.increment(described(visits))
+    for visit in visits { worked[visit.inspector] += 1 }
+  }
+
+  expect times.size == 3 + 6
+  for day in ["0 mill", "1 mill", "2 mill"] {
+    expect is_near(times.get(day) else 0, days, 1.0 / 6.0)
+  }
+
+  for day in days_with_mill_and("shed") { expect is_near(times.get(day) else 0, days, 1.0 / 12.0) }
+  expect worked.all(count => is_near(count, days, 0.5))
+}
+
+test "visits are spread over the whole of the largest staff" {
+  (staff, days) = (Int.max_value(), 4000)
+  plan = Plan([mill, quarry], staff)
+  var upper = 0
+  for _ in 0..days {
+    visits = plan.draw()
+    expect visits.map(visit => visit.site).sorted() == ["mill", "quarry"]
+    expect 0 <= visits[0].inspector < visits[1].inspector < staff
+    upper += visits.count(visit => visit.site == "mill" and visit.inspector > staff / 2)
+  }
+
+  expect is_near(upper, days, 0.5)
+}
+
+test "with no inspectors or no sites, no day has a visit" {
+  for plan in [Plan([mill, quarry], 0), Plan([], 5)] {
+    for _ in 0..100 { expect plan.draw().is_empty() }
+  }
 }

@@ -113,6 +113,7 @@ test "a day's visits keep the staff busy, and repeat no site or inspector" (sket
     expect Set.of(visits.map(visit => visit.site)).size == visits.size
     expect Set.of(visits.map(visit => visit.inspector)).size == visits.size
     expect visits.all(visit => 0 <= visit.inspector < inspectors)
+    expect visits.map(visit => visit.inspector).is_sorted()
 
     worth_visiting = sites.count(site => site.gain + site.penalty > 0)
     expect min(inspectors, worth_visiting) <= visits.size <= inspectors
