@@ -119,3 +119,36 @@ test "a day's visits keep the staff busy, and repeat no site or inspector" (sket
     expect min(inspectors, worth_visiting) <= visits.size <= inspectors
   }
 }
+
+// Random days would miss a small favor, or one that only some chances get. So this repeats a day's
+// order and start with each run of rolls for the roster, and the counts have to be exact.
+test "whatever sites are drawn, each inspector gets each of them equally often" (
+  sketches: Sketches,
+) {
+  sites = sites_of(sketches)
+  for inspectors in 1..=4 {
+    plan = Plan(sites, inspectors) catch :too_few_inspectors(_) { continue }
+    (rolls_before, tries_before) = (Random.below.calls.size, Random.bytes.calls.size)
+    visited = plan.draw().map(visit => visit.site)
+    rolls = Random.below.calls[rolls_before..].map(call => call.result else panic("it returned"))
+    tries = Random.bytes.calls[tries_before..].map(call => call.result else panic("it returned"))
+
+    dice = List.filled_by(visited.size, at => inspectors - visited.size + at + 1)
+    var runs = 1, turns = Map<(Int, Text), Int>()
+    for sides in dice { runs *= sides }
+    for run in 0..runs {
+      for roll in rolls[..rolls.size - dice.size] { Random.below.answer_next(roll) }
+      for bytes in tries { Random.bytes.answer_next(bytes) }
+      var rest = run
+      for sides in dice {
+        Random.below.answer_next(rest % sides)
+        rest /= sides
+      }
+
+      for visit in plan.draw() { turns.increment((visit.inspector, visit.site)) }
+    }
+
+    expect turns.size == inspectors * visited.size
+    expect turns.all(((_, site), count) => visited.has(site) and count * inspectors == runs)
+  }
+}
