@@ -88,6 +88,7 @@ pub proof fn no_roster_is_rolled_twice(a: [Int], b: [Int], staff: Int) {
   require are_rolls(a, staff) and are_rolls(b, staff) and rolled(a, staff) == rolled(b, staff)
   claim a == b
 
+  // The rolls can be worked out from the roster.
   rolls_for_undoes_rolled(a, staff)
   rolls_for_undoes_rolled(b, staff)
 }
@@ -106,6 +107,5 @@ pub proof fn no_inspector_is_favored(rolls: [Int], staff: Int, a: Int, b: Int) {
   }
 
   every_roster_is_rolled(exchanged(rolled(rolls, staff), a, b), staff)
-  prove exchanged(rolled(other, staff), a, b) == rolled(rolls, staff)
   rolls_for_undoes_rolled(rolls, staff)
 }
