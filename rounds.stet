@@ -150,7 +150,7 @@ pub fn Plan.draw(self) -> List<Visit> uses Random {
   }
 
   // It draws one order, one start and one roster, and nothing else is left to chance. lottery.stet
-  // shows that no order or start is favored.
+  // shows that no order or start is favored, and roster.stet that no roster or inspector is.
   claim lottery.random_order.calls.size == 1 and lottery.random_below.calls.size == 1
   claim roster.draw.calls.size == 1
   claim never uses Random except [lottery.random_order, lottery.random_below, roster.draw]
