@@ -22,6 +22,10 @@ pub fn checked_divide(number: Integer, divisor: Integer) -> Integer? {
   division.quotient
 }
 
+pub fn lesser(a: Integer, b: Integer) -> Integer {
+  if a.compare(b) <= 0 { a } else { b }
+}
+
 pub fn gcd(a: Integer, b: Integer) -> Integer { a.magnitude.gcd(b.magnitude).to_integer() }
 
 // Returns the least common multiple of the numbers that aren't zero.

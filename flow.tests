@@ -1,0 +1,49 @@
+type Few = Int where 0 <= it <= 9
+type Supply = List<Few> where it.size <= 5
+type Demand = List<Few> where it.size <= 6
+
+fn integers(numbers: [Int]) -> List<Integer> { numbers.map(number => Integer.from_int(number)) }
+
+fn small(number: Integer) -> Int { number.to_int() else panic("the numbers are small") }
+
+test "time is passed along a chain of inspectors to the site that lacks it" {
+  allowed: List<List<Bool>> = [[true, false, true], [true, true, false], [false, true, false]]
+  (flow, _) = fullest(Routes { allowed }, integers([5, 5, 5]), integers([5, 5, 5]))
+  expect flow.shares == [integers([0, 0, 5]), integers([5, 0, 0]), integers([0, 5, 0])]
+}
+
+// No flow can give more than a cut lets through, so one that fills a cut is the fullest.
+test "a flow keeps to its routes, and fills the cut at its bottleneck" (
+  supply: Supply,
+  demand: Demand,
+  bars: [[Bool; 6]; 5],
+  limit: Few?,
+) {
+  allowed = List.filled_by(supply.size, who => List.filled_by(demand.size, at => not bars[who][at]))
+  routes = Routes { allowed, limit: limit.map(most => Integer.from_int(most)) }
+  (flow, bottleneck) = fullest(
+    routes,
+    supply.map(time => Integer.from_int(time)),
+    demand.map(need => Integer.from_int(need)),
+  )
+
+  var cut = 0
+  for who, row in flow.shares {
+    expect small(flow.spare[who]) >= 0
+    expect row.sum(share => small(share)) + small(flow.spare[who]) == supply[who]
+    if bottleneck.inspectors[who] is not none { cut += supply[who] }
+    for at, share in row {
+      most = if allowed[who][at] { limit else 10 } else { 0 }
+      expect 0 <= small(share) <= most
+      if bottleneck.inspectors[who] is none and bottleneck.sites[at] is not none { cut += most }
+    }
+  }
+
+  for at, need in demand {
+    expect small(flow.lacking[at]) >= 0
+    expect flow.shares.sum(row => small(row[at])) + small(flow.lacking[at]) == need
+    if bottleneck.sites[at] is none { cut += need }
+  }
+
+  expect flow.shares.sum(row => row.sum(share => small(share))) == cut
+}
