@@ -182,7 +182,7 @@ pub fn staff_to_deter(sites: [Site]) -> Int {
 
 // Every minimum share is then a multiple of every stake, and so is any temptation at a minimum
 // share or a whole one. That's what lets `share_at` divide such a level by a stake exactly.
-fn parts_in_a_day(sites: [Site]) -> Integer {
+pub fn parts_in_a_day(sites: [Site]) -> Integer {
   claim never panics except ["deep recursion"]
   claim is_fine_enough(sites, result.value())
 
@@ -210,7 +210,7 @@ fn total_at(sites: [Site], level: Integer, whole: Integer) -> Integer {
   total
 }
 
-fn staff_for(shares: Integer, whole: Integer) -> Int {
+pub fn staff_for(shares: Integer, whole: Integer) -> Int {
   proved require whole.value() > 0 and 0 <= shares.value() <= Int.max_value() * whole.value()
   claim never panics except ["deep recursion"]
   claim (result - 1) * whole.value() < shares.value() <= result * whole.value()

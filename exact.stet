@@ -22,6 +22,12 @@ pub fn checked_divide(number: Integer, divisor: Integer) -> Integer? {
   division.quotient
 }
 
+pub fn sum(numbers: [Integer]) -> Integer {
+  var total = Integer.from_int(0)
+  for number in numbers { total = total.add(number) }
+  total
+}
+
 pub fn lesser(a: Integer, b: Integer) -> Integer {
   if a.compare(b) <= 0 { a } else { b }
 }

@@ -3,9 +3,12 @@
 
 pub module
 
+part team
+
 import big { Integer }
 import unicode
 import ./allocation { Allocation }
+import ./coverage
 import ./fraction
 import ./lottery
 import ./roster
@@ -77,14 +80,28 @@ fn repeated_name(sites: [Site]) -> Text? {
   claim (result is none) == has_distinct_names(sites)
   claim if result is some(name) { is_listed_twice(sites, name) }
 
+  at = try first_repeat(sites.map(site => site.name[..]))
+  sites[at].name
+}
+
+// Returns the position of the first name that's the same as an earlier one.
+fn first_repeat(names: [Str]) -> Size? {
+  claim (result is none) == every j in 0..names.size {
+    every i in 0..j { not is_same_name(names[i], names[j]) }
+  }
+
+  claim if result is some(j) {
+    j < names.size and any i in 0..j { is_same_name(names[i], names[j]) }
+  }
+
   var seen = Set<Text>()
-  for at, site in sites {
-    invariant every name: Text {
-      seen.has(name) == any i in 0..at { unicode.nfc_spec(sites[i].name) == name }
+  for at, name in names {
+    invariant every other: Text {
+      seen.has(other) == any i in 0..at { unicode.nfc_spec(names[i]) == other }
     }
 
-    spelling = unicode.nfc(site.name)
-    if seen.has(spelling) { return site.name }
+    spelling = unicode.nfc(name)
+    if seen.has(spelling) { return at }
     seen.add(spelling)
   }
 

@@ -11,6 +11,7 @@ Plan.outlooks
 Plan.largest_temptation
 Plan.draw
 staff_to_deter
+extra_staff_to_deter
 Fraction.new
 Fraction.lowest_terms
 Fraction.compare

@@ -3,12 +3,12 @@ import rounds { Amount, Plan, Rate, Site }
 import ./ratio { Ratio, total }
 
 // Small numbers make ties, and sites that reach their limits together.
-type Few = Int where 0 <= it <= 6
-data Sketch { gain: Few, penalty: Few, visits: Few, days_off: Few, has_minimum: Bool }
-type Sketches = List<Sketch> where it.size <= 7
+pub type Few = Int where 0 <= it <= 6
+pub data Sketch { gain: Few, penalty: Few, visits: Few, days_off: Few, has_minimum: Bool }
+pub type Sketches = List<Sketch> where it.size <= 7
 type AnySites = List<(Amount, Amount, Rate)> where it.size <= 5
 
-fn sites_of(sketches: [Sketch]) -> List<Site> {
+pub fn sites_of(sketches: [Sketch]) -> List<Site> {
   List.filled_by(sketches.size, at => {
     Sketch { gain, penalty, visits, days_off, has_minimum } = sketches[at]
     days = max(visits + days_off, 1)
@@ -17,11 +17,11 @@ fn sites_of(sketches: [Sketch]) -> List<Site> {
   })
 }
 
-fn minimum(site: Site) -> Ratio { Ratio(site.minimum.visits, site.minimum.days) }
+pub fn minimum(site: Site) -> Ratio { Ratio(site.minimum.visits, site.minimum.days) }
 
-fn stake(site: Site) -> Ratio { Ratio(site.gain).add(Ratio(site.penalty)) }
+pub fn stake(site: Site) -> Ratio { Ratio(site.gain).add(Ratio(site.penalty)) }
 
-fn temptation(site: Site, chance: Ratio) -> Ratio {
+pub fn temptation(site: Site, chance: Ratio) -> Ratio {
   Ratio(1).sub(chance).mul(Ratio(site.gain)).sub(chance.mul(Ratio(site.penalty)))
 }
 
