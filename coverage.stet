@@ -1,16 +1,97 @@
 // Works out how much of a team's time each site can have. `allowed` has a row for each inspector,
 // which says which sites they may visit. site.stet explains `whole` and shares.
 import big { Integer }
-import ./allocation
+import ./allocation { Allocation }
 import ./exact
 import ./flow { Routes }
 import ./site { Site }
+
+// The shares are in the order of the sites.
+pub data Coverage { whole: Integer, shares: List<Integer> }
+
+// The sites that a team is furthest from serving, and how many extra inspectors would serve all.
+pub data Shortfall { is_short: List<Bool>, extra: Int }
+
+// The positions of some sites, and of the inspectors who spend their time on those.
+data Group { sites: List<Size>, inspectors: List<Size> }
+
+// Makes the largest temptation as small as it can be, then the second largest, and so on.
+//
+// It first plans as if there were no bars. If the team can't give those shares, the sites at the
+// bottleneck need all the time of everyone who may visit them. So they become a group with those
+// inspectors, the rest become another, and each group is planned in the same way.
+pub fn best(sites: [Site], allowed: [List<Bool>]) -> Coverage fails Shortfall {
+  parts = allocation.parts_in_a_day(sites)
+  unmet = shortfall(allowed, sites.map(site => site.minimum_share(parts)), parts)
+  if unmet.extra > 0 { fail unmet }
+
+  var coverage = Coverage {
+    whole: Integer.from_int(1),
+    shares: List.filled(sites.size, Integer.from_int(0)),
+  }
+
+  var pending: List<Group> = [
+    Group { sites: positions(sites.size), inspectors: positions(allowed.size) },
+  ]
+  while pending.pop() is some(group) {
+    unbarred = allocation.allocate(
+      group.sites.map(at => sites[at]),
+      group.inspectors.size,
+    ) catch _ {
+      panic("a group's inspectors can meet its minimums")
+    }
+
+    routes = Routes {
+      allowed: group.inspectors.map(who => group.sites.map(at => allowed[who][at])),
+    }
+
+    supply = List.filled(group.inspectors.size, unbarred.whole)
+    (_, bottleneck) = flow.fullest(routes, supply, unbarred.shares)
+    if bottleneck.sites.all(step => step is none) {
+      coverage.settle(group.sites, unbarred)
+    } else {
+      (short_sites, other_sites) = divided(group.sites, bottleneck.sites)
+      (needed, others) = divided(group.inspectors, bottleneck.inspectors)
+      pending.push(Group { sites: short_sites, inspectors: needed })
+      pending.push(Group { sites: other_sites, inspectors: others })
+    }
+  }
+
+  coverage
+}
+
+fn positions(count: Size) -> List<Size> { List.filled_by(count, at => Size(at)) }
+
+// Returns the members that were reached, and the rest.
+fn divided(members: [Size], steps: [Int?]) -> (List<Size>, List<Size>) {
+  var reached = List<Size>(), rest = List<Size>()
+  for at, member in members {
+    if steps[at] is none { rest.push(member) } else { reached.push(member) }
+  }
+
+  (reached, rest)
+}
+
+// Records the shares of a group's sites, and cuts the day finely enough for every group so far.
+fn Coverage.settle(edit self, sites: [Size], group: Allocation) {
+  for edit share in @shares { share = share.mul(group.whole) }
+  for member, at in sites { @shares[at] = group.shares[member].mul(@whole) }
+  @whole = @whole.mul(group.whole)
+}
 
 // The fewest extra inspectors, barred from nothing, who let the team give every site its minimum
 // and leave none a gain from cheating.
 pub fn extra_to_deter(sites: [Site], allowed: [List<Bool>]) -> Int {
   whole = allocation.parts_in_a_day(sites)
-  needs = sites.map(site => site.share_at(Integer.from_int(0), whole))
-  (served, _) = flow.fullest(Routes { allowed }, List.filled(allowed.size, whole), needs)
-  allocation.staff_for(exact.sum(served.lacking), whole)
+  shortfall(allowed, sites.map(site => site.share_at(Integer.from_int(0), whole)), whole).extra
+}
+
+// The bottleneck falls short by all that the fullest flow lacks, which no group exceeds. A group
+// that ties with it has every site that lacks something and all that those reach, so it's larger.
+fn shortfall(allowed: [List<Bool>], needs: [Integer], whole: Integer) -> Shortfall {
+  (served, bottleneck) = flow.fullest(Routes { allowed }, List.filled(allowed.size, whole), needs)
+  Shortfall {
+    is_short: bottleneck.sites.map(step => step is not none),
+    extra: allocation.staff_for(exact.sum(served.lacking), whole),
+  }
 }

@@ -8,7 +8,7 @@ part team
 import big { Integer }
 import unicode
 import ./allocation { Allocation }
-import ./coverage
+import ./coverage { Coverage }
 import ./fraction
 import ./lottery
 import ./roster
@@ -119,11 +119,7 @@ pub fn Plan.outlooks(self) -> List<Outlook> {
       and outlook.temptation.is_written(@split().payoff(@sites, at), @split().whole)
   }
 
-  List.filled_by(@sites.size, at => Outlook {
-    site: @sites[at].name,
-    chance: fraction.of(@allocation.shares[at], @allocation.whole),
-    temptation: fraction.of(@temptation_at(at), @allocation.whole),
-  })
+  outlooks_for(@sites, @allocation.shares, @allocation.whole)
 }
 
 // Returns the most that any site can expect to make by cheating, or none if there are no sites.
@@ -137,18 +133,7 @@ pub fn Plan.largest_temptation(self) -> Fraction? {
     }) and every at in 0..@sites.size { @split().payoff(@sites, at) <= largest.numerator() }
   }
 
-  if @sites.is_empty() { return none }
-
-  var largest = @temptation_at(0)
-  for at in 1..@sites.size {
-    invariant any i in 0..at { largest.value() == @split().payoff(@sites, i) }
-    invariant every i in 0..at { @split().payoff(@sites, i) <= largest.value() }
-
-    temptation = @temptation_at(at)
-    if temptation.compare(largest) > 0 { largest = temptation }
-  }
-
-  fraction.of(largest, @allocation.whole)
+  largest_temptation_for(@sites, @allocation.shares, @allocation.whole)
 }
 
 // Draws one day's assignments, in rising order of inspector. Each site has exactly the chance in
@@ -226,10 +211,47 @@ pub fn Plan.draw(self) -> List<Visit> uses Random {
   visits
 }
 
-fn Plan.temptation_at(self, at: Size) -> Integer {
-  claim result.value() == @split().payoff(@sites, at)
+fn outlooks_for(sites: [Site], shares: [Integer], whole: Integer) -> List<Outlook> {
+  proved require shares.size == sites.size and whole.value() > 0
+  claim result.size == sites.size
+  claim every at, outlook in result {
+    outlook.site == sites[at].name
+      and outlook.chance.is_written(shares[at].value(), whole.value())
+      and outlook.temptation.is_written(
+        sites[at].payoff(shares[at].value(), whole.value()),
+        whole.value(),
+      )
+  }
 
-  @sites[at].temptation(@allocation.shares[at], @allocation.whole)
+  List.filled_by(sites.size, at => Outlook {
+    site: sites[at].name,
+    chance: fraction.of(shares[at], whole),
+    temptation: fraction.of(sites[at].temptation(shares[at], whole), whole),
+  })
+}
+
+fn largest_temptation_for(sites: [Site], shares: [Integer], whole: Integer) -> Fraction? {
+  proved require shares.size == sites.size and whole.value() > 0
+
+  spec given = Split { whole: whole.value(), shares: shares.map(share => share.value()) }
+  claim (result is none) == sites.is_empty()
+  claim if result is some(largest) {
+    (any at in 0..sites.size { largest.is_written(given.payoff(sites, at), given.whole) })
+      and every at in 0..sites.size { given.payoff(sites, at) <= largest.numerator() }
+  }
+
+  if sites.is_empty() { return none }
+
+  var largest = sites[0].temptation(shares[0], whole)
+  for at in 1..sites.size {
+    invariant any i in 0..at { largest.value() == given.payoff(sites, i) }
+    invariant every i in 0..at { given.payoff(sites, i) <= largest.value() }
+
+    temptation = sites[at].temptation(shares[at], whole)
+    if temptation.compare(largest) > 0 { largest = temptation }
+  }
+
+  fraction.of(largest, whole)
 }
 
 // Returns the fewest inspectors whose plan leaves no site anything to gain by cheating, and gives

@@ -5,9 +5,17 @@ part of rounds
 pub data Inspector { name: Text, barred_from: List<Text> = [] }
 
 // Why there's no plan for a team. If several of these apply, the first is given.
-pub type TeamProblem = duplicate_name(Text) | duplicate_inspector(Text) | unknown_site(Bar)
+pub type TeamProblem =
+  | duplicate_name(Text)
+  | duplicate_inspector(Text)
+  | unknown_site(Bar)
+  | unmet_minimums(Shortfall)
 
 pub data Bar { inspector: Text, site: Text }
+
+// The sites whose minimums the team is furthest from meeting, in the order that they were given,
+// and how many extra inspectors, barred from nothing, would meet every minimum.
+pub data Shortfall { sites: List<Text>, extra_inspectors: Int }
 
 pub TeamProblem is Shown {
   fn text(self) -> Text {
@@ -15,12 +23,51 @@ pub TeamProblem is Shown {
       :duplicate_name(name) => "{Problem.duplicate_name(name)}"
       :duplicate_inspector(name) => "more than one inspector is named {name}"
       :unknown_site(bar) => "{bar.inspector} is barred from {bar.site}, but no site has that name"
+      :unmet_minimums(short) => {
+        more = short.extra_inspectors.with_noun("more inspector", "more inspectors")
+        "the minimum coverage of {short.sites.join(", ")} takes {more}"
+      }
     }
   }
 }
 
+// Each site's daily chance of a visit, for a given team.
+pub type TeamPlan {
+  pub readonly sites: List<Site>,
+  pub readonly team: List<Inspector>,
+  coverage: Coverage,
+}
+
+// Gives each site its minimum, and then makes the largest temptation as small as the bars allow,
+// then the second largest, and so on. An inspector makes at most one visit a day.
+pub fn TeamPlan.new(take sites: List<Site>, take team: List<Inspector>) -> TeamPlan
+    fails TeamProblem {
+  allowed = allowed_sites(sites, team)
+  covered = coverage.best(sites, allowed) catch unmet {
+    var names = List<Text>()
+    for at, site in sites {
+      if unmet.is_short[at] { names.push(site.name) }
+    }
+
+    fail :unmet_minimums(Shortfall { sites: names, extra_inspectors: unmet.extra })
+  }
+
+  TeamPlan { sites, team, coverage: covered }
+}
+
+// Returns each site's chance and remaining temptation, in the order that the sites were given.
+pub fn TeamPlan.outlooks(self) -> List<Outlook> {
+  outlooks_for(@sites, @coverage.shares, @coverage.whole)
+}
+
+// Returns the most that any site can expect to make by cheating, or none if there are no sites.
+pub fn TeamPlan.largest_temptation(self) -> Fraction? {
+  largest_temptation_for(@sites, @coverage.shares, @coverage.whole)
+}
+
 // Returns the fewest extra inspectors, barred from nothing, with whom the team can give every site
-// its minimum coverage and leave none anything to gain by cheating.
+// its minimum coverage and leave none anything to gain by cheating. It never fails with
+// `:unmet_minimums`.
 pub fn extra_staff_to_deter(sites: [Site], team: [Inspector]) -> Int fails TeamProblem {
   coverage.extra_to_deter(sites, allowed_sites(sites, team))
 }

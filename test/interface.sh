@@ -11,6 +11,9 @@ Plan.outlooks
 Plan.largest_temptation
 Plan.draw
 staff_to_deter
+TeamPlan.new
+TeamPlan.outlooks
+TeamPlan.largest_temptation
 extra_staff_to_deter
 Fraction.new
 Fraction.lowest_terms

@@ -1,5 +1,5 @@
 // Worked examples for a named team.
-import rounds { Bar, Inspector, Rate, Site, TeamProblem, extra_staff_to_deter }
+import rounds { Bar, Inspector, Rate, Shortfall, Site, TeamPlan, TeamProblem, extra_staff_to_deter }
 
 pub const mill = Site { name: "mill", gain: 90, penalty: 10 }
 pub const quarry = Site { name: "quarry", gain: 60, penalty: 40 }
@@ -20,43 +20,72 @@ pub fn at_least(site: Site, visits: Int, days: Int) -> Site {
   Site { ..site, minimum: Rate { visits, days } }
 }
 
+fn chances(plan: TeamPlan) -> Text { plan.outlooks().map(outlook => "{outlook.chance}").join(" ") }
+
+fn largest(plan: TeamPlan) -> Text { "{plan.largest_temptation() else panic("there are sites")}" }
+
 test "a bar that others can make up for leaves the sites as they were" {
   sites = [mill, quarry, tannery]
-  expect extra_staff_to_deter(sites, [ann, bob]) == 1
-  expect extra_staff_to_deter(sites, [ann, barred(bob, [mill])]) == 1
+  (free, limited) = (TeamPlan(sites, [ann, bob]), TeamPlan(sites, [ann, barred(bob, [mill])]))
+  for plan in [free, limited] {
+    expect chances(plan) == "13/15 17/30 17/30"
+    expect extra_staff_to_deter(sites, plan.team) == 1
+  }
 }
 
 test "bars can leave sites tempted that a plain staff would deter" {
   sites = [mill, quarry, dairy, bakery]
   team: List<Inspector> = [ann, barred(bob, [mill, quarry])]
+  plan = TeamPlan(sites, team)
+  expect chances(plan) == "13/20 7/20 2/5 3/5"
+  expect plan.outlooks().map(outlook => "{outlook.site} {outlook.temptation}")
+    == ["mill 25", "quarry 25", "dairy -30", "bakery -30"]
   expect extra_staff_to_deter(sites, team) == 1 and rounds.staff_to_deter(sites) == 2
-  expect extra_staff_to_deter(sites, team + [cy]) == 0
+
+  larger = TeamPlan(sites, team + [cy])
+  expect chances(larger) == "1 14/15 13/30 19/30" and largest(larger) == "-10"
+  expect extra_staff_to_deter(sites, larger.team) == 0
+}
+
+test "a site that's visited every day is shared by those who may go there" {
+  plan = TeamPlan([mill, quarry, tannery, bakery], [ann, bob, barred(cy, [mill])])
+  expect chances(plan) == "1 23/30 23/30 7/15"
 }
 
 test "a site that nobody may visit is left with its whole gain" {
   sites = [mill, quarry, dairy, at_least(shed, 1, 4)]
-  team = [barred(ann, [mill]), barred(bob, [mill, dairy])]
-  expect extra_staff_to_deter(sites, team) == 1
+  plan = TeamPlan(sites, [barred(ann, [mill]), barred(bob, [mill, dairy])])
+  expect chances(plan) == "0 1 3/4 1/4" and largest(plan) == "90"
+  expect extra_staff_to_deter(sites, plan.team) == 1
 }
 
 test "a team may be empty" {
   sites = [mill, quarry, dairy, shed]
+  plan = TeamPlan(sites, [])
+  expect chances(plan) == "0 0 0 0"
   expect extra_staff_to_deter(sites, []) == 2
 }
 
-test "a team may be unable to meet the minimums" {
+test "a team may have no sites" {
+  plan = TeamPlan([], [ann, bob][..each(0, 2)])
+  expect plan.outlooks().is_empty() and plan.largest_temptation() is none
+  expect extra_staff_to_deter([], plan.team) == 0
+}
+
+test "unmet minimums are refused with the smallest of the groups that fall shortest" {
   sites = [at_least(mill, 2, 3), at_least(quarry, 1, 2), tannery, at_least(dairy, 1, 1)]
   team = [ann, barred(bob, [mill, quarry, tannery])]
+  expect TeamPlan(sites, team) fails :unmet_minimums(short)
+    and short == Shortfall { sites: ["mill", "quarry"], extra_inspectors: 1 }
   expect extra_staff_to_deter(sites, team) == 2
+
+  expect TeamPlan(sites, []) fails :unmet_minimums(alone)
+    and alone == Shortfall { sites: ["mill", "quarry", "dairy"], extra_inspectors: 3 }
 }
 
 fn expect_refused(sites: [Site], team: [Inspector], problem: TeamProblem) {
-  _ = extra_staff_to_deter(sites, team) catch e {
-    expect e == problem
-    return
-  }
-
-  panic("it wasn't refused")
+  expect TeamPlan(sites, team) fails e and e == problem
+  expect extra_staff_to_deter(sites, team) fails e and e == problem
 }
 
 test "sites' names are checked first, then inspectors' names, and then bars" {
@@ -91,6 +120,8 @@ test "a bar holds if it's repeated, and however its accent is stored" {
   cafe = Site { ..mill, name: each("caf\u{e9}", "cafe\u{301}") }
   bar: Text = each("caf\u{e9}", "cafe\u{301}")
   team = [Inspector { name: "Ann", barred_from: List.filled(each(1, 2), bar) }]
+  expect chances(TeamPlan([cafe], team)) == "0"
+  expect chances(TeamPlan([mill], [barred(ann, [mill, mill])])) == "0"
   expect extra_staff_to_deter([cafe], team) == 1
 }
 
@@ -99,4 +130,8 @@ test "a team's refusals can be shown to people" {
   expect "{TeamProblem.duplicate_inspector("Ann")}" == "more than one inspector is named Ann"
   expect "{TeamProblem.unknown_site(Bar { inspector: "Ann", site: "Mill" })}"
     == "Ann is barred from Mill, but no site has that name"
+
+  short = Shortfall { sites: ["mill", "quarry"], extra_inspectors: 1 }
+  expect "{TeamProblem.unmet_minimums(short)}"
+    == "the minimum coverage of mill, quarry takes 1 more inspector"
 }

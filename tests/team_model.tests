@@ -1,7 +1,7 @@
 // Compares a team's plans with a slow model, which looks at every group of sites.
 import random
-import rounds { Inspector, Rate, Site, extra_staff_to_deter }
-import ./model { Sketches, minimum, sites_of, stake }
+import rounds { Inspector, Plan, Rate, Shortfall, Site, TeamPlan, extra_staff_to_deter }
+import ./model { Sketches, minimum, sites_of, stake, temptation }
 import ./ratio { Ratio, total }
 
 // For each inspector, which of the sites they're barred from.
@@ -66,9 +66,53 @@ fn chance_to_deter(site: Site) -> Ratio {
   if deterring.is_below(minimum(site)) { minimum(site) } else { deterring }
 }
 
+// Each step raises the most tempted sites together, until they meet the next site, one of them is
+// visited every day, or some group of sites has all the time of those who may visit it.
+fn model_chances(sites: [Site], team: [Inspector]) -> List<Ratio> {
+  all = groups(sites.size)
+  var chances = sites.map(site => minimum(site))
+  loop {
+    spare = all.map(group => Ratio(0).sub(shortfall(group, chances, sites, team)))
+    tempted = List.filled_by(sites.size, at => temptation(sites[at], chances[at]))
+    var open = List.filled_by(sites.size, at => at)
+    open.retain(at => chances[at] != Ratio(1) and stake(sites[at]) != Ratio(0))
+    for which, group in all {
+      if spare[which] == Ratio(0) { open.retain(at => not group.has(at)) }
+    }
+
+    if open.is_empty() { return chances }
+
+    open.sort_with((a, b) => tempted[b].is_below(tempted[a]))
+    worst = tempted[open[0]]
+    raised = open.filter(at => tempted[at] == worst)
+    var drop = stake(sites[open[0]])
+    for at in open {
+      limit = if raised.has(at) { temptation(sites[at], Ratio(1)) } else { tempted[at] }
+      drop = drop.lesser(worst.sub(limit))
+    }
+
+    for which, group in all {
+      rate = total(group.filter(at => raised.has(at)).map(at => Ratio(1).div(stake(sites[at]))))
+      if rate != Ratio(0) { drop = drop.lesser(spare[which].div(rate)) }
+    }
+
+    for at in raised { chances[at] = chances[at].add(drop.div(stake(sites[at]))) }
+  }
+}
+
 fn expect_like_model(sites: [Site], team: [Inspector]) {
   (_, extra) = shortest(sites.map(site => chance_to_deter(site)), sites, team)
   expect extra_staff_to_deter(sites, team) == extra
+
+  (group, needed) = shortest(sites.map(site => minimum(site)), sites, team)
+  if needed > 0 {
+    expect TeamPlan(sites, team) fails :unmet_minimums(short)
+      and short == Shortfall { sites: group.map(at => sites[at].name), extra_inspectors: needed }
+    return
+  }
+
+  plan = TeamPlan(sites, team)
+  expect plan.outlooks().map(outlook => Ratio.of(outlook.chance)) == model_chances(sites, team)
 }
 
 test "a team's plans agree with the model" (sketches: Sketches, bars: Bars) {
@@ -83,4 +127,52 @@ test "a team's plans agree with the model, where bars and minimums interact" {
     (sites, team) = crowded_agency(seed)
     expect_like_model(sites, team)
   }
+}
+
+test "with no bars, a team's chances are those of a plain staff" (sketches: Sketches) {
+  sites = sites_of(sketches)
+  for size in 0..=sites.size + 1 {
+    team = List.filled_by(size, who => Inspector { name: "{who}" })
+    plain = Plan(sites, size) catch :too_few_inspectors(needed) {
+      expect TeamPlan(sites, team) fails :unmet_minimums(short)
+        and short.extra_inspectors == needed - size
+      continue
+    }
+
+    expect TeamPlan(sites, team).outlooks().map(outlook => Ratio.of(outlook.chance))
+      == plain.outlooks().map(outlook => Ratio.of(outlook.chance))
+  }
+}
+
+test "adding an inspector or lifting a bar never raises the largest temptation" {
+  (sites, team) = crowded_agency(each(0..100))
+  plan = TeamPlan(sites, team) catch :unmet_minimums(_) { return }
+  largest = plan.largest_temptation() else panic("there are sites")
+  for who, inspector in team {
+    var better: List<List<Inspector>> = [team + [Inspector { ..inspector, name: "new" }]]
+    for lifted in 0..inspector.barred_from.size {
+      var freer = copy team
+      _ = freer[who].barred_from.remove(lifted)
+      better.push(freer)
+    }
+
+    for other in better {
+      expect TeamPlan(sites, other).largest_temptation() is some(after)
+        and after.compare(largest) <= 0
+    }
+  }
+}
+
+test "a team deters everyone with just the extra inspectors that it's told to hire" {
+  (sites, team) = crowded_agency(each(0..100))
+  extra = extra_staff_to_deter(sites, team)
+  for hired in 0..=extra + 1 {
+    larger = team + List.filled_by(hired, who => Inspector { name: "extra {who}" })
+    expect deters_everyone(sites, larger) == (hired >= extra)
+  }
+}
+
+fn deters_everyone(sites: [Site], team: [Inspector]) -> Bool {
+  plan = TeamPlan(sites, team) catch :unmet_minimums(_) { return false }
+  plan.outlooks().all(outlook => outlook.temptation.sign() <= 0)
 }
