@@ -15,11 +15,30 @@ pub data Flow { shares: List<List<Integer>>, spare: List<Integer>, lacking: List
 // more to a site is at that site's step, and the other sites that they'd leave are at the next.
 pub data Reach { sites: List<Int?>, inspectors: List<Int?> }
 
+pub fn Flow.empty(supply: [Integer], demand: [Integer]) -> Flow {
+  shares = List.filled(supply.size, List.filled(demand.size, Integer.from_int(0)))
+  Flow { shares, spare: copy supply, lacking: copy demand }
+}
+
+pub fn Flow.send(edit self, who: Size, at: Size, amount: Integer) {
+  @shares[who][at] = @shares[who][at].add(amount)
+  @spare[who] = @spare[who].sub(amount)
+  @lacking[at] = @lacking[at].sub(amount)
+}
+
+pub fn Flow.multiply(edit self, factor: Int) {
+  for edit row in @shares {
+    for edit share in row { share = share.mul_int(factor) }
+  }
+
+  for edit time in @spare { time = time.mul_int(factor) }
+  for edit lack in @lacking { lack = lack.mul_int(factor) }
+}
+
 // Returns the fullest flow, and its bottleneck: the sites that still lack something, with all the
 // inspectors and sites that they reach. None of those inspectors has time to spare.
 pub fn fullest(routes: Routes, supply: [Integer], demand: [Integer]) -> (Flow, Reach) {
-  shares = List.filled(supply.size, List.filled(demand.size, Integer.from_int(0)))
-  var flow = Flow { shares, spare: copy supply, lacking: copy demand }
+  var flow = Flow.empty(supply, demand)
   loop {
     reached = reach(routes, flow.shares, flow.lacking.map(lack => not lack.is_zero()))
     var helpers = List.filled_by(supply.size, who => Size(who))
@@ -50,10 +69,7 @@ fn Flow.pass_on(edit self, routes: Routes, reached: Reach, who: Size) {
 
 fn Flow.give(edit self, routes: Routes, who: Size, at: Size) {
   if @spare[who].is_zero() or @lacking[at].is_zero() { return }
-  amount = exact.lesser(@room(routes, who, at), @lacking[at])
-  @shares[who][at] = @shares[who][at].add(amount)
-  @spare[who] = @spare[who].sub(amount)
-  @lacking[at] = @lacking[at].sub(amount)
+  @send(who, at, exact.lesser(@room(routes, who, at), @lacking[at]))
 }
 
 fn Flow.stand_in(edit self, routes: Routes, who: Size, other: Size, at: Size) {

@@ -8,12 +8,14 @@ part team
 import big { Integer }
 import unicode
 import ./allocation { Allocation }
-import ./coverage { Coverage }
+import ./coverage
 import ./fraction
 import ./lottery
 import ./roster
+import ./schedule { Schedule }
 import ./site
 import ./split
+import ./spread
 
 pub type Amount = site.Amount
 pub type Rate = site.Rate

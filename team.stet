@@ -31,15 +31,19 @@ pub TeamProblem is Shown {
   }
 }
 
-// Each site's daily chance of a visit, for a given team.
+// Each site's daily chance of a visit, and each inspector's chance of being the one who goes.
 pub type TeamPlan {
   pub readonly sites: List<Site>,
   pub readonly team: List<Inspector>,
-  coverage: Coverage,
+  schedule: Schedule,
 }
 
+// One inspector's daily chance of going to each site, in the order that the sites were given.
+pub data Workload { inspector: Text, chances: List<Fraction> }
+
 // Gives each site its minimum, and then makes the largest temptation as small as the bars allow,
-// then the second largest, and so on. An inspector makes at most one visit a day.
+// then the second largest, and so on. Each site is then shared among the inspectors as evenly as
+// the bars allow. An inspector makes at most one visit a day.
 pub fn TeamPlan.new(take sites: List<Site>, take team: List<Inspector>) -> TeamPlan
     fails TeamProblem {
   allowed = allowed_sites(sites, team)
@@ -52,17 +56,25 @@ pub fn TeamPlan.new(take sites: List<Site>, take team: List<Inspector>) -> TeamP
     fail :unmet_minimums(Shortfall { sites: names, extra_inspectors: unmet.extra })
   }
 
-  TeamPlan { sites, team, coverage: covered }
+  TeamPlan { sites, team, schedule: spread.evenly(covered, allowed) }
 }
 
 // Returns each site's chance and remaining temptation, in the order that the sites were given.
 pub fn TeamPlan.outlooks(self) -> List<Outlook> {
-  outlooks_for(@sites, @coverage.shares, @coverage.whole)
+  outlooks_for(@sites, @schedule.site_shares(@sites.size), @schedule.whole)
 }
 
 // Returns the most that any site can expect to make by cheating, or none if there are no sites.
 pub fn TeamPlan.largest_temptation(self) -> Fraction? {
-  largest_temptation_for(@sites, @coverage.shares, @coverage.whole)
+  largest_temptation_for(@sites, @schedule.site_shares(@sites.size), @schedule.whole)
+}
+
+// Returns each inspector's chances, in the team's order. At a site, they add up to its own chance.
+pub fn TeamPlan.workloads(self) -> List<Workload> {
+  List.filled_by(@team.size, who => Workload {
+    inspector: @team[who].name,
+    chances: @schedule.shares[who].map(share => fraction.of(share, @schedule.whole)),
+  })
 }
 
 // Returns the fewest extra inspectors, barred from nothing, with whom the team can give every site

@@ -14,6 +14,7 @@ staff_to_deter
 TeamPlan.new
 TeamPlan.outlooks
 TeamPlan.largest_temptation
+TeamPlan.workloads
 extra_staff_to_deter
 Fraction.new
 Fraction.lowest_terms

@@ -22,6 +22,11 @@ pub fn at_least(site: Site, visits: Int, days: Int) -> Site {
 
 fn chances(plan: TeamPlan) -> Text { plan.outlooks().map(outlook => "{outlook.chance}").join(" ") }
 
+fn workloads(plan: TeamPlan) -> List<Text> {
+  plan.workloads()
+    .map(load => "{load.inspector}: {load.chances.map(chance => "{chance}").join(" ")}")
+}
+
 fn largest(plan: TeamPlan) -> Text { "{plan.largest_temptation() else panic("there are sites")}" }
 
 test "a bar that others can make up for leaves the sites as they were" {
@@ -31,6 +36,9 @@ test "a bar that others can make up for leaves the sites as they were" {
     expect chances(plan) == "13/15 17/30 17/30"
     expect extra_staff_to_deter(sites, plan.team) == 1
   }
+
+  expect workloads(free) == ["Ann: 13/30 17/60 17/60", "Bob: 13/30 17/60 17/60"]
+  expect workloads(limited) == ["Ann: 13/15 1/15 1/15", "Bob: 0 1/2 1/2"]
 }
 
 test "bars can leave sites tempted that a plain staff would deter" {
@@ -38,6 +46,7 @@ test "bars can leave sites tempted that a plain staff would deter" {
   team: List<Inspector> = [ann, barred(bob, [mill, quarry])]
   plan = TeamPlan(sites, team)
   expect chances(plan) == "13/20 7/20 2/5 3/5"
+  expect workloads(plan) == ["Ann: 13/20 7/20 0 0", "Bob: 0 0 2/5 3/5"]
   expect plan.outlooks().map(outlook => "{outlook.site} {outlook.temptation}")
     == ["mill 25", "quarry 25", "dairy -30", "bakery -30"]
   expect extra_staff_to_deter(sites, team) == 1 and rounds.staff_to_deter(sites) == 2
@@ -50,26 +59,46 @@ test "bars can leave sites tempted that a plain staff would deter" {
 test "a site that's visited every day is shared by those who may go there" {
   plan = TeamPlan([mill, quarry, tannery, bakery], [ann, bob, barred(cy, [mill])])
   expect chances(plan) == "1 23/30 23/30 7/15"
+  expect workloads(plan)
+    == ["Ann: 1/2 13/60 13/60 1/15", "Bob: 1/2 13/60 13/60 1/15", "Cy: 0 1/3 1/3 1/3"]
 }
 
 test "a site that nobody may visit is left with its whole gain" {
   sites = [mill, quarry, dairy, at_least(shed, 1, 4)]
   plan = TeamPlan(sites, [barred(ann, [mill]), barred(bob, [mill, dairy])])
   expect chances(plan) == "0 1 3/4 1/4" and largest(plan) == "90"
+  expect workloads(plan) == ["Ann: 0 1/4 3/4 0", "Bob: 0 3/4 0 1/4"]
   expect extra_staff_to_deter(sites, plan.team) == 1
 }
 
 test "a team may be empty" {
   sites = [mill, quarry, dairy, shed]
   plan = TeamPlan(sites, [])
-  expect chances(plan) == "0 0 0 0"
+  expect chances(plan) == "0 0 0 0" and plan.workloads().is_empty()
   expect extra_staff_to_deter(sites, []) == 2
 }
 
 test "a team may have no sites" {
   plan = TeamPlan([], [ann, bob][..each(0, 2)])
   expect plan.outlooks().is_empty() and plan.largest_temptation() is none
+  expect workloads(plan) == plan.team.map(inspector => "{inspector.name}: ")
   expect extra_staff_to_deter([], plan.team) == 0
+}
+
+// Each of five inspectors is barred from one of twenty sites that are alike.
+pub fn twenty_sites() -> TeamPlan {
+  sites = List.filled_by(20, at => Site { name: "{at}", gain: 1, penalty: 1 })
+  TeamPlan(sites, List.filled_by(5, who => Inspector { name: "{who}", barred_from: ["{who}"] }))
+}
+
+test "those who may go make up equally for one who's barred" {
+  plan = twenty_sites()
+  expect plan.outlooks().all(outlook => "{outlook.chance}" == "1/4")
+  for who, load in plan.workloads() {
+    for at, chance in load.chances {
+      expect "{chance}" == if at == who { "0" } else if at < 5 { "1/16" } else { "1/20" }
+    }
+  }
 }
 
 test "unmet minimums are refused with the smallest of the groups that fall shortest" {

@@ -100,6 +100,54 @@ fn model_chances(sites: [Site], team: [Inspector]) -> List<Ratio> {
   }
 }
 
+// The inspectors' chances keep to the bars, fit in a day, and add up to each site's.
+pub fn expect_workable(plan: TeamPlan, chances: [List<Ratio>]) {
+  for who, row in chances {
+    expect not Ratio(1).is_below(total(row))
+    for at, chance in row {
+      expect chance == Ratio(0)
+        or (Ratio(0).is_below(chance) and may_visit(plan.team[who], plan.sites[at]))
+    }
+  }
+
+  for at, outlook in plan.outlooks() {
+    expect total(chances.map(row => row[at])) == Ratio.of(outlook.chance)
+  }
+}
+
+// Any other chances with the same totals differ from these by handing visits around in circles. So
+// these are the most even if no circle lowers one chance while it raises only smaller ones.
+pub fn expect_even(plan: TeamPlan, chances: [List<Ratio>]) {
+  for who, row in chances {
+    for at, chance in row {
+      expect chance == Ratio(0) or not can_lower(plan, chances, who, at)
+    }
+  }
+}
+
+// Someone else has to take the site on. They do it in their idle time or leave another site, and so
+// on, unless it comes back to the inspector who now has time.
+fn can_lower(plan: TeamPlan, chances: [List<Ratio>], relieved: Int, first: Int) -> Bool {
+  var left: List<Int> = [first], next = 0
+  while left.get(next) is some(at) {
+    next += 1
+    for who, row in chances {
+      if not may_visit(plan.team[who], plan.sites[at]) { continue }
+      if not row[at].is_below(chances[relieved][first]) { continue }
+      if who == relieved or total(row) != Ratio(1) { return true }
+      for other, chance in row {
+        if chance != Ratio(0) { left.push_unique(other) }
+      }
+    }
+  }
+
+  false
+}
+
+pub fn inspectors_chances(plan: TeamPlan) -> List<List<Ratio>> {
+  plan.workloads().map(load => load.chances.map(chance => Ratio.of(chance)))
+}
+
 fn expect_like_model(sites: [Site], team: [Inspector]) {
   (_, extra) = shortest(sites.map(site => chance_to_deter(site)), sites, team)
   expect extra_staff_to_deter(sites, team) == extra
@@ -113,11 +161,37 @@ fn expect_like_model(sites: [Site], team: [Inspector]) {
 
   plan = TeamPlan(sites, team)
   expect plan.outlooks().map(outlook => Ratio.of(outlook.chance)) == model_chances(sites, team)
+
+  chances = inspectors_chances(plan)
+  expect_workable(plan, chances)
+  expect_even(plan, chances)
 }
 
 test "a team's plans agree with the model" (sketches: Sketches, bars: Bars) {
   sites = sites_of(sketches)
   expect_like_model(sites, team_of(bars, sites))
+}
+
+test "a larger team's chances are spread as evenly as its bars allow" {
+  set_time_limit(120s)
+
+  var rng = random.new(each(0..20))
+  sites = List.filled_by(rng.between(6, 16), at => {
+    Site { name: "{at}", gain: rng.below(100), penalty: rng.below(100) }
+  })
+
+  team = List.filled_by(rng.between(5, 9), who => {
+    odds = rng.below(9)
+    Inspector {
+      name: "{who}",
+      barred_from: sites.map(site => site.name).filter(_ => rng.below(10) < odds),
+    }
+  })
+
+  plan = TeamPlan(sites, team)
+  chances = inspectors_chances(plan)
+  expect_workable(plan, chances)
+  expect_even(plan, chances)
 }
 
 test "a team's plans agree with the model, where bars and minimums interact" {
@@ -127,6 +201,14 @@ test "a team's plans agree with the model, where bars and minimums interact" {
     (sites, team) = crowded_agency(seed)
     expect_like_model(sites, team)
   }
+}
+
+test "the model sees an uneven spread" {
+  sites = ["a", "b"].map(name => Site { name, gain: 1, penalty: 1 })
+  plan = TeamPlan(sites, ["Ann", "Bob"].map(name => Inspector { name }))
+  uneven: List<List<Ratio>> = [[Ratio(2, 3), Ratio(1, 3)], [Ratio(1, 3), Ratio(2, 3)]]
+  expect_workable(plan, uneven)
+  expect can_lower(plan, uneven, 0, 0) and not can_lower(plan, uneven, 0, 1)
 }
 
 test "with no bars, a team's chances are those of a plain staff" (sketches: Sketches) {
