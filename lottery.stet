@@ -70,7 +70,7 @@ fn sample(shares: [Integer], whole: Integer, order: [Size], offset: Integer) -> 
 
 // The Fisher-Yates shuffle. Every order is equally likely, since each comes from exactly one run of
 // rolls, as `every_order_is_rolled` and `no_order_is_rolled_twice` show.
-fn random_order(count: Size) -> List<Size> {
+pub fn random_order(count: Size) -> List<Size> {
   claim is_order(result, count)
 
   // It rolls a die of two sides, then one of three, and so on, and the order follows from those.
@@ -96,7 +96,7 @@ fn random_order(count: Size) -> List<Size> {
 }
 
 // Tries again when a number is too large, since taking a remainder would favor the small ones.
-fn random_below(limit: Integer) -> Integer {
+pub fn random_below(limit: Integer) -> Integer {
   proved require limit.value() > 0
   claim 0 <= result.value() < limit.value()
 

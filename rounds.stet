@@ -12,6 +12,7 @@ import ./coverage
 import ./fraction
 import ./lottery
 import ./roster
+import ./rounding
 import ./schedule { Schedule }
 import ./site
 import ./split

@@ -41,6 +41,9 @@ pub type TeamPlan {
 // One inspector's daily chance of going to each site, in the order that the sites were given.
 pub data Workload { inspector: Text, chances: List<Fraction> }
 
+// One inspector's assignment for a day.
+pub data TeamVisit { inspector: Text, site: Text }
+
 // Gives each site its minimum, and then makes the largest temptation as small as the bars allow,
 // then the second largest, and so on. Each site is then shared among the inspectors as evenly as
 // the bars allow. An inspector makes at most one visit a day.
@@ -75,6 +78,21 @@ pub fn TeamPlan.workloads(self) -> List<Workload> {
     inspector: @team[who].name,
     chances: @schedule.shares[who].map(share => fraction.of(share, @schedule.whole)),
   })
+}
+
+// Draws one day's assignments, in the team's order. An idle inspector has no entry. Each inspector
+// goes to each site with exactly the chance in their workload. It takes no seed, since anyone who
+// learned or guessed one would know every day's visits.
+pub fn TeamPlan.draw(self) -> List<TeamVisit> uses Random {
+  sent = rounding.draw(@schedule, @sites.size)
+  var visits = List<TeamVisit>()
+  for who, inspector in @team {
+    if sent[who] is some(at) {
+      visits.push(TeamVisit { inspector: inspector.name, site: @sites[at].name })
+    }
+  }
+
+  visits
 }
 
 // Returns the fewest extra inspectors, barred from nothing, with whom the team can give every site

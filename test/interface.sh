@@ -15,6 +15,7 @@ TeamPlan.new
 TeamPlan.outlooks
 TeamPlan.largest_temptation
 TeamPlan.workloads
+TeamPlan.draw
 extra_staff_to_deter
 Fraction.new
 Fraction.lowest_terms

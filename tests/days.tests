@@ -8,7 +8,7 @@ with Random = FakeRandom.new()
 fn is_visited(visits: [Visit], name: Str) -> Bool { visits.any(visit => visit.site == name) }
 
 // Allows so many standard deviations, which is none at all for a chance of 0 or 1.
-fn is_near(hits: Int, days: Int, chance: F64, deviations: F64 = 4.0) -> Bool {
+pub fn is_near(hits: Int, days: Int, chance: F64, deviations: F64 = 4.0) -> Bool {
   expected = F64(days) * chance
   (F64(hits) - expected).abs() <= deviations * (expected * (1.0 - chance)).sqrt()
 }

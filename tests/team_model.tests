@@ -15,7 +15,7 @@ fn team_of(bars: [[Bool; 7]], sites: [Site]) -> List<Inspector> {
 }
 
 // Generated inputs are mostly tiny, so these add many in which bars and minimums interact.
-fn crowded_agency(seed: Int) -> (List<Site>, List<Inspector>) {
+pub fn crowded_agency(seed: Int) -> (List<Site>, List<Inspector>) {
   var rng = random.new(u64(seed)), sites = List<Site>(), bars = List<[Bool; 7]>()
   for at in 0..rng.between(3, 7) {
     minimum = Rate { visits: if rng.below(3) == 0 { rng.below(5) } else { 0 }, days: 4 }

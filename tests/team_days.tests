@@ -1,0 +1,110 @@
+// Draws many days for a team, and looks at them as a site that's trying to learn the rota would.
+import clock { FakeRandom }
+import rounds { Inspector, TeamPlan, TeamVisit }
+import ./days { is_near }
+import ./large { unrelated_sites }
+import ./team {
+  ann, at_least, bakery, barred, bob, cy, dairy, mill, quarry, shed, tannery, twenty_sites,
+}
+import ./team_model { crowded_agency }
+
+with Random = FakeRandom.new()
+
+// The visits are in the team's order, repeat no inspector or site, and keep to the bars.
+pub fn expect_lawful(plan: TeamPlan, visits: [TeamVisit]) {
+  working = plan.team.filter(inspector => visits.any(visit => visit.inspector == inspector.name))
+  expect visits.map(visit => visit.inspector) == working.map(inspector => inspector.name)
+  expect Set.of(visits.map(visit => visit.site)).size == visits.size
+  for at, visit in visits { expect not working[at].barred_from.has(visit.site) }
+}
+
+fn expect_published_chances(plan: TeamPlan, count: Int) {
+  days = List.filled_by(count, _ => plan.draw())
+  for visits in days { expect_lawful(plan, visits) }
+  for at, outlook in plan.outlooks() {
+    visited = days.map(visits => visits.any(visit => visit.site == outlook.site))
+    expect_chance(visited, outlook.chance.to_float())
+    for load in plan.workloads() {
+      visit = TeamVisit { inspector: load.inspector, site: outlook.site }
+      expect_chance(days.map(visits => visits.has(visit)), load.chances[at].to_float())
+    }
+  }
+}
+
+// The chance is the same whether or not it happened yesterday.
+fn expect_chance(happened: [Bool], chance: F64) {
+  for yesterday in [false, true] {
+    var hits = 0, count = 0
+    for day in 1..happened.size {
+      if happened[day - 1] != yesterday { continue }
+      count += 1
+      if happened[day] { hits += 1 }
+    }
+
+    expect is_near(hits, count, chance)
+  }
+}
+
+test "each inspector goes to each site as often as published, whatever happened yesterday" {
+  set_time_limit(120s)
+
+  for plan in [
+    TeamPlan([mill, quarry, tannery], [ann, barred(bob, [mill])]),
+    TeamPlan([mill, quarry, dairy, bakery], [ann, barred(bob, [mill, quarry])]),
+    TeamPlan([mill, quarry, tannery, bakery], [ann, bob, barred(cy, [mill])]),
+    TeamPlan(
+      [mill, quarry, dairy, at_least(shed, 1, 4)],
+      [barred(ann, [mill]), barred(bob, [mill, dairy])],
+    ),
+    TeamPlan([mill, at_least(shed, 1, 3)], [ann, barred(bob, [shed]), cy]),
+  ] {
+    expect_published_chances(plan, 4000)
+  }
+}
+
+test "the chances hold for sites with unrelated amounts" {
+  sites = unrelated_sites(8)
+  team = [barred(ann, sites[..3]), barred(bob, sites[2..6]), cy]
+  expect_published_chances(TeamPlan(sites, team), 4000)
+}
+
+test "a team whose time is all taken works every day" {
+  plan = TeamPlan([mill, quarry, tannery, bakery], [ann, bob, barred(cy, [mill])])
+  for _ in 0..500 {
+    expect plan.draw().map(visit => visit.inspector) == ["Ann", "Bob", "Cy"]
+  }
+}
+
+test "with no team or no sites, no day has a visit" {
+  for plan in [TeamPlan([mill, quarry, dairy, shed], []), TeamPlan([], [ann]), TeamPlan([], [])] {
+    for _ in 0..100 { expect plan.draw().is_empty() }
+  }
+}
+
+test "days keep to the bars, where bars and minimums interact" {
+  for seed in 0..200 {
+    (sites, team) = crowded_agency(seed)
+    plan = TeamPlan(sites, team) catch :unmet_minimums(_) { continue }
+    for _ in 0..10 { expect_lawful(plan, plan.draw()) }
+  }
+}
+
+test "a team's days don't come from a short list" {
+  set_time_limit(120s)
+
+  plan = twenty_sites()
+  var days = Set<List<TeamVisit>>(), pairs = Set<(Text, Text)>()
+  for _ in 0..2000 {
+    visits = plan.draw()
+    expect_lawful(plan, visits)
+    days.add(visits)
+    for visit in visits {
+      for other in visits {
+        if visit.site < other.site { pairs.add((visit.site, other.site)) }
+      }
+    }
+  }
+
+  expect pairs.size == 20 * 19 / 2
+  expect days.size >= 1900
+}
