@@ -1,7 +1,9 @@
-// Plans for an agency with five inspectors and eighty sites, and draws a week of visits.
-import rounds { Fraction, Plan, Rate, Site }
+// Plans for an agency with five inspectors and eighty sites, and draws a week of visits. Then it
+// does the same for a named team, of whom only one may enter a refinery.
+import rounds { Fraction, Inspector, Plan, Rate, Site, TeamPlan }
 
 const inspectors = 5
+const weekdays = ["Mon", "Tue", "Wed", "Thu", "Fri"]
 
 // Ten sites of each kind, of rising size. A larger site gains more, but the law sets one penalty.
 fn agency_sites() -> List<Site> {
@@ -26,6 +28,14 @@ fn agency_sites() -> List<Site> {
   sites
 }
 
+fn agency_team(sites: [Site]) -> List<Inspector> {
+  refineries = sites.map(site => site.name).filter(name => name.starts_with("Refinery"))
+  others = ["Bob", "Cy", "Di", "Ed"].map(name => Inspector { name, barred_from: refineries })
+  [Inspector { name: "Ann" }] + others
+}
+
+fn percent(chance: Fraction) -> Text { "{(100.0 * chance.to_float()).to_fixed(2)}%" }
+
 fn dollars(amount: Fraction) -> Text {
   sign = if amount.sign() < 0 { "-" } else { "" }
   "{sign}${amount.to_float().abs().to_fixed(2)}"
@@ -40,8 +50,7 @@ fn main() {
   plan = Plan.new(sites, inspectors)
   print_row("Site", "Chance", "Temptation")
   for outlook in plan.outlooks() {
-    percent = (100.0 * outlook.chance.to_float()).to_fixed(2)
-    print_row(outlook.site, "{percent}%", dollars(outlook.temptation))
+    print_row(outlook.site, percent(outlook.chance), dollars(outlook.temptation))
   }
 
   if plan.largest_temptation() is some(largest) {
@@ -49,7 +58,35 @@ fn main() {
   }
 
   Console.print("It would take {rounds.staff_to_deter(sites)} to deter everyone.\n")
-  for day in ["Mon", "Tue", "Wed", "Thu", "Fri"] {
+  for day in weekdays {
     Console.print("{day}: {plan.draw().map(visit => visit.site).join(", ")}")
+  }
+
+  show_team(sites)
+}
+
+fn show_team(sites: [Site]) {
+  team = agency_team(sites)
+  plan = TeamPlan.new(sites, team)
+  if plan.largest_temptation() is some(largest) {
+    Console.print(
+      "\nIf only Ann may enter a refinery, cheating pays at most {dollars(largest)} a day."
+    )
+  }
+
+  Console.print(
+    "It would take {rounds.extra_staff_to_deter(sites, team)} more to deter everyone.\n"
+  )
+  Console.print("{"Site".pad_end(12)}{team.map(inspector => inspector.name.pad_start(8)).join("")}")
+  workloads = plan.workloads()
+  for at, site in sites {
+    chances = workloads.map(load => percent(load.chances[at]).pad_start(8))
+    Console.print("{site.name.pad_end(12)}{chances.join("")}")
+  }
+
+  Console.print("")
+  for day in weekdays {
+    visits = plan.draw().map(visit => "{visit.inspector} to {visit.site}")
+    Console.print("{day}: {visits.join(", ")}")
   }
 }
