@@ -1,0 +1,7 @@
+#!/bin/sh
+# Checks that a built program plans and draws for a large team in time.
+set -eu
+
+mkdir -p tmp
+stet build test/large_team/main.stet -o tmp/large_team
+tmp/large_team
