@@ -1,10 +1,15 @@
 // Works out how much of a team's time each site can have. `allowed` has a row for each inspector,
 // which says which sites they may visit. site.stet explains `whole` and shares.
+part proofs/coverage
+
 import big { Integer }
 import ./allocation { Allocation }
 import ./exact
-import ./flow { Routes }
+import ./flow { Flow, Reach, Routes }
+import ./grid { keeps_to, row_total }
+import ./sharing { Sharing }
 import ./site { Site }
+import ./split
 
 // The shares are in the order of the sites.
 pub data Coverage { whole: Integer, shares: List<Integer> }
@@ -15,16 +20,13 @@ pub data Shortfall { is_short: List<Bool>, extra: Int }
 // The positions of some sites, and of the inspectors who spend their time on those.
 data Group { sites: List<Size>, inspectors: List<Size> }
 
-// Makes the largest temptation as small as it can be, then the second largest, and so on.
+// Makes the largest temptation as small as it can be, then the second largest, and so on. The team
+// has to be able to meet the minimums.
 //
 // It first plans as if there were no bars. If the team can't give those shares, the sites at the
 // bottleneck need all the time of everyone who may visit them. So they become a group with those
 // inspectors, the rest become another, and each group is planned in the same way.
-pub fn best(sites: [Site], allowed: [List<Bool>]) -> Coverage fails Shortfall {
-  parts = allocation.parts_in_a_day(sites)
-  unmet = shortfall(allowed, sites.map(site => site.minimum_share(parts)), parts)
-  if unmet.extra > 0 { fail unmet }
-
+pub fn best(sites: [Site], allowed: [List<Bool>]) -> Coverage {
   var coverage = Coverage {
     whole: Integer.from_int(1),
     shares: List.filled(sites.size, Integer.from_int(0)),
@@ -79,19 +81,51 @@ fn Coverage.settle(edit self, sites: [Size], group: Allocation) {
   @whole = @whole.mul(group.whole)
 }
 
+pub fn short_of_minimums(sites: [Site], allowed: [List<Bool>]) -> Shortfall {
+  claim result.extra >= 0 and sharing.is_fewest_possible(sites, allowed, result.extra)
+
+  whole = allocation.parts_in_a_day(sites)
+  needs = sites.map(site => site.minimum_share(whole))
+  unmet = shortfall(allowed, needs, whole)
+  proof minimums_are_needed(sites, allowed, needs, whole.value(), unmet.extra - 1)
+  unmet
+}
+
 // The fewest extra inspectors, barred from nothing, who let the team give every site its minimum
 // and leave none a gain from cheating.
 pub fn extra_to_deter(sites: [Site], allowed: [List<Bool>]) -> Int {
+  claim any way: Sharing {
+    way.is_possible(sites, allowed, result) and way.deters(sites)
+  }
+
+  claim every rival: Sharing {
+    not (rival.is_possible(sites, allowed, result - 1) and rival.deters(sites))
+  }
+
   whole = allocation.parts_in_a_day(sites)
-  shortfall(allowed, sites.map(site => site.share_at(Integer.from_int(0), whole)), whole).extra
+  needs = sites.map(site => site.share_at(Integer.from_int(0), whole))
+  extra = shortfall(allowed, needs, whole).extra
+  proof level_zero_is_needed(sites, allowed, needs, whole.value(), extra - 1)
+  extra
 }
 
 // The bottleneck falls short by all that the fullest flow lacks, which no group exceeds. A group
 // that ties with it has every site that lacks something and all that those reach, so it's larger.
 fn shortfall(allowed: [List<Bool>], needs: [Integer], whole: Integer) -> Shortfall {
-  (served, bottleneck) = flow.fullest(Routes { allowed }, List.filled(allowed.size, whole), needs)
-  Shortfall {
-    is_short: bottleneck.sites.map(step => step is not none),
-    extra: allocation.staff_for(exact.sum(served.lacking), whole),
+  proved require whole.value() > 0 and every need in needs { 0 <= need.value() <= whole.value() }
+  claim result.extra >= 0
+  claim any way: Sharing {
+    way.fits(allowed, needs.size, result.extra) and gives(way, needs, whole.value())
   }
+
+  claim every rival: Sharing {
+    not (rival.fits(allowed, needs.size, result.extra - 1) and covers(rival, needs, whole.value()))
+  }
+
+  (served, bottleneck) = flow.fullest(Routes { allowed }, List.filled(allowed.size, whole), needs)
+  prove every at in 0..needs.size { 0 <= served.lacking[at].value() <= whole.value() }
+  proof sum_bounds(served.lacking, lack => lack.value(), 0, whole.value())
+  extra = allocation.staff_for(exact.sum(served.lacking), whole)
+  proof lack_takes_this_staff(served, bottleneck, allowed, needs, whole.value(), extra)
+  Shortfall { is_short: bottleneck.sites.map(step => step is not none), extra }
 }

@@ -23,6 +23,8 @@ pub fn checked_divide(number: Integer, divisor: Integer) -> Integer? {
 }
 
 pub fn sum(numbers: [Integer]) -> Integer {
+  claim result.value() == numbers.sum(number => number.value())
+
   var total = Integer.from_int(0)
   for number in numbers { total = total.add(number) }
   total

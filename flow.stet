@@ -4,6 +4,7 @@
 // Every table here has a row for each inspector, and a column for each site.
 import big { Integer }
 import ./exact
+import ./grid { cell, column_total, entry, is_allowed, keeps_to, row_total }
 
 // An inspector may only go where `allowed` says, and give no one site more than `limit`.
 pub data Routes { allowed: List<List<Bool>>, limit: Integer? = none }
@@ -38,8 +39,27 @@ pub fn Flow.multiply(edit self, factor: Int) {
 // Returns the fullest flow, and its bottleneck: the sites that still lack something, with all the
 // inspectors and sites that they reach. None of those inspectors has time to spare.
 pub fn fullest(routes: Routes, supply: [Integer], demand: [Integer]) -> (Flow, Reach) {
+  // The claims are only for routes with no limit.
+  spec is_covered = routes.limit is none
+    and supply.size == routes.allowed.size
+    and (every time in supply { time.value() >= 0 })
+    and every need in demand { need.value() >= 0 }
+  claim if is_covered { result.0.serves(routes, supply, demand) }
+  claim if is_covered {
+    result.1.is_closed(routes.allowed, result.0.shares, demand.size)
+  }
+
+  claim if is_covered {
+    (every at in 0..demand.size { result.1.has_site(at) or entry(result.0.lacking, at) == 0 })
+      and every who in 0..supply.size {
+        not result.1.has_inspector(who) or entry(result.0.spare, who) == 0
+      }
+  }
+
   var flow = Flow.empty(supply, demand)
   loop {
+    invariant if is_covered { flow.serves(routes, supply, demand) }
+
     reached = reach(routes, flow.shares, flow.lacking.map(lack => not lack.is_zero()))
     var helpers = List.filled_by(supply.size, who => Size(who))
     helpers.retain(who => reached.inspectors[who] is not none)
@@ -47,20 +67,30 @@ pub fn fullest(routes: Routes, supply: [Integer], demand: [Integer]) -> (Flow, R
 
     // The farthest go first, so that the time they free is passed on in the same round.
     helpers.sort_by(who => reached.inspectors[who] else panic("a helper was reached"))
-    for who in reverse helpers { flow.pass_on(routes, reached, who) }
+    for who in reverse helpers {
+      invariant if is_covered { flow.serves(routes, supply, demand) }
+
+      flow.pass_on(routes, reached, who)
+    }
   }
 }
 
 // Uses an inspector's spare time at the sites that reached them. They give a site what it lacks, or
 // else stand in for someone who's a step nearer to one that lacks something.
 fn Flow.pass_on(edit self, routes: Routes, reached: Reach, who: Size) {
+  claim @follows(old self, routes)
+
   step = reached.inspectors[who] else panic("a helper was reached")
   for at in 0..@lacking.size {
+    invariant @follows(old self, routes)
+
     if reached.sites[at] != step or not routes.allowed[who][at] { continue }
     if step == 0 {
       @give(routes, who, at)
     } else {
       for other in 0..@spare.size {
+        invariant @follows(old self, routes)
+
         if reached.inspectors[other] == step - 1 { @stand_in(routes, who, other, at) }
       }
     }
@@ -68,11 +98,17 @@ fn Flow.pass_on(edit self, routes: Routes, reached: Reach, who: Size) {
 }
 
 fn Flow.give(edit self, routes: Routes, who: Size, at: Size) {
+  proved require is_allowed(routes.allowed, who, at)
+  claim @follows(old self, routes)
+
   if @spare[who].is_zero() or @lacking[at].is_zero() { return }
   @send(who, at, exact.lesser(@room(routes, who, at), @lacking[at]))
 }
 
 fn Flow.stand_in(edit self, routes: Routes, who: Size, other: Size, at: Size) {
+  proved require is_allowed(routes.allowed, who, at) and who != other
+  claim @follows(old self, routes)
+
   if @spare[who].is_zero() or @shares[other][at].is_zero() { return }
   amount = exact.lesser(@room(routes, who, at), @shares[other][at])
   @shares[other][at] = @shares[other][at].sub(amount)
@@ -88,23 +124,52 @@ fn Flow.room(self, routes: Routes, who: Size, at: Size) -> Integer {
 }
 
 pub fn reach(routes: Routes, shares: [List<Integer>], starts: [Bool]) -> Reach {
+  spec is_covered = routes.limit is none and keeps_to(shares, routes.allowed, starts.size)
+  claim result.sites.size == starts.size and result.inspectors.size == shares.size
+  claim every at, is_start in starts {
+    if is_start { result.has_site(at) }
+  }
+
+  claim if is_covered { result.is_closed(routes.allowed, shares, starts.size) }
+
   var sites: List<Int?> = starts.map(is_start => if is_start { 0 } else { none })
   var inspectors: List<Int?> = List.filled(shares.size, none)
   var step = 0
   while sites.has(step) {
-    for at in 0..sites.size {
-      if sites[at] != step { continue }
-      for who in 0..inspectors.size {
-        if inspectors[who] is none and routes.has_room(shares, who, at) { inspectors[who] = step }
+    invariant sites.size == starts.size and inspectors.size == shares.size
+    invariant every at, is_start in starts {
+      if is_start { sites[at] is not none }
+    }
+
+    invariant every at in 0..sites.size {
+      if sites[at] is some(found) { found <= step }
+    }
+
+    invariant every who in 0..shares.size {
+      if inspectors[who] is some(found) { found < step }
+    }
+
+    invariant if is_covered {
+      every who in 0..shares.size {
+        every at in 0..sites.size {
+          (inspectors[who] is not none
+              or sites[at] is none
+              or sites[at] == step
+              or not is_allowed(routes.allowed, who, at))
+            and (inspectors[who] is none or sites[at] is not none or cell(shares, who, at) == 0)
+        }
       }
     }
 
-    for who in 0..inspectors.size {
-      if inspectors[who] != step { continue }
-      for at in 0..sites.size {
-        if sites[at] is none and not shares[who][at].is_zero() { sites[at] = step + 1 }
-      }
-    }
+    inspectors = List.filled_by(inspectors.size, who => {
+      is_new = inspectors[who] is none and routes.has_room_at(step, sites, shares, who)
+      if is_new { step } else { inspectors[who] }
+    })
+
+    sites = List.filled_by(sites.size, at => {
+      is_new = sites[at] is none and is_visited_at(step, inspectors, shares, at)
+      if is_new { step + 1 } else { sites[at] }
+    })
 
     step += 1
   }
@@ -112,6 +177,88 @@ pub fn reach(routes: Routes, shares: [List<Integer>], starts: [Bool]) -> Reach {
   Reach { sites, inspectors }
 }
 
-fn Routes.has_room(self, shares: [List<Integer>], who: Size, at: Size) -> Bool {
-  @allowed[who][at] and not (@limit is some(limit) and shares[who][at].compare(limit) >= 0)
+// Whether an inspector could give more to one of the sites at this step.
+fn Routes.has_room_at(self, step: Int, sites: [Int?], shares: [List<Integer>], who: Size) -> Bool {
+  claim if @limit is none {
+    result == any at in 0..sites.size { sites[at] == step and is_allowed(@allowed, who, at) }
+  }
+
+  for at, found in sites {
+    if found != step or not @allowed[who][at] { continue }
+    if not (@limit is some(limit) and shares[who][at].compare(limit) >= 0) { return true }
+  }
+
+  false
+}
+
+// Whether a site has a share from one of the inspectors at this step.
+fn is_visited_at(step: Int, inspectors: [Int?], shares: [List<Integer>], at: Size) -> Bool {
+  claim result
+    == any who in 0..inspectors.size { inspectors[who] == step and cell(shares, who, at) != 0 }
+
+  for who, found in inspectors {
+    if found == step and not shares[who][at].is_zero() { return true }
+  }
+
+  false
+}
+
+// Nothing is negative, and nobody goes where they aren't allowed.
+pub spec fn Flow.is_sound(self, routes: Routes) -> Bool {
+  routes.limit is none
+    and @spare.size == routes.allowed.size
+    and keeps_to(@shares, routes.allowed, @lacking.size)
+    and (every who in 0..@spare.size { @spare[who].value() >= 0 })
+    and every at in 0..@lacking.size { @lacking[at].value() >= 0 }
+}
+
+pub spec fn Flow.supply(self, who: Int) -> Int { row_total(@shares, who) + entry(@spare, who) }
+
+pub spec fn Flow.demand(self, at: Int) -> Int { column_total(@shares, at) + entry(@lacking, at) }
+
+pub spec fn Flow.serves(self, routes: Routes, supply: [Integer], demand: [Integer]) -> Bool {
+  @is_sound(routes)
+    and @spare.size == supply.size
+    and @lacking.size == demand.size
+    and (every who in 0..supply.size { @supply(who) == supply[who].value() })
+    and every at in 0..demand.size { @demand(at) == demand[at].value() }
+}
+
+// A sound flow stays sound, and no time is made or lost.
+spec fn Flow.follows(self, earlier: Flow, routes: Routes) -> Bool {
+  @spare.size == earlier.spare.size
+    and @lacking.size == earlier.lacking.size
+    and if earlier.is_sound(routes) {
+      @is_sound(routes)
+        and (every who in 0..@spare.size { @supply(who) == earlier.supply(who) })
+        and every at in 0..@lacking.size { @demand(at) == earlier.demand(at) }
+    } else {
+      true
+    }
+}
+
+pub spec fn Reach.has_site(self, at: Int) -> Bool {
+  0 <= at < @sites.size and @sites[at] is not none
+}
+
+pub spec fn Reach.has_inspector(self, who: Int) -> Bool {
+  0 <= who < @inspectors.size and @inspectors[who] is not none
+}
+
+// It has everyone who may visit one of its sites, and every site that one of its inspectors visits.
+pub spec fn Reach.is_closed(
+  self,
+  allowed: [List<Bool>],
+  shares: [List<Integer>],
+  sites: Int,
+) -> Bool {
+  @sites.size == sites and every who in 0..allowed.size {
+    every at in 0..sites {
+      if @has_inspector(who) {
+        @has_site(at) or cell(shares, who, at) == 0
+      } else {
+        not (@has_site(at) and is_allowed(allowed, who, at))
+      }
+    }
+  }
 }

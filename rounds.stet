@@ -14,6 +14,7 @@ import ./lottery
 import ./roster
 import ./rounding
 import ./schedule { Schedule }
+import ./sharing
 import ./site
 import ./split
 import ./spread

@@ -49,8 +49,27 @@ pub data TeamVisit { inspector: Text, site: Text }
 // the bars allow. An inspector makes at most one visit a day.
 pub fn TeamPlan.new(take sites: List<Site>, take team: List<Inspector>) -> TeamPlan
     fails TeamProblem {
+  claim if succeeds { result.sites == old sites and result.team == old team }
+
+  // A slip in the names is always refused, and comes before the minimums.
+  claim if not has_sound_names(old sites, old team) {
+    fails problem and is_first_slip(problem, old sites, old team)
+  }
+
+  // Otherwise it only refuses minimums that the team can't meet in any way.
+  claim if fails problem and has_sound_names(old sites, old team) {
+    problem is :unmet_minimums(short)
+      and short.extra_inspectors > 0
+      and sharing.is_fewest_possible(
+        old sites,
+        permissions(old sites, old team),
+        short.extra_inspectors,
+      )
+  }
+
   allowed = allowed_sites(sites, team)
-  covered = coverage.best(sites, allowed) catch unmet {
+  unmet = coverage.short_of_minimums(sites, allowed)
+  if unmet.extra > 0 {
     var names = List<Text>()
     for at, site in sites {
       if unmet.is_short[at] { names.push(site.name) }
@@ -59,7 +78,7 @@ pub fn TeamPlan.new(take sites: List<Site>, take team: List<Inspector>) -> TeamP
     fail :unmet_minimums(Shortfall { sites: names, extra_inspectors: unmet.extra })
   }
 
-  TeamPlan { sites, team, schedule: spread.evenly(covered, allowed) }
+  TeamPlan { sites, team, schedule: spread.evenly(coverage.best(sites, allowed), allowed) }
 }
 
 // Returns each site's chance and remaining temptation, in the order that the sites were given.
@@ -99,11 +118,30 @@ pub fn TeamPlan.draw(self) -> List<TeamVisit> uses Random {
 // its minimum coverage and leave none anything to gain by cheating. It never fails with
 // `:unmet_minimums`.
 pub fn extra_staff_to_deter(sites: [Site], team: [Inspector]) -> Int fails TeamProblem {
+  spec allowed = permissions(sites, team)
+  claim succeeds == has_sound_names(sites, team)
+  claim if fails problem { is_first_slip(problem, sites, team) }
+  claim if succeeds {
+    any way: Sharing {
+      way.is_possible(sites, allowed, result) and way.deters(sites)
+    }
+  }
+
+  claim if succeeds {
+    every rival: Sharing {
+      not (rival.is_possible(sites, allowed, result - 1) and rival.deters(sites))
+    }
+  }
+
   coverage.extra_to_deter(sites, allowed_sites(sites, team))
 }
 
 // Checks the names, and returns a row for each inspector that says which sites they may visit.
 fn allowed_sites(sites: [Site], team: [Inspector]) -> List<List<Bool>> fails TeamProblem {
+  claim succeeds == has_sound_names(sites, team)
+  claim if succeeds { result == permissions(sites, team) }
+  claim if fails problem { is_first_slip(problem, sites, team) }
+
   if repeated_name(sites) is some(name) { fail :duplicate_name(name) }
   if first_repeat(team.map(inspector => inspector.name[..])) is some(who) {
     fail :duplicate_inspector(team[who].name)
@@ -112,7 +150,10 @@ fn allowed_sites(sites: [Site], team: [Inspector]) -> List<List<Bool>> fails Tea
   spellings = sites.map(site => unicode.nfc(site.name))
   listed = Set.of(spellings)
   var allowed = List<List<Bool>>()
-  for inspector in team {
+  for who, inspector in team {
+    invariant allowed == permissions(sites, team[..who])
+    invariant every earlier in team[..who] { are_listed(sites, earlier.barred_from) }
+
     bars = inspector.barred_from.map(name => unicode.nfc(name))
     if bars.find_where(bar => not listed.has(bar)) is some(at) {
       fail :unknown_site(Bar { inspector: inspector.name, site: inspector.barred_from[at] })
@@ -123,4 +164,62 @@ fn allowed_sites(sites: [Site], team: [Inspector]) -> List<List<Bool>> fails Tea
   }
 
   allowed
+}
+
+// The rest of this file is for claims, and is never compiled.
+
+// Any chances at all for a team's inspectors, to compare a plan with.
+pub type Sharing = sharing.Sharing
+
+pub spec fn is_barred(inspector: Inspector, name: Str) -> Bool {
+  any bar in inspector.barred_from { is_same_name(bar, name) }
+}
+
+// For each inspector, which sites they may visit.
+pub spec fn permissions(sites: [Site], team: [Inspector]) -> [List<Bool>] {
+  team.map(inspector => sites.map(site => not is_barred(inspector, site.name)))
+}
+
+pub spec fn has_distinct_inspectors(team: [Inspector]) -> Bool {
+  every j in 0..team.size {
+    every i in 0..j { not is_same_name(team[i].name, team[j].name) }
+  }
+}
+
+spec fn is_listed(sites: [Site], name: Str) -> Bool {
+  any site in sites { is_same_name(site.name, name) }
+}
+
+spec fn are_listed(sites: [Site], names: [Text]) -> Bool {
+  every name in names { is_listed(sites, name) }
+}
+
+pub spec fn has_sound_names(sites: [Site], team: [Inspector]) -> Bool {
+  has_distinct_names(sites)
+    and has_distinct_inspectors(team)
+    and every inspector in team { are_listed(sites, inspector.barred_from) }
+}
+
+// The problem is a real slip in the names, and none of an earlier kind applies.
+spec fn is_first_slip(problem: TeamProblem, sites: [Site], team: [Inspector]) -> Bool {
+  match problem {
+    :duplicate_name(name) => is_listed_twice(sites, name)
+    :duplicate_inspector(name) => has_distinct_names(sites) and any j in 0..team.size {
+      team[j].name == name and any i in 0..j { is_same_name(team[i].name, name) }
+    }
+    :unknown_site(bar) => has_distinct_names(sites)
+      and has_distinct_inspectors(team)
+      and is_first_unknown(bar, sites, team)
+    :unmet_minimums(_) => false
+  }
+}
+
+spec fn is_first_unknown(bar: Bar, sites: [Site], team: [Inspector]) -> Bool {
+  not is_listed(sites, bar.site) and any who, inspector in team {
+    inspector.name == bar.inspector
+      and (every earlier in team[..who] { are_listed(sites, earlier.barred_from) })
+      and any at, name in inspector.barred_from {
+        name == bar.site and are_listed(sites, inspector.barred_from[..at])
+      }
+  }
 }

@@ -1,0 +1,121 @@
+// What the claims mean by a way to use a team, and why no way gets more through a bottleneck. None
+// of this is compiled.
+part proofs/sharing
+
+import big { Integer }
+import ./flow { Reach }
+import ./grid { cell, column_total, entry, is_allowed, keeps_to, row_total }
+import ./site { Site }
+import ./split { Split }
+
+// Any chances at all: inspector `who` goes to site `at` with a chance of `team[who][at] / whole`,
+// and one of some extra inspectors, who are barred from nothing, with `extra[at] / whole`.
+pub spec data Sharing { whole: Int, team: List<List<Int>>, extra: List<Int> }
+
+pub spec fn of(shares: [List<Integer>], extra: [Int], whole: Int) -> Sharing {
+  Sharing { whole, team: shares.map(row => row.map(share => share.value())), extra }
+}
+
+// Nobody goes where they're barred or works more than a day, and `hired` extra inspectors are
+// enough.
+pub spec fn Sharing.fits(self, allowed: [List<Bool>], sites: Int, hired: Int) -> Bool {
+  @whole > 0
+    and @team.size == allowed.size
+    and (every who in 0..allowed.size {
+      @team[who].size == sites and @team[who].sum() <= @whole and every at in 0..sites {
+        @team[who][at] == 0 or (@team[who][at] > 0 and is_allowed(allowed, who, at))
+      }
+    })
+    and @extra.size == sites
+    and (every share in @extra { share >= 0 })
+    and @extra.sum() <= hired * @whole
+}
+
+// It fits the team, and gives every site from its minimum to a visit every day.
+pub spec fn Sharing.is_possible(self, sites: [Site], allowed: [List<Bool>], hired: Int) -> Bool {
+  @fits(allowed, sites.size, hired)
+    and every at in 0..sites.size { sites[at].allows(@share(at), @whole) }
+}
+
+// What site `at` gets from everyone.
+pub spec fn Sharing.share(self, at: Int) -> Int { @team_share(at) + item(@extra, at) }
+
+pub spec fn Sharing.team_share(self, at: Int) -> Int { @team.sum(row => item(row, at)) }
+
+pub spec fn item(row: [Int], at: Int) -> Int {
+  if 0 <= at < row.size { row[at] } else { 0 }
+}
+
+// The temptation of site `at`, times `whole`.
+pub spec fn Sharing.payoff(self, sites: [Site], at: Int) -> Int {
+  if 0 <= at < sites.size { sites[at].payoff(@share(at), @whole) } else { 0 }
+}
+
+pub spec fn Sharing.deters(self, sites: [Site]) -> Bool {
+  every at in 0..sites.size { @payoff(sites, at) <= 0 }
+}
+
+// This many extra inspectors let the team meet every minimum, and no fewer do.
+pub spec fn is_fewest_possible(sites: [Site], allowed: [List<Bool>], hired: Int) -> Bool {
+  (any way: Sharing { way.is_possible(sites, allowed, hired) })
+    and every rival: Sharing { not rival.is_possible(sites, allowed, hired - 1) }
+}
+
+// Everyone who may visit the reached sites spends their whole day on those, and so do any extras.
+internal spec fn Sharing.is_bottleneck(self, allowed: [List<Bool>], reached: Reach) -> Bool {
+  (every at in 0..@extra.size { reached.has_site(at) or @extra[at] == 0 })
+    and every who in 0..@team.size {
+      if reached.has_inspector(who) {
+        @team[who].sum() == @whole
+          and every at in 0..@extra.size { reached.has_site(at) or item(@team[who], at) == 0 }
+      } else {
+        every at in 0..@extra.size { not (reached.has_site(at) and is_allowed(allowed, who, at)) }
+      }
+    }
+}
+
+// A rival that gives each site at a bottleneck as much as we do takes as much from extra
+// inspectors. If it gives one of them more, it takes more.
+pub proof fn bottleneck_is_full(
+  ours: Sharing,
+  rival: Sharing,
+  allowed: [List<Bool>],
+  sites: Int,
+  reached: Reach,
+  our_hires: Int,
+  their_hires: Int,
+) {
+  require ours.fits(allowed, sites, our_hires) and ours.is_bottleneck(allowed, reached)
+  require rival.fits(allowed, sites, their_hires)
+  require every at in 0..sites {
+    if reached.has_site(at) { ours.share(at) * rival.whole <= rival.share(at) * ours.whole }
+  }
+
+  claim ours.extra.sum() * rival.whole <= rival.extra.sum() * ours.whole
+  claim if any at in 0..sites {
+    reached.has_site(at) and ours.share(at) * rival.whole < rival.share(at) * ours.whole
+  } {
+    ours.extra.sum() * rival.whole < rival.extra.sum() * ours.whole
+  }
+
+  our_shares = range_list(0, sites).map(at => within(reached, at, ours.share(at)))
+  their_shares = range_list(0, sites).map(at => within(reached, at, rival.share(at)))
+  split.sums_compare(our_shares, ours.whole, their_shares, rival.whole)
+  gives_all(ours, allowed, sites, reached, our_hires)
+  gives_at_most(rival, allowed, sites, reached, their_hires)
+  days = helpers(reached, allowed.size)
+  prove our_shares.sum() == days * ours.whole + ours.extra.sum()
+  prove their_shares.sum() <= days * rival.whole + rival.extra.sum()
+  prove their_shares.sum() * ours.whole <= (days * rival.whole + rival.extra.sum()) * ours.whole
+}
+
+// A table of big integers has the same totals as its values.
+pub proof fn has_same_totals(shares: [List<Integer>], extra: [Int], whole: Int) {
+  spec ours = of(shares, extra, whole)
+  claim every who in 0..shares.size { ours.team[who].sum() == row_total(shares, who) }
+  claim every at in 0..extra.size { ours.team_share(at) == column_total(shares, at) }
+
+  prove every at in 0..extra.size { ours.team_share(at) == column_total(shares, at) } by {
+    has_same_column(shares, at)
+  }
+}
