@@ -8,8 +8,10 @@ part team
 import big { Integer }
 import unicode
 import ./allocation { Allocation }
+import ./audit
 import ./coverage
 import ./fraction
+import ./grid
 import ./lottery
 import ./roster
 import ./rounding

@@ -55,6 +55,21 @@ pub spec fn Sharing.deters(self, sites: [Site]) -> Bool {
   every at in 0..sites.size { @payoff(sites, at) <= 0 }
 }
 
+// Wherever the rival leaves a smaller temptation, it leaves a larger one at a site where ours is at
+// least as large. So it can't lower the largest, nor the second largest without raising the first,
+// and so on.
+pub spec fn Sharing.is_unbeaten_by(self, rival: Sharing, sites: [Site]) -> Bool {
+  every at in 0..sites.size { @is_unbeaten_at(at, rival, sites) }
+}
+
+pub spec fn Sharing.is_unbeaten_at(self, at: Int, rival: Sharing, sites: [Site]) -> Bool {
+  rival.payoff(sites, at) * @whole >= @payoff(sites, at) * rival.whole
+    or any other in 0..sites.size {
+      @payoff(sites, other) >= @payoff(sites, at)
+        and rival.payoff(sites, other) * @whole > @payoff(sites, other) * rival.whole
+    }
+}
+
 // This many extra inspectors let the team meet every minimum, and no fewer do.
 pub spec fn is_fewest_possible(sites: [Site], allowed: [List<Bool>], hired: Int) -> Bool {
   (any way: Sharing { way.is_possible(sites, allowed, hired) })
@@ -118,4 +133,24 @@ pub proof fn has_same_totals(shares: [List<Integer>], extra: [Int], whole: Int) 
   prove every at in 0..extra.size { ours.team_share(at) == column_total(shares, at) } by {
     has_same_column(shares, at)
   }
+}
+
+// The same chances, for a team that has one more inspector at position `added`.
+pub spec fn Sharing.with_idle(self, added: Int) -> Sharing {
+  if not (0 <= added <= @team.size) { return self }
+  Sharing { ..self, team: @team[..added] + [@extra.map(_ => 0)] + @team[added..] }
+}
+
+pub proof fn idle_inspector_changes_nothing(
+  way: Sharing,
+  sites: [Site],
+  fewer: [List<Bool>],
+  more: [List<Bool>],
+  added: Int,
+) {
+  require way.is_possible(sites, fewer, 0)
+    and 0 <= added < more.size
+    and more.without(added) == fewer
+  claim every at in 0..sites.size { way.with_idle(added).share(at) == way.share(at) }
+  claim way.with_idle(added).is_possible(sites, more, 0)
 }

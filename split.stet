@@ -79,7 +79,13 @@ pub proof fn balanced_is_best(
   sums_compare(ours.shares, ours.whole, rival.shares, rival.whole)
 }
 
-proof fn less_tempted_takes_more(site: Site, share: Int, whole: Int, other: Int, other_whole: Int) {
+pub proof fn less_tempted_takes_more(
+  site: Site,
+  share: Int,
+  whole: Int,
+  other: Int,
+  other_whole: Int,
+) {
   require whole > 0 and other_whole > 0 and other <= other_whole
   require site.payoff(other, other_whole) * whole < site.payoff(share, whole) * other_whole
   claim share * other_whole < other * whole and site.could_use_more(share, whole)

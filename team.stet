@@ -37,6 +37,9 @@ pub type TeamPlan {
   pub readonly team: List<Inspector>,
   schedule: Schedule,
 }
+  claim has_sound_names(@sites, @team)
+  claim audit.is_lawful(@schedule, @sites, permissions(@sites, @team))
+  claim audit.is_best(@schedule, @sites, permissions(@sites, @team))
 
 // One inspector's daily chance of going to each site, in the order that the sites were given.
 pub data Workload { inspector: Text, chances: List<Fraction> }
@@ -78,21 +81,59 @@ pub fn TeamPlan.new(take sites: List<Site>, take team: List<Inspector>) -> TeamP
     fail :unmet_minimums(Shortfall { sites: names, extra_inspectors: unmet.extra })
   }
 
-  TeamPlan { sites, team, schedule: spread.evenly(coverage.best(sites, allowed), allowed) }
+  spread_out = spread.evenly(coverage.best(sites, allowed), allowed)
+  if not audit.passes(spread_out, sites, allowed) { panic("the search finds the best chances") }
+  TeamPlan { sites, team, schedule: spread_out }
 }
 
 // Returns each site's chance and remaining temptation, in the order that the sites were given.
 pub fn TeamPlan.outlooks(self) -> List<Outlook> {
+  claim never panics except ["deep recursion"]
+  claim terminates
+  claim result.size == @sites.size
+  claim every at, outlook in result {
+    outlook.site == @sites[at].name
+      and outlook.chance.is_written(@sharing().share(at), @sharing().whole)
+      and outlook.temptation.is_written(@sharing().payoff(@sites, at), @sharing().whole)
+  }
+
+  proof plan_is_possible(self)
+
   outlooks_for(@sites, @schedule.site_shares(@sites.size), @schedule.whole)
 }
 
 // Returns the most that any site can expect to make by cheating, or none if there are no sites.
 pub fn TeamPlan.largest_temptation(self) -> Fraction? {
+  claim never panics except ["deep recursion"]
+  claim terminates
+  claim (result is none) == @sites.is_empty()
+  claim if result is some(largest) {
+    (any at in 0..@sites.size {
+      largest.is_written(@sharing().payoff(@sites, at), @sharing().whole)
+    }) and every at in 0..@sites.size { @sharing().payoff(@sites, at) <= largest.numerator() }
+  }
+
+  proof plan_is_possible(self)
+
   largest_temptation_for(@sites, @schedule.site_shares(@sites.size), @schedule.whole)
 }
 
 // Returns each inspector's chances, in the team's order. At a site, they add up to its own chance.
 pub fn TeamPlan.workloads(self) -> List<Workload> {
+  claim never panics
+  claim terminates
+  claim result.size == @team.size
+  claim every who, load in result {
+    load.inspector == @team[who].name
+      and load.chances.size == @sites.size
+      and every at, chance in load.chances {
+        chance.is_written(@sharing().team[who][at], @sharing().whole)
+      }
+  }
+
+  // At each site they add up to the chance in its outlook, since all have the same denominator.
+  claim every at in 0..@sites.size { @sharing().share(at) == @sharing().team_share(at) }
+
   List.filled_by(@team.size, who => Workload {
     inspector: @team[who].name,
     chances: @schedule.shares[who].map(share => fraction.of(share, @schedule.whole)),
@@ -171,6 +212,9 @@ fn allowed_sites(sites: [Site], team: [Inspector]) -> List<List<Bool>> fails Tea
 // Any chances at all for a team's inspectors, to compare a plan with.
 pub type Sharing = sharing.Sharing
 
+// The plan's chances.
+pub spec fn TeamPlan.sharing(self) -> Sharing { @schedule.sharing(@sites.size) }
+
 pub spec fn is_barred(inspector: Inspector, name: Str) -> Bool {
   any bar in inspector.barred_from { is_same_name(bar, name) }
 }
@@ -222,4 +266,62 @@ spec fn is_first_unknown(bar: Bar, sites: [Site], team: [Inspector]) -> Bool {
         name == bar.site and are_listed(sites, inspector.barred_from[..at])
       }
   }
+}
+
+// A plan keeps to the bars and the minimums, with no extra inspectors.
+pub proof fn plan_is_possible(plan: TeamPlan) {
+  claim plan.sharing().is_possible(plan.sites, permissions(plan.sites, plan.team), 0)
+  claim every at in 0..plan.sites.size {
+    plan.sharing().share(at) == grid.column_total(plan.schedule.shares, at)
+  }
+
+  audit.lawful_is_possible(plan.schedule, plan.sites, permissions(plan.sites, plan.team))
+}
+
+// No way to use the same team leaves a smaller largest temptation.
+pub proof fn no_team_plan_is_better(plan: TeamPlan, rival: Sharing) {
+  require rival.is_possible(plan.sites, permissions(plan.sites, plan.team), 0)
+  claim if plan.largest_temptation() returns some(largest) {
+    any at in 0..plan.sites.size {
+      rival.payoff(plan.sites, at) * largest.denominator() >= largest.numerator() * rival.whole
+    }
+  }
+
+  prove plan.sharing().is_unbeaten_by(rival, plan.sites)
+}
+
+// Lifting any number of bars never raises the largest remaining temptation.
+pub proof fn fewer_bars_never_tempt_more(strict: TeamPlan, free: TeamPlan) {
+  require strict.sites == free.sites and strict.team.size == free.team.size
+  require every who, inspector in free.team {
+    every bar in inspector.barred_from { is_barred(strict.team[who], bar) }
+  }
+
+  claim if strict.largest_temptation() returns some(before)
+      and free.largest_temptation() returns some(after) {
+    not before.is_below(after)
+  }
+
+  plan_is_possible(strict)
+  no_team_plan_is_better(free, strict.sharing())
+}
+
+// Nor does adding an inspector, with any bars and at any place in the team.
+pub proof fn larger_team_never_tempts_more(fewer: TeamPlan, more: TeamPlan, added: Int) {
+  require fewer.sites == more.sites and 0 <= added < more.team.size
+  require more.team.without(added) == fewer.team
+  claim if fewer.largest_temptation() returns some(before)
+      and more.largest_temptation() returns some(after) {
+    not before.is_below(after)
+  }
+
+  plan_is_possible(fewer)
+  sharing.idle_inspector_changes_nothing(
+    fewer.sharing(),
+    fewer.sites,
+    permissions(fewer.sites, fewer.team),
+    permissions(more.sites, more.team),
+    added,
+  )
+  no_team_plan_is_better(more, fewer.sharing().with_idle(added))
 }

@@ -1,0 +1,125 @@
+// Checks a team's schedule before it's published. The searches that make one aren't proved, so what
+// a plan claims of its chances rests on this check, which is.
+part proofs/audit
+
+import big { Integer }
+import ./exact
+import ./flow { Reach, Routes }
+import ./grid { cell, column_total, is_allowed, keeps_to, row_total }
+import ./schedule { Schedule }
+import ./sharing { Sharing }
+import ./site { Site }
+import ./split
+
+pub fn passes(schedule: Schedule, sites: [Site], allowed: [List<Bool>]) -> Bool {
+  claim if result { is_lawful(schedule, sites, allowed) }
+  claim if result { is_best(schedule, sites, allowed) }
+
+  if not follows_the_rules(schedule, sites, allowed) { return false }
+
+  whole = schedule.whole
+  shares = schedule.site_shares(sites.size)
+  is_busy = schedule.shares.map(row => exact.sum(row) == whole)
+  tempted = List.filled_by(sites.size, at => sites[at].temptation(shares[at], whole))
+  can_give_up = List.filled_by(sites.size, at => not is_minimum(sites[at], shares[at], whole))
+  routes = Routes { allowed }
+
+  // For a site to get more, someone it reaches needs spare time, or has to leave another site. That
+  // would be an improvement unless the other is at its minimum, or is at least as tempted.
+  for worst, site in sites {
+    invariant every done in 0..worst { is_held_back(schedule, sites, allowed, done) }
+
+    if site.stake().is_zero() or shares[worst] == whole { continue }
+    reached = flow.reach(routes, schedule.shares, List.filled_by(sites.size, at => at == worst))
+    for who, step in reached.inspectors {
+      if step is not none and not is_busy[who] { return false }
+    }
+
+    for at, step in reached.sites {
+      is_less_tempted = tempted[at].compare(tempted[worst]) < 0
+      if step is not none and can_give_up[at] and is_less_tempted { return false }
+    }
+
+    proof bottleneck_holds_back(schedule, sites, allowed, reached, worst)
+  }
+
+  proof held_back_is_best(schedule, sites, allowed)
+  true
+}
+
+fn follows_the_rules(schedule: Schedule, sites: [Site], allowed: [List<Bool>]) -> Bool {
+  claim if result { is_lawful(schedule, sites, allowed) }
+
+  whole = schedule.whole
+  if whole.sign() <= 0 or schedule.shares.size != allowed.size { return false }
+  for who, row in schedule.shares {
+    invariant keeps_to(schedule.shares[..who], allowed[..who], sites.size)
+    invariant every done in 0..who { row_total(schedule.shares, done) <= whole.value() }
+
+    if row.size != sites.size or exact.sum(row).compare(whole) > 0 { return false }
+    for at, share in row {
+      if share.sign() < 0 or not (share.is_zero() or allowed[who][at]) { return false }
+    }
+  }
+
+  shares = schedule.site_shares(sites.size)
+  for at, site in sites {
+    invariant every done in 0..at { is_due(sites[done], shares[done].value(), whole.value()) }
+
+    if not suits(site, shares[at], whole) { return false }
+  }
+
+  true
+}
+
+fn suits(site: Site, share: Integer, whole: Integer) -> Bool {
+  claim if whole.value() > 0 { result == is_due(site, share.value(), whole.value()) }
+
+  if site.stake().is_zero() { return is_minimum(site, share, whole) }
+  versus_minimum(site, share, whole) >= 0 and share.compare(whole) <= 0
+}
+
+fn versus_minimum(site: Site, share: Integer, whole: Integer) -> Int {
+  share.mul_int(site.minimum.days).compare(whole.mul_int(site.minimum.visits))
+}
+
+fn is_minimum(site: Site, share: Integer, whole: Integer) -> Bool {
+  versus_minimum(site, share, whole) == 0
+}
+
+// From the site's minimum to a visit every day, or just its minimum if it has nothing at stake.
+pub spec fn is_due(site: Site, share: Int, whole: Int) -> Bool {
+  site.allows(share, whole) and (site.gain + site.penalty > 0 or site.is_minimum(share, whole))
+}
+
+// It keeps to the bars and to a day's work, and each site gets what it's due.
+pub spec fn is_lawful(schedule: Schedule, sites: [Site], allowed: [List<Bool>]) -> Bool {
+  schedule.fits_in_a_day(sites.size)
+    and keeps_to(schedule.shares, allowed, sites.size)
+    and every at in 0..sites.size {
+      is_due(sites[at], column_total(schedule.shares, at), schedule.whole.value())
+    }
+}
+
+pub spec fn is_best(schedule: Schedule, sites: [Site], allowed: [List<Bool>]) -> Bool {
+  every rival: Sharing {
+    if rival.is_possible(sites, allowed, 0) {
+      schedule.sharing(sites.size).is_unbeaten_by(rival, sites)
+    }
+  }
+}
+
+// A lawful schedule is one of the ways that any other is compared with.
+pub proof fn lawful_is_possible(schedule: Schedule, sites: [Site], allowed: [List<Bool>]) {
+  require is_lawful(schedule, sites, allowed)
+  claim schedule.sharing(sites.size).is_possible(sites, allowed, 0)
+  claim every at in 0..sites.size {
+    schedule.sharing(sites.size).share(at) == column_total(schedule.shares, at)
+  }
+
+  sharing.has_same_totals(
+    schedule.shares,
+    range_list(0, sites.size).map(_ => 0),
+    schedule.whole.value(),
+  )
+}

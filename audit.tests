@@ -1,0 +1,25 @@
+const mill = Site { name: "mill", gain: 90, penalty: 10 }
+const quarry = Site { name: "quarry", gain: 60, penalty: 40 }
+const shed = Site { name: "shed", gain: 0, penalty: 0, minimum: site.Rate { visits: 1, days: 10 } }
+
+// The second of two inspectors may only visit the shed. The shares are in twentieths of a day.
+fn accepts(first: [Int], second: [Int]) -> Bool {
+  shares = [first, second].map(row => row.map(share => Integer.from_int(share)))
+  allowed: List<List<Bool>> = [[true, true, true], [false, false, true]]
+  passes(Schedule { whole: Integer.from_int(20), shares }, [mill, quarry, shed], allowed)
+}
+
+expect accepts([13, 7, 0], [0, 0, 2])
+
+test "the audit refuses a schedule that breaks a rule" {
+  expect not accepts([13, 7, 0], [7, 11, 2])  // It ignores the bars.
+  expect not accepts([14, 8, 0], [0, 0, 2])   // It takes more than a day.
+  expect not accepts([14, 8, -2], [0, 0, 4])
+  expect not accepts([13, 7, 0], [0, 0, each(1, 3)])  // The shed doesn't get just its minimum.
+}
+
+test "the audit refuses a schedule that could be bettered" {
+  expect not accepts([12, 8, 0], [0, 0, 2]) and not accepts([14, 6, 0], [0, 0, 2])
+  expect not accepts([12, 6, 0], [0, 0, 2])  // The first inspector has time to spare.
+  expect not accepts([12, 6, 2], [0, 0, 0])  // The second could take over the shed.
+}
