@@ -207,7 +207,7 @@ pub spec fn has_no_repeats(positions: [Size]) -> Bool {
 }
 
 // Each position below `count` is there once.
-spec fn is_order(order: [Size], count: Int) -> Bool {
+pub spec fn is_order(order: [Size], count: Int) -> Bool {
   order.size == count
     and has_no_repeats(order)
     and (every position in order { position < count })

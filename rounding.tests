@@ -23,11 +23,11 @@ fn schedule_of(wanted: [[Share; 3]]) -> Schedule {
 
 test "over all of its rolls, a toss trades nothing on average" {
   table = bordered(schedule_of([[1, 2, 0], [3, 1, 0]]), 3)
-  cycle = [Trade { row: 0, from: 0, to: 1 }, Trade { row: 1, from: 1, to: 0 }]
+  cycle: List<Trade> = [Trade { row: 0, from: 0, to: 1 }, Trade { row: 1, from: 1, to: 0 }]
   var amounts = List<Int?>()
   for roll in 0..3 {
     Random.bytes.answer_next([u8(roll)])
-    amounts.push(toss(table, cycle).to_int())
+    amounts.push(toss(table, cycle).amount.to_int())
   }
 
   expect amounts == [1, 1, -2]

@@ -131,9 +131,6 @@ pub fn TeamPlan.workloads(self) -> List<Workload> {
       }
   }
 
-  // At each site they add up to the chance in its outlook, since all have the same denominator.
-  claim every at in 0..@sites.size { @sharing().share(at) == @sharing().team_share(at) }
-
   List.filled_by(@team.size, who => Workload {
     inspector: @team[who].name,
     chances: @schedule.shares[who].map(share => fraction.of(share, @schedule.whole)),
@@ -144,9 +141,48 @@ pub fn TeamPlan.workloads(self) -> List<Workload> {
 // goes to each site with exactly the chance in their workload. It takes no seed, since anyone who
 // learned or guessed one would know every day's visits.
 pub fn TeamPlan.draw(self) -> List<TeamVisit> uses Random {
+  claim never panics except ["deep recursion"]
+
+  // Each visit is by someone on the team, to a site that they may visit.
+  claim every visit in result {
+    any inspector in @team {
+      inspector.name == visit.inspector and not is_barred(inspector, visit.site)
+    }
+  }
+
+  claim every j in 0..result.size {
+    every i in 0..j {
+      not is_same_name(result[i].site, result[j].site)
+        and not is_same_name(result[i].inspector, result[j].inspector)
+    }
+  }
+
+  // It rounds the published chances once, and the visits are just those, in the team's order.
+  claim rounding.draw.calls.size == 1
+  claim never uses Random except [rounding.draw]
+  claim any rounding.draw(rounded, count) returned sent {
+    rounded == @schedule and count == @sites.size and result == @visits_for(sent)
+  }
+
   sent = rounding.draw(@schedule, @sites.size)
   var visits = List<TeamVisit>()
   for who, inspector in @team {
+    invariant visits == @visits_for(sent[..who])
+    invariant every visit in visits {
+      any earlier in 0..who {
+        sent[earlier] is some(at)
+          and visit.inspector == @team[earlier].name
+          and visit.site == @sites[at].name
+      }
+    }
+
+    invariant every j in 0..visits.size {
+      every i in 0..j {
+        not is_same_name(visits[i].site, visits[j].site)
+          and not is_same_name(visits[i].inspector, visits[j].inspector)
+      }
+    }
+
     if sent[who] is some(at) {
       visits.push(TeamVisit { inspector: inspector.name, site: @sites[at].name })
     }
@@ -215,6 +251,17 @@ pub type Sharing = sharing.Sharing
 // The plan's chances.
 pub spec fn TeamPlan.sharing(self) -> Sharing { @schedule.sharing(@sites.size) }
 
+// A visit for each inspector who was sent somewhere, in the team's order.
+spec fn TeamPlan.visits_for(self, sent: [Size?]) -> [TeamVisit] {
+  if sent.is_empty() { return [] }
+  (who, earlier) = (sent.size - 1, @visits_for(sent[..sent.size - 1]))
+  if sent[who] is some(at) and who < @team.size and at < @sites.size {
+    earlier + [TeamVisit { inspector: @team[who].name, site: @sites[at].name }]
+  } else {
+    earlier
+  }
+}
+
 pub spec fn is_barred(inspector: Inspector, name: Str) -> Bool {
   any bar in inspector.barred_from { is_same_name(bar, name) }
 }
@@ -268,11 +315,12 @@ spec fn is_first_unknown(bar: Bar, sites: [Site], team: [Inspector]) -> Bool {
   }
 }
 
-// A plan keeps to the bars and the minimums, with no extra inspectors.
+// A plan keeps to the bars and the minimums, and a site's chance is the sum of the team's there.
 pub proof fn plan_is_possible(plan: TeamPlan) {
   claim plan.sharing().is_possible(plan.sites, permissions(plan.sites, plan.team), 0)
   claim every at in 0..plan.sites.size {
-    plan.sharing().share(at) == grid.column_total(plan.schedule.shares, at)
+    plan.sharing().share(at) == plan.sharing().team_share(at)
+      and plan.sharing().share(at) == grid.column_total(plan.schedule.shares, at)
   }
 
   audit.lawful_is_possible(plan.schedule, plan.sites, permissions(plan.sites, plan.team))
