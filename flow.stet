@@ -67,11 +67,7 @@ pub fn fullest(routes: Routes, supply: [Integer], demand: [Integer]) -> (Flow, R
 
     // The farthest go first, so that the time they free is passed on in the same round.
     helpers.sort_by(who => reached.inspectors[who] else panic("a helper was reached"))
-    for who in reverse helpers {
-      invariant if is_covered { flow.serves(routes, supply, demand) }
-
-      flow.pass_on(routes, reached, who)
-    }
+    for who in reverse helpers { flow.pass_on(routes, reached, who) }
   }
 }
 
@@ -82,15 +78,11 @@ fn Flow.pass_on(edit self, routes: Routes, reached: Reach, who: Size) {
 
   step = reached.inspectors[who] else panic("a helper was reached")
   for at in 0..@lacking.size {
-    invariant @follows(old self, routes)
-
     if reached.sites[at] != step or not routes.allowed[who][at] { continue }
     if step == 0 {
       @give(routes, who, at)
     } else {
       for other in 0..@spare.size {
-        invariant @follows(old self, routes)
-
         if reached.inspectors[other] == step - 1 { @stand_in(routes, who, other, at) }
       }
     }
@@ -123,6 +115,7 @@ fn Flow.room(self, routes: Routes, who: Size, at: Size) -> Integer {
   exact.lesser(@spare[who], limit.sub(@shares[who][at]))
 }
 
+// Finds all that the starting sites reach, each by the fewest steps.
 pub fn reach(routes: Routes, shares: [List<Integer>], starts: [Bool]) -> Reach {
   spec is_covered = routes.limit is none and keeps_to(shares, routes.allowed, starts.size)
   claim result.sites.size == starts.size and result.inspectors.size == shares.size
@@ -137,18 +130,8 @@ pub fn reach(routes: Routes, shares: [List<Integer>], starts: [Bool]) -> Reach {
   var step = 0
   while sites.has(step) {
     invariant sites.size == starts.size and inspectors.size == shares.size
-    invariant every at, is_start in starts {
-      if is_start { sites[at] is not none }
-    }
 
-    invariant every at in 0..sites.size {
-      if sites[at] is some(found) { found <= step }
-    }
-
-    invariant every who in 0..shares.size {
-      if inspectors[who] is some(found) { found < step }
-    }
-
+    // It's closed, apart from the sites at this step.
     invariant if is_covered {
       every who in 0..shares.size {
         every at in 0..sites.size {

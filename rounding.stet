@@ -65,7 +65,6 @@ pub fn draw(schedule: Schedule, sites: Size) -> List<Size?> uses Random {
     }
 
     for next, column in order.columns {
-      invariant follows(table, schedule, sites)
       invariant every earlier in order.rows[..done] {
         every j in 0..=sites { not is_between(table, earlier, j) }
       }
@@ -73,13 +72,6 @@ pub fn draw(schedule: Schedule, sites: Size) -> List<Size?> uses Random {
       invariant every earlier in order.columns[..next] { not is_between(table, row, earlier) }
 
       while is_undecided(table, row, column) {
-        invariant follows(table, schedule, sites)
-        invariant every earlier in order.rows[..done] {
-          every j in 0..=sites { not is_between(table, earlier, j) }
-        }
-
-        invariant every earlier in order.columns[..next] { not is_between(table, row, earlier) }
-
         Toss { cycle, amount } = toss(table, find_cycle(table, order, row, column))
         spec before = table
         trade(edit table, cycle, amount)
@@ -239,7 +231,6 @@ fn trade(edit table: Schedule, cycle: [Trade], amount: Integer) {
   }
 
   for done, step in cycle {
-    invariant table.whole == (old table).whole and has_same_rows(table, old table)
     invariant every i: Int, j: Int {
       cell(table.shares, i, j)
         == cell((old table).shares, i, j) + moved(cycle[..done], amount.value(), i, j)
@@ -287,10 +278,4 @@ pub proof fn toss_is_fair(cycle: [Trade], forward: Int, back: Int, row: Int, col
     == 0
 
   rolls_add_up(forward, back, forward + back)
-  sum_scaled(
-    range_list(0, forward + back),
-    moved(cycle, 1, row, column),
-    roll => traded(roll, forward, back),
-    roll => moved(cycle, traded(roll, forward, back), row, column),
-  )
 }

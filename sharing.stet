@@ -120,7 +120,6 @@ pub proof fn bottleneck_is_full(
   gives_at_most(rival, allowed, sites, reached, their_hires)
   days = helpers(reached, allowed.size)
   prove our_shares.sum() == days * ours.whole + ours.extra.sum()
-  prove their_shares.sum() <= days * rival.whole + rival.extra.sum()
   prove their_shares.sum() * ours.whole <= (days * rival.whole + rival.extra.sum()) * ours.whole
 }
 
@@ -129,10 +128,6 @@ pub proof fn has_same_totals(shares: [List<Integer>], extra: [Int], whole: Int) 
   spec ours = of(shares, extra, whole)
   claim every who in 0..shares.size { ours.team[who].sum() == row_total(shares, who) }
   claim every at in 0..extra.size { ours.team_share(at) == column_total(shares, at) }
-
-  prove every at in 0..extra.size { ours.team_share(at) == column_total(shares, at) } by {
-    has_same_column(shares, at)
-  }
 }
 
 // The same chances, for a team that has one more inspector at position `added`.

@@ -176,13 +176,6 @@ pub fn TeamPlan.draw(self) -> List<TeamVisit> uses Random {
       }
     }
 
-    invariant every j in 0..visits.size {
-      every i in 0..j {
-        not is_same_name(visits[i].site, visits[j].site)
-          and not is_same_name(visits[i].inspector, visits[j].inspector)
-      }
-    }
-
     if sent[who] is some(at) {
       visits.push(TeamVisit { inspector: inspector.name, site: @sites[at].name })
     }

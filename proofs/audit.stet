@@ -43,7 +43,6 @@ proof fn bottleneck_holds_back(
 
   ours = schedule.sharing(sites.size)
   lawful_is_possible(schedule, sites, allowed)
-  sharing.has_same_totals(schedule.shares, ours.extra, ours.whole)
   prove ours.is_bottleneck(allowed, reached)
   prove every rival: Sharing {
     if rival.is_possible(sites, allowed, 0) { ours.is_unbeaten_at(worst, rival, sites) }
@@ -74,13 +73,6 @@ proof fn rival_pays_elsewhere(
   claim ours.is_unbeaten_at(worst, rival, sites)
 
   if ours.is_unbeaten_at(worst, rival, sites) { return }
-  split.less_tempted_takes_more(
-    sites[worst],
-    ours.share(worst),
-    ours.whole,
-    rival.share(worst),
-    rival.whole,
-  )
   prove every at in 0..sites.size {
     if reached.has_site(at) { ours.share(at) * rival.whole <= rival.share(at) * ours.whole }
   } by {
@@ -109,7 +101,6 @@ proof fn held_back_is_best(schedule: Schedule, sites: [Site], allowed: [List<Boo
     if rival.is_possible(sites, allowed, 0) { ours.is_unbeaten_by(rival, sites) }
   } by {
     prove every worst in 0..sites.size { ours.is_unbeaten_at(worst, rival, sites) } by {
-      prove is_held_back(schedule, sites, allowed, worst)
       if rival.payoff(sites, worst) * ours.whole < ours.payoff(sites, worst) * rival.whole {
         split.less_tempted_takes_more(
           sites[worst],

@@ -45,13 +45,11 @@ proof fn lack_takes_this_staff(
   ours = sharing.of(served.shares, lacks, whole)
   sharing.has_same_totals(served.shares, lacks, whole)
   prove ours.fits(allowed, needs.size, extra) and gives(ours, needs, whole)
-  prove ours.is_bottleneck(allowed, bottleneck)
   prove every rival: Sharing {
     if rival.fits(allowed, needs.size, extra - 1) { not covers(rival, needs, whole) }
   } by {
     if covers(rival, needs, whole) {
       sharing.bottleneck_is_full(ours, rival, allowed, needs.size, bottleneck, extra, extra - 1)
-      prove rival.extra.sum() * whole <= (extra - 1) * rival.whole * whole
       prove (extra - 1) * whole * rival.whole < ours.extra.sum() * rival.whole
     }
   }

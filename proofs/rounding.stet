@@ -63,7 +63,6 @@ proof fn has_another_between(values: [Int], whole: Int, at: Int) {
   if any other in 0..values.size { other != at and 0 < values[other] < whole } { return }
   rest = values.with_item_at(at, 0)
   adds_up_to_days(rest, whole)
-  division_is_unique(values.sum(), whole, rest.count(value => value == whole), values[at])
 }
 
 proof fn row_has_another(table: Schedule, order: Order, row: Int, column: Int) {
@@ -84,7 +83,6 @@ proof fn column_has_another(table: Schedule, order: Order, row: Int, column: Int
 
   column_adds_up(table.shares, column)
   has_another_between(table.shares.map(shares => entry(shares, column)), table.whole.value(), row)
-  prove any other in 0..order.rows.size { other != row and is_between(table, other, column) }
 }
 
 spec fn Order.fits(self, table: Schedule) -> Bool {
@@ -97,11 +95,6 @@ spec fn lists_all(order: [Size]) -> Bool {
   }
 }
 
-proof fn two_fit_in_sum(values: [Int], a: Int, b: Int) {
-  require 0 <= a < b < values.size and every value in values { value >= 0 }
-  claim values[a] + values[b] <= values.sum()
-}
-
 // Once every share is decided, no inspector has two sites, and no site two inspectors.
 proof fn days_dont_overlap(table: Schedule, inspectors: Int, sites: Int) {
   require has_a_day_each(table, inspectors, sites)
@@ -111,8 +104,6 @@ proof fn days_dont_overlap(table: Schedule, inspectors: Int, sites: Int) {
         cell(table.shares, who, a) + cell(table.shares, who, b) <= table.whole.value()
       }
     }
-  } by {
-    two_fit_in_sum(table.shares[who].map(share => share.value()), a, b)
   }
 
   claim every at in 0..sites {
@@ -121,8 +112,6 @@ proof fn days_dont_overlap(table: Schedule, inspectors: Int, sites: Int) {
         cell(table.shares, a, at) + cell(table.shares, b, at) <= table.whole.value()
       }
     }
-  } by {
-    two_fit_in_sum(table.shares.map(row => entry(row, at)), a, b)
   }
 }
 
@@ -253,10 +242,8 @@ proof fn border_makes_whole_days(
     whole,
   )
   column_adds_up(rows, sites)
-  prove column_total(table.shares, sites) == (inspectors - days) * whole
   division_is_unique(row_total(table.shares, inspectors), whole, sites - days, 0)
   division_is_unique(column_total(table.shares, sites), whole, inspectors - days, 0)
-  prove every who in 0..inspectors { 0 <= row_total(schedule.shares, who) }
   prove every at in 0..sites { 0 <= column_total(schedule.shares, at) }
   prove is_table(table.shares, inspectors + 1, sites + 1)
   prove every who in 0..inspectors {

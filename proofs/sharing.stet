@@ -79,13 +79,6 @@ proof fn gives_at_most(
   claim total_within(reached, way, sites)
     <= helpers(reached, allowed.size) * way.whole + way.extra.sum()
 
-  prove every who, row in way.team {
-    row_within(reached, row, sites) <= if reached.has_inspector(who) { way.whole } else { 0 }
-  } by {
-    part_of_row(reached, row, sites)
-  }
-
-  part_of_row(reached, way.extra, sites)
   rows_add_up(way.team, reached, sites, way.whole)
   adds_up_by_rows(way, reached, sites)
 }
@@ -101,12 +94,6 @@ proof fn gives_all(way: Sharing, allowed: [List<Bool>], sites: Int, reached: Rea
     part_of_row(reached, row, sites)
   }
 
-  part_of_row(reached, way.extra, sites)
   rows_add_up(way.team, reached, sites, way.whole)
   adds_up_by_rows(way, reached, sites)
-}
-
-proof fn has_same_column(shares: [List<Integer>], at: Int) {
-  claim shares.map(row => row.map(share => share.value())).sum(row => item(row, at))
-    == column_total(shares, at)
 }
