@@ -4,6 +4,8 @@ A Stet package that sets inspection chances so that cutting corners pays as litt
 
 It gives each site its minimum coverage, and then raises coverage where cheating is most tempting until the staff is used up. To draw a day, it lays the chances end to end in a fresh random order, and samples them at even spacing from a random start. It then draws a roster, which gives those sites to different inspectors, with every way of doing so equally likely. Nothing is rounded along the way.
 
+It can also plan for [a named team](#a-named-team), whose inspectors can't all go everywhere.
+
 ## Using it
 Add it to your project with `stet add PATH/TO/THIS/FOLDER agency/rounds`. To draw visits, also put an indented line `may use Random` below its entry in your package.stet.
 
@@ -52,10 +54,69 @@ The last line changes from run to run. demo/main.stet plans for five inspectors 
 
 Exact fractions grow with the number of sites, so time and memory grow with its square. With unrelated amounts of up to a million dollars in cents, a plan for 80 sites took 0.5 ms, one for 1,000 took 44 ms, and one for 10,000 took 3.5 s, and 1.5 GB with its outlooks. Printing every exact fraction grows faster still: it took 1 ms for 80 sites, 0.6 s for 1,000, and about 30 ms a site for 10,000. `to_float` doesn't have that cost.
 
-## What's proved
-These hold for any sites and any staff.
+## A named team
+A team is a list of inspectors, each with a name and the names of any sites that they're barred from. Each makes at most one visit a day.
 
-**Plans**
+```stet
+import agency/rounds { Inspector, Site, TeamPlan }
+
+fn main() {
+  sites: List<Site> = [
+    Site { name: "mill", gain: 90, penalty: 10 },
+    Site { name: "quarry", gain: 60, penalty: 40 },
+    Site { name: "tannery", gain: 60, penalty: 40 },
+  ]
+
+  team: List<Inspector> = [
+    Inspector { name: "Ann" },
+    Inspector { name: "Bob", barred_from: ["mill"] },
+  ]
+
+  plan = TeamPlan.new(sites, team)
+  for outlook in plan.outlooks() { Console.print("{outlook.site}: chance {outlook.chance}") }
+  for load in plan.workloads() { Console.print("{load.inspector}: {load.chances}") }
+
+  Console.print("{rounds.extra_staff_to_deter(sites, team)} more would deter everyone.")
+  for visit in plan.draw() { Console.print("{visit.inspector} visits the {visit.site}.") }
+}
+```
+```
+mill: chance 13/15
+quarry: chance 17/30
+tannery: chance 17/30
+Ann: [13/15, 1/15, 1/15]
+Bob: [0, 1/2, 1/2]
+1 more would deter everyone.
+Ann visits the mill.
+Bob visits the tannery.
+```
+The last two lines change from run to run. The demo also plans for a team of five, of whom only one may enter a refinery.
+
+| Call | What it does |
+|-|-|
+| `TeamPlan.new(sites, team)` | Sets the chances, or fails with a `TeamProblem`. |
+| `plan.outlooks()`, `plan.largest_temptation()` | Return the same things as for a plain staff. |
+| `plan.workloads()` | Returns each inspector's name and their daily `chances` of going to each site, in the orders given. At a site, these add up to its chance. |
+| `plan.draw()` | Returns one day's visits, each with an inspector's name and a site's, in the team's order. An idle inspector has no entry. |
+| `rounds.extra_staff_to_deter(sites, team)` | Returns the fewest extra inspectors, barred from nothing, with whom every minimum is met and every site is deterred. It works even if the team alone can't meet the minimums. |
+
+- **Sites' chances** make the largest temptation as small as the bars and minimums allow, then the second largest, and so on. A site with no gain and no penalty gets only its minimum, and one that nobody may visit has a chance of 0. With no bars, they're those of a plain staff of that size.
+- **Who goes** is spread as evenly as the bars allow, without changing any site's chance. The largest of all the inspectors' chances is as small as it can be, then the second largest, and so on. Unlike a plain staff's, the ways to give out a day's sites needn't be equally likely.
+- **A draw** takes the inspectors and sites in a fresh random order, and has inspectors trade chances with each other until each is 0 or 1. A toss decides which way each trade goes, with odds that change no chance on average.
+- **Inspectors' names and bars** compare as sites' names do. Repeating a bar is harmless.
+
+A refusal is the first of these that applies. `extra_staff_to_deter` only gives the first three.
+1. `:duplicate_name(name)`: two sites share a name.
+2. `:duplicate_inspector(name)`: two inspectors share a name.
+3. `:unknown_site(Bar { inspector, site })`: a bar names no listed site. It's the first such bar.
+4. `:unmet_minimums(Shortfall { sites, extra_inspectors })`: the team can't meet the minimums. A group of sites falls short by the sum of its minimums, less the number of inspectors who may visit any of them. This names the group that falls shortest, or the smallest on a tie, in the sites' order. `extra_inspectors` is its shortfall rounded up, which is how many more would meet the minimums.
+
+For 30 inspectors and 200 sites, with many patterns of bars and unrelated amounts of up to a million dollars in cents, a plan took at most 0.3 s and a draw 55 ms. With amounts and periods near the largest `Int`, a plan took at most 4.6 s and a draw 0.25 s.
+
+## What's proved
+These hold for any sites, and any staff or team.
+
+**Plans for a plain staff**
 - Each site's chance is at least its minimum and at most 1, and its published temptation follows from that chance. The chances use up the staff, unless more visits would lower no site's temptation.
 - No other chances that meet the minimums with the same staff leave a smaller largest temptation.
 - Adding an inspector never raises the largest remaining temptation.
@@ -63,7 +124,7 @@ These hold for any sites and any staff.
 - A plan is only refused if two sites share a name, or no use of the staff could meet the minimums. The refusal gives such a name, or the fewest inspectors who could meet them.
 - A fraction's `compare` and `sign` are exact, and `lowest_terms` keeps its value.
 
-**Draws**
+**Draws for a plain staff**
 - No site is assigned twice in a day, no inspector has two visits, and visits never outnumber the inspectors. Every visit goes to someone on the staff, and they come in rising order of inspector.
 - A draw takes one random order of the sites and one random start, and never throws either away. Those two and the plan decide which sites are visited, so yesterday has no bearing on it.
 - In any order, the fraction of the possible starts for which `draw` visits a site is exactly the chance that `outlooks` publishes for it.
@@ -73,14 +134,34 @@ These hold for any sites and any staff.
 - No roster is favored. Each way of giving the day's sites to different inspectors comes from exactly one run of those answers.
 - No inspector is favored. The runs that send one inspector to a site pair off, one for one, with those that send any other inspector there.
 
+**Plans for a team**
+- Two sites or two inspectors that share a name, and a bar that names no listed site, are always refused, in that order. The refusal gives such a name, or the first such bar and its inspector. `extra_staff_to_deter` fails in just those cases, and in the same way.
+- Otherwise a plan is only refused if no use of the team could meet the minimums, and the refusal gives the fewest extra inspectors who could. Which sites it names is only tested.
+- `extra_staff_to_deter` returns the fewest extra inspectors with whom some chances keep to the bars, meet every minimum and deter every site.
+
+**Checked on every call of `TeamPlan.new`**
+
+The search for a team's chances isn't proved. Its answer is checked before it's published, and `TeamPlan.new` would panic rather than return one that fails. It's proved that these hold for any plan that passes that check.
+- An inspector's chance is 0 at a site that they're barred from, and their chances add up to at most 1. At each site, the inspectors' chances add up to exactly the site's.
+- Each site's chance is at least its minimum and at most 1, and is just its minimum if it has no gain and no penalty. Its published temptation follows from that chance.
+- Any other use of the team that meets the minimums and lowers one site's temptation raises that of a site which is at least as tempted. So none leaves a smaller largest temptation, or the same largest and a smaller second largest, and so on.
+- Adding an inspector or lifting a bar never raises the largest remaining temptation.
+
+**Draws for a team**
+- Nobody is sent to a site that they're barred from, no site is assigned twice in a day, and nobody has two visits. The visits come in the team's order.
+- A draw starts from the published chances, so yesterday has no bearing on it. Whether an inspector goes to a site, counted as 1 or 0, is exactly their published chance plus what each toss added to it. No toss is thrown away.
+- Each toss takes one random number, in the same unfavored way as a start above. Over all the numbers that it could take, it adds exactly nothing to any chance, whatever the earlier tosses did.
+
 **Panics and ending**
 - With valid input, `Plan.new`, `outlooks`, `largest_temptation`, `draw`, `staff_to_deter` and a fraction's `compare` and `sign` never panic. No division that's meant to be exact in them leaves a remainder.
 - All of those but `draw` come to an end.
+- A team plan's `outlooks`, `largest_temptation`, `workloads` and `draw` never panic, and all but `draw` come to an end.
 
 ## Where the proofs stop
 - They count starts, orders and rosters, and don't speak of probability. "Each site's daily chance is exactly the published fraction" and "an inspector's chance of going there is that fraction divided by the staff" follow from those counts if `Random` gives fair and independent numbers, which is assumed. A program that provides its own `Random` answers for that, and for its not panicking.
-- A draw isn't proved to end, since any try for a start could be out of range. With fair numbers it takes fewer than two tries on average.
-- They don't rule out running out of memory. Except in `draw` and `sign`, they also allow any recursion to run out of stack. The package has none of its own, but the `big` library multiplies and divides that way. They take that library's claims about its arithmetic as given, and `unicode`'s about which texts are the same.
+- For a team, it's proved that each toss is fair and that a day is the sum of its tosses. That an inspector's chance of going to a site, and so the site's own, is exactly the published fraction follows from those two by averaging, if `Random` is fair. That last step isn't checked by the prover.
+- A draw isn't proved to end, since any try for a start or a toss could be out of range. With fair numbers it takes fewer than two tries on average. That each of a team's tosses settles at least one chance isn't proved either.
+- They don't rule out running out of memory. Except in `sign`, `workloads` and a plain staff's `draw`, they also allow any recursion to run out of stack. The package has none of its own, but the `big` library multiplies and divides that way. They take that library's claims about its arithmetic as given, and `unicode`'s about which texts are the same.
 
 ## What's only tested, or checked as it runs
 - `lowest_terms`, and so printing a fraction, uses a greatest common divisor that `big` doesn't prove. That it divides both parts is checked on every call, which would panic rather than round. That the terms are the lowest is tested, and so are the printed text and `to_float`, and that they don't panic. So is the wording of a refusal.
@@ -88,3 +169,10 @@ These hold for any sites and any staff.
 - That a draw stays quick and small with the largest staff that an `Int` holds is only tested.
 - That the chances equal those of a model which raises coverage a step at a time is tested.
 - Whole draws are tested as well as proved. For eighty sites, the tests count each site's visits over every start, and over thousands of random days. They count each inspector's visits to each site too, over every roster of up to four inspectors, and over thousands of random days.
+
+**For a team**
+- That `TeamPlan.new` and `extra_staff_to_deter` come to an end and don't panic is only tested. So is their speed, and a draw's, in a built program with 30 inspectors and 200 sites.
+- That the inspectors' chances are spread as evenly as they can be is only tested. For generated teams, the tests look for any way to hand visits around that would be more even.
+- The sites' chances, the group that a refusal names and the number to hire are compared with a model that looks at every group of sites. It's also tested that a team with no bars gets a plain staff's chances, and that the plan for a team which hires that number deters everyone.
+- That days don't come from a short list is only tested. For twenty sites and five inspectors, 2,000 days have every pair of sites, and at least 1,900 of them differ.
+- The tests work out each inspector's chances exactly, over every run of tosses for three inspectors and three sites, and count visits over thousands of random days.
