@@ -1,15 +1,14 @@
-import arrays
 import ./tests/ratio { Ratio }
 
 type Share = Int where 0 <= it <= 6
 
 // Cuts each share down to what its inspector and its site have left.
-fn schedule_of(wanted: [[Share; 3]]) -> Schedule {
+fn schedule_of(wanted: [[Share; 3]], divisor: Int = 1) -> Schedule {
   var shares = List<List<Integer>>(), site_left = List.filled(3, 6)
   for wishes in wanted {
     var row = List<Integer>(), time_left = 6
     for at, wish in wishes {
-      share = min(wish, min(time_left, site_left[at]))
+      share = min(wish / divisor, min(time_left, site_left[at]))
       time_left -= share
       site_left[at] -= share
       row.push(Integer.from_int(share))
@@ -67,8 +66,7 @@ fn add_outcomes(table: Schedule, order: Order, odds: Ratio, edit chances: List<L
 test "in any order, each inspector goes to each site with exactly their share" (
   wanted: [[Share; 3]; 3],
 ) {
-  divisor = each(1, 2, 3)
-  schedule = schedule_of(wanted.map(row => arrays.map(row, wish => Share(wish / divisor))))
+  schedule = schedule_of(wanted, divisor: each(1, 2, 3))
   order = Order { rows: lottery.random_order(4), columns: lottery.random_order(4) }
   var chances = List.filled(3, List.filled(3, Ratio(0)))
   add_outcomes(bordered(schedule, 3), order, Ratio(1), edit chances)
