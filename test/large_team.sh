@@ -3,5 +3,5 @@
 set -eu
 
 mkdir -p tmp
-stet build test/large_team/main.stet -o tmp/large_team
+stet build bench/large_team.stet -o tmp/large_team
 tmp/large_team
