@@ -1,24 +1,26 @@
 # Notes
 
 ## Open questions about the spec
-None.
+1. **What should the counts of staff say when a maximum is too low to deter its site?** A mill that takes a chance of 9/10 to deter, with a maximum of 1 visit in 2 days, is deterred by no staff. The ticket on maximums says to "count no visits beyond them", but returning that count as the staff that deters everyone would break rule 7. So both counts fail with `:undeterrable`, which names those sites and holds the ticket's count. Plans are still made. Should the counts return that number instead, with rule 7 changed to match?
+2. **Which gives way when a site's minimum is above its maximum?** The ticket doesn't say, and no plan could keep both rule 4 and rule 13. So neither does: plans and counts are refused with `:minimum_above_maximum`, which names the site.
 
 ## Rules that must always hold
 1. No site is assigned twice in a day.
 2. A day's visits never outnumber the inspectors, no inspector has two, and every visit goes to someone on the staff.
 3. Each site's daily chance is exactly the published fraction, whatever happened yesterday.
 4. Every site gets at least its minimum coverage. If the staff can't give that, there's no plan.
-5. No other use of the same staff, within any bars, leaves a smaller largest temptation. For a team, the second largest is then as small as it can be, and so on.
+5. No other use of the same staff, within the maximums and any bars, leaves a smaller largest temptation. The second largest is then as small as it can be, and so on.
 6. Adding an inspector or lifting a bar never raises the largest remaining temptation.
-7. The staff that's said to deter everyone gets a plan that does, and one fewer doesn't. The same goes for the extra inspectors, barred from nothing, that a team is told to hire.
+7. The staff that's said to deter everyone gets a plan that does, and one fewer doesn't. The same goes for the extra inspectors, barred from nothing, that a team is told to hire. If a maximum leaves a site tempted whatever the staff, no staff is said to deter everyone.
 8. In a plan for a plain number of inspectors, every inspector is exactly as likely as any other to be sent to a given site, whatever happened yesterday. Once a day's sites are drawn, every way of giving them to different inspectors is equally likely, and that decides who is idle too.
 9. Nobody on a team is sent to a site that they're barred from. A bar that names no listed site is refused, and never ignored.
 10. A team's inspector goes to each site with exactly the published chance, whatever happened yesterday. At a site, those chances add up to the site's own.
 11. Without changing any site's chance, the largest of a team's chances of going somewhere is as small as the bars allow, then the second largest, and so on.
 12. A team's days don't come from a short list, in which one visit would give away the rest.
+13. No site's daily chance is above its maximum.
 
 ## Other rules
-- The staff is used up, as far as any bars allow, even once everyone is deterred, so temptations can go below zero. But a site with no gain and no penalty gets only its minimum, even if that leaves inspectors idle.
+- The staff is used up, as far as the maximums and any bars allow, even once everyone is deterred, so temptations can go below zero. Time that no site can take is left idle. And a site with no gain and no penalty gets only its minimum, even if that leaves inspectors idle.
 - A draw for a few sites is quick and small with any staff, up to the largest that an `Int` holds.
 - A day's visits come in rising order of inspector. An idle inspector has no entry, so the numbers may have gaps. A team's come in the team's order.
 - When a name is listed twice, the refusal gives the first entry that repeats an earlier one, as that entry spells it. An inspector may have the same name as a site.
