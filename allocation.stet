@@ -88,9 +88,9 @@ fn turning_points(sites: [Site], whole: Integer) -> List<Integer> {
 
     // Every stake divides the two shares, and so it divides the temptation at each.
     proof stakes_divide_payoff(sites, site, site.least(whole.value()), whole.value())
-    proof stakes_divide_payoff(sites, site, whole.value(), whole.value())
+    proof stakes_divide_payoff(sites, site, site.most(whole.value()), whole.value())
     levels.push(site.temptation(site.minimum_share(whole), whole))
-    levels.push(site.temptation(whole, whole))
+    levels.push(site.temptation(site.maximum_share(whole), whole))
   }
 
   levels.sort_with((a, b) => a.compare(b) < 0)
@@ -180,14 +180,16 @@ pub fn staff_to_deter(sites: [Site]) -> Int {
   staff
 }
 
-// Every minimum share is then a multiple of every stake, and so is any temptation at a minimum
-// share or a whole one. That's what lets `share_at` divide such a level by a stake exactly.
+// Every minimum or maximum share is then a multiple of every stake, and so is the temptation at
+// such a share. That's what lets `share_at` divide such a level by a stake exactly.
 pub fn parts_in_a_day(sites: [Site]) -> Integer {
   claim never panics except ["deep recursion"]
   claim is_fine_enough(sites, result.value())
 
   stakes = exact.common_multiple(sites.map(site => u64(site.gain) + u64(site.penalty)))
-  periods = exact.common_multiple(sites.map(site => u64(site.minimum.days)))
+  periods = exact.common_multiple(
+    sites.map(site => u64(site.minimum.days)) + sites.map(site => u64(site.maximum.days))
+  )
   proof product_is_fine_enough(sites, stakes.value(), periods.value())
   stakes.mul(periods)
 }

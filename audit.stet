@@ -8,7 +8,7 @@ import ./flow { Reach, Routes }
 import ./grid { cell, column_total, is_allowed, keeps_to, row_total }
 import ./schedule { Schedule }
 import ./sharing { Sharing }
-import ./site { Site }
+import ./site { Rate, Site }
 import ./split
 
 pub fn passes(schedule: Schedule, sites: [Site], allowed: [List<Bool>]) -> Bool {
@@ -29,7 +29,7 @@ pub fn passes(schedule: Schedule, sites: [Site], allowed: [List<Bool>]) -> Bool 
   for worst, site in sites {
     invariant every done in 0..worst { is_held_back(schedule, sites, allowed, done) }
 
-    if site.stake().is_zero() or shares[worst] == whole { continue }
+    if site.stake().is_zero() or versus(site.maximum, shares[worst], whole) == 0 { continue }
     reached = flow.reach(routes, schedule.shares, List.filled_by(sites.size, at => at == worst))
     for who, step in reached.inspectors {
       if step is not none and not is_busy[who] { return false }
@@ -76,18 +76,18 @@ fn suits(site: Site, share: Integer, whole: Integer) -> Bool {
   claim if whole.value() > 0 { result == is_due(site, share.value(), whole.value()) }
 
   if site.stake().is_zero() { return is_minimum(site, share, whole) }
-  versus_minimum(site, share, whole) >= 0 and share.compare(whole) <= 0
+  versus(site.minimum, share, whole) >= 0 and versus(site.maximum, share, whole) <= 0
 }
 
-fn versus_minimum(site: Site, share: Integer, whole: Integer) -> Int {
-  share.mul_int(site.minimum.days).compare(whole.mul_int(site.minimum.visits))
+fn versus(rate: Rate, share: Integer, whole: Integer) -> Int {
+  share.mul_int(rate.days).compare(whole.mul_int(rate.visits))
 }
 
 fn is_minimum(site: Site, share: Integer, whole: Integer) -> Bool {
-  versus_minimum(site, share, whole) == 0
+  versus(site.minimum, share, whole) == 0
 }
 
-// From the site's minimum to a visit every day, or just its minimum if it has nothing at stake.
+// From the site's minimum to its maximum, or just its minimum if it has nothing at stake.
 pub spec fn is_due(site: Site, share: Int, whole: Int) -> Bool {
   site.allows(share, whole) and (site.gain + site.penalty > 0 or site.is_minimum(share, whole))
 }

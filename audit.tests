@@ -23,3 +23,10 @@ test "the audit refuses a schedule that could be bettered" {
   expect not accepts([12, 6, 0], [0, 0, 2])  // The first inspector has time to spare.
   expect not accepts([12, 6, 2], [0, 0, 0])  // The second could take over the shed.
 }
+
+test "the audit refuses a share above a maximum, or below one while there's time to spare" {
+  limited = Site { ..mill, maximum: Rate { visits: 1, days: 2 } }
+  share = each(9, 10, 11, 20)
+  schedule = Schedule { whole: Integer.from_int(20), shares: [[Integer.from_int(share)]] }
+  expect passes(schedule, [limited], [[true]]) == (share == 10)
+}

@@ -56,7 +56,7 @@ pub data Outlook { site: Text, chance: Fraction, temptation: Fraction }
 pub data Visit { inspector: Int, site: Text }
 
 // Gives each site its minimum, and then raises coverage where cheating is most tempting until the
-// staff is used up. An inspector makes at most one visit a day.
+// staff is used up, but never past a site's maximum. An inspector makes at most one visit a day.
 pub fn Plan.new(take sites: List<Site>, inspectors: Int) -> Plan fails Problem {
   require inspectors >= 0
   claim never panics except ["deep recursion"]

@@ -31,7 +31,7 @@ pub spec fn Sharing.fits(self, allowed: [List<Bool>], sites: Int, hired: Int) ->
     and @extra.sum() <= hired * @whole
 }
 
-// It fits the team, and gives every site from its minimum to a visit every day.
+// It fits the team, and gives every site from its minimum to its maximum.
 pub spec fn Sharing.is_possible(self, sites: [Site], allowed: [List<Bool>], hired: Int) -> Bool {
   @fits(allowed, sites.size, hired)
     and every at in 0..sites.size { sites[at].allows(@share(at), @whole) }

@@ -13,12 +13,13 @@ pub type Amount = Int where it >= 0
 pub data Rate { visits: Int, days: Int } where 0 <= visits <= days and days > 0
 
 // A site that breaks the rules makes its gain if it isn't visited that day. If it is, it makes
-// nothing, and pays its penalty.
+// nothing, and pays its penalty. Its daily chance of a visit is from its minimum to its maximum.
 pub data Site {
   name: Text,
   gain: Amount,
   penalty: Amount,
   minimum: Rate = Rate { visits: 0, days: 1 },
+  maximum: Rate = Rate { visits: 1, days: 1 },
 }
 
 // How much worse off a cheating site is for being caught.
@@ -44,8 +45,19 @@ internal fn Site.minimum_share(self, whole: Integer) -> Integer {
   exact.divide(whole.mul_int(@minimum.visits), Integer.from_int(@minimum.days))
 }
 
+internal fn Site.maximum_share(self, whole: Integer) -> Integer {
+  proved require is_multiple(whole.value(), @maximum.days)
+  claim never panics except ["deep recursion"]
+  claim @is_maximum(result.value(), whole.value())
+  claim result.value() == @most(whole.value())
+
+  // Most sites have no maximum, and this saves them a long division.
+  if @maximum.visits == @maximum.days { return whole }
+  exact.divide(whole.mul_int(@maximum.visits), Integer.from_int(@maximum.days))
+}
+
 // The share that brings the site's temptation as near to `level` as it can go, between its minimum
-// coverage and a visit every day. A site with nothing at stake stays at its minimum.
+// and its maximum. A site with nothing at stake stays at its minimum.
 internal fn Site.share_at(self, level: Integer, whole: Integer) -> Integer {
   proved require whole.value() > 0 and @divides_evenly(level.value(), whole.value())
   claim never panics except ["deep recursion"]
@@ -54,12 +66,13 @@ internal fn Site.share_at(self, level: Integer, whole: Integer) -> Integer {
 
   least = @minimum_share(whole)
   if @stake().is_zero() or @temptation(least, whole).compare(level) <= 0 { return least }
-  if @temptation(whole, whole).compare(level) >= 0 { return whole }
+  most = @maximum_share(whole)
+  if @temptation(most, whole).compare(level) >= 0 { return most }
   share = exact.divide(whole.mul_int(@gain).sub(level), @stake())
 
   // Without these steps, the proof takes a long search.
   prove @payoff(share.value(), whole.value()) == level.value()
-  prove least.value() < share.value() < whole.value()
+  prove least.value() < share.value() < most.value()
   share
 }
 
@@ -69,18 +82,24 @@ pub spec fn Site.payoff(self, share: Int, whole: Int) -> Int {
   (whole - share) * @gain - share * @penalty
 }
 
-// The share is at least the site's minimum, and at most a visit every day.
+// The share is at least the site's minimum, and at most its maximum.
 pub spec fn Site.allows(self, share: Int, whole: Int) -> Bool {
-  0 <= share <= whole and share * @minimum.days >= whole * @minimum.visits
+  0 <= share <= whole
+    and share * @minimum.days >= whole * @minimum.visits
+    and share * @maximum.days <= whole * @maximum.visits
 }
 
 pub spec fn Site.is_minimum(self, share: Int, whole: Int) -> Bool {
   share * @minimum.days == whole * @minimum.visits
 }
 
+pub spec fn Site.is_maximum(self, share: Int, whole: Int) -> Bool {
+  share * @maximum.days == whole * @maximum.visits
+}
+
 // A larger share is allowed, and would lower the site's temptation.
 pub spec fn Site.could_use_more(self, share: Int, whole: Int) -> Bool {
-  share < whole and @gain + @penalty > 0
+  share * @maximum.days < whole * @maximum.visits and @gain + @penalty > 0
 }
 
 // The site's temptation is only above the level if more visits can't help, and only below it if
@@ -95,15 +114,21 @@ pub spec fn Site.stake_divides(self, number: Int) -> Bool {
   @gain + @penalty == 0 or is_multiple(number, @gain + @penalty)
 }
 
-// The day has enough parts that the site's minimum, and its share at this level, are whole numbers.
+// The day has enough parts that the site's limits, and its share at this level, are whole numbers.
 pub spec fn Site.divides_evenly(self, level: Int, whole: Int) -> Bool {
-  is_multiple(whole, @minimum.days) and @stake_divides(whole) and @stake_divides(level)
+  is_multiple(whole, @minimum.days)
+    and is_multiple(whole, @maximum.days)
+    and @stake_divides(whole)
+    and @stake_divides(level)
 }
 
-// These two name what `minimum_share` and `share_at` return, so that claims can add them up.
+// These name what `minimum_share`, `maximum_share` and `share_at` return, for claims to add up.
 pub spec fn Site.least(self, whole: Int) -> Int { whole * @minimum.visits / @minimum.days }
+
+pub spec fn Site.most(self, whole: Int) -> Int { whole * @maximum.visits / @maximum.days }
 
 pub spec fn Site.share_for(self, level: Int, whole: Int) -> Int {
   if @gain + @penalty <= 0 or @payoff(@least(whole), whole) <= level { return @least(whole) }
-  if @payoff(whole, whole) >= level { whole } else { (whole * @gain - level) / (@gain + @penalty) }
+  if @payoff(@most(whole), whole) >= level { return @most(whole) }
+  (whole * @gain - level) / (@gain + @penalty)
 }

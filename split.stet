@@ -5,8 +5,7 @@ import ./site { Site }
 // Any chances at all: site `at` has `shares[at] / whole`.
 pub spec data Split { whole: Int, shares: List<Int> }
 
-// Every site gets from its minimum to a visit every day, and that takes at most this many
-// inspectors.
+// Every site gets from its minimum to its maximum, and that takes at most this many inspectors.
 pub spec fn Split.is_possible(self, sites: [Site], inspectors: Int) -> Bool {
   @whole > 0
     and @shares.size == sites.size

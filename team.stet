@@ -47,9 +47,9 @@ pub data Workload { inspector: Text, chances: List<Fraction> }
 // One inspector's assignment for a day.
 pub data TeamVisit { inspector: Text, site: Text }
 
-// Gives each site its minimum, and then makes the largest temptation as small as the bars allow,
-// then the second largest, and so on. Each site is then shared among the inspectors as evenly as
-// the bars allow. An inspector makes at most one visit a day.
+// Gives each site its minimum, and then makes the largest temptation as small as the maximums and
+// bars allow, then the second largest, and so on. Each site is then shared among the inspectors as
+// evenly as the bars allow. An inspector makes at most one visit a day.
 pub fn TeamPlan.new(take sites: List<Site>, take team: List<Inspector>) -> TeamPlan
     fails TeamProblem {
   claim if succeeds { result.sites == old sites and result.team == old team }

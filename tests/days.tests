@@ -118,6 +118,15 @@ test "inspectors take equal turns at a site that's visited on most days" {
   expect_equal_turns(plan, 12_000)
 }
 
+test "inspectors take equal turns at a site that's held to its maximum" {
+  bakery = Site { name: "bakery", gain: 30, penalty: 70, maximum: Rate { visits: 1, days: 3 } }
+  plan = Plan([mill, quarry, bakery], 3)
+  expect chances(plan) == ["1", "1", "1/3"]
+  expect Set.of(List.filled_by(1000, _ => plan.draw().size)) == Set.of([2, 3])
+  expect_published_chances(plan)
+  expect_equal_turns(plan, 12_000)
+}
+
 fn described(visits: [Visit]) -> Text {
   visits.map(visit => "{visit.inspector} {visit.site}").join(", ")
 }

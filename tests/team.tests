@@ -20,9 +20,15 @@ pub fn at_least(site: Site, visits: Int, days: Int) -> Site {
   Site { ..site, minimum: Rate { visits, days } }
 }
 
-fn chances(plan: TeamPlan) -> Text { plan.outlooks().map(outlook => "{outlook.chance}").join(" ") }
+pub fn at_most(site: Site, visits: Int, days: Int) -> Site {
+  Site { ..site, maximum: Rate { visits, days } }
+}
 
-fn workloads(plan: TeamPlan) -> List<Text> {
+pub fn chances(plan: TeamPlan) -> Text {
+  plan.outlooks().map(outlook => "{outlook.chance}").join(" ")
+}
+
+pub fn workloads(plan: TeamPlan) -> List<Text> {
   plan.workloads()
     .map(load => "{load.inspector}: {load.chances.map(chance => "{chance}").join(" ")}")
 }

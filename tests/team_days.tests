@@ -4,7 +4,7 @@ import rounds { Inspector, TeamPlan, TeamVisit }
 import ./days { is_near }
 import ./large { unrelated_sites }
 import ./team {
-  ann, at_least, bakery, barred, bob, cy, dairy, mill, quarry, shed, tannery, twenty_sites,
+  ann, at_least, at_most, bakery, barred, bob, cy, dairy, mill, quarry, shed, tannery, twenty_sites,
 }
 import ./team_model { crowded_agency }
 
@@ -66,6 +66,13 @@ test "the chances hold for sites with unrelated amounts" {
   sites = unrelated_sites(8)
   team = [barred(ann, sites[..3]), barred(bob, sites[2..6]), cy]
   expect_published_chances(TeamPlan(sites, team), 4000)
+}
+
+test "the chances hold when maximums leave an inspector idle" {
+  sites = [mill, quarry, at_most(dairy, 1, 5), at_most(bakery, 1, 2)]
+  plan = TeamPlan(sites, [ann, barred(bob, [mill, quarry])])
+  expect_published_chances(plan, 4000)
+  expect_chance(List.filled_by(4000, _ => plan.draw().all(visit => visit.inspector != "Bob")), 0.3)
 }
 
 test "a team whose time is all taken works every day" {

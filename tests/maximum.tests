@@ -1,0 +1,78 @@
+// Worked examples for sites that have a maximum.
+import rounds { Inspector, Plan, Site, TeamPlan, extra_staff_to_deter, staff_to_deter }
+import ./team {
+  ann, at_least, at_most, bakery, barred, bob, chances, cy, dairy, mill, quarry, shed, workloads,
+}
+
+fn plain_chances(sites: [Site], inspectors: Int) -> Text {
+  Plan(sites, inspectors).outlooks().map(outlook => "{outlook.chance}").join(" ")
+}
+
+fn temptations(sites: [Site], inspectors: Int) -> Text {
+  Plan(sites, inspectors).outlooks().map(outlook => "{outlook.temptation}").join(" ")
+}
+
+test "the time that a maximum frees goes to the other sites" {
+  sites = [mill, quarry, at_most(bakery, 1, 3)]
+  expect plain_chances(sites, 2) == "59/60 41/60 1/3"
+  expect temptations(sites, 2) == "-25/3 -25/3 -10/3"
+  expect staff_to_deter(sites) == 2
+}
+
+test "a maximum of a visit every day is the same as none" {
+  sites = [mill, quarry, each(bakery, at_most(bakery, 7, 7))]
+  expect plain_chances(sites, 2) == "29/30 2/3 11/30"
+  expect staff_to_deter(sites) == 2
+}
+
+test "a maximum that isn't reached changes nothing" {
+  expect plain_chances([mill, quarry, each(bakery, at_most(bakery, 1, 3))], 1) == "19/30 1/3 1/30"
+}
+
+test "time that no site can take is left idle" {
+  expect plain_chances([mill, quarry, at_most(bakery, 1, 3)], each(3, Int.max_value())) == "1 1 1/3"
+
+  sites = [quarry, at_most(bakery, 2, 5), dairy]
+  expect plain_chances(sites, 2) == "1 2/5 3/5" and temptations(sites, 2) == "-40 -10 -50"
+  expect plain_chances([quarry, at_most(bakery, 2, 5), at_most(dairy, 1, 5)], 2) == "1 2/5 1/5"
+}
+
+test "a site with nothing at stake gets its minimum, and not its maximum" {
+  sites = [bakery, at_most(at_least(dairy, 1, 5), 1, 4), at_most(at_least(shed, 1, 10), 1, 2)]
+  expect plain_chances(sites, 1) == "13/20 1/4 1/10"
+  expect plain_chances(sites, 2) == "1 1/4 1/10"
+}
+
+test "the other sites still come down when a maximum holds the most tempted one back" {
+  sites = [at_most(mill, 1, 10), quarry, bakery]
+  expect plain_chances(sites, 1) == "1/10 3/5 3/10" and temptations(sites, 1) == "80 0 0"
+  expect chances(TeamPlan(sites, [ann])) == "1/10 3/5 3/10"
+}
+
+test "a maximum may be no visits at all, or the same as the minimum" {
+  sites = [at_most(mill, 0, 1), at_most(at_least(quarry, 1, 3), 2, 6), bakery]
+  expect plain_chances(sites, 1) == "0 1/3 2/3"
+  expect chances(TeamPlan(sites, [ann])) == "0 1/3 2/3"
+}
+
+test "a team shares a site's maximum" {
+  sites = [mill, quarry, at_most(bakery, 1, 3)]
+  plan = TeamPlan(sites, [ann, bob])
+  expect chances(plan) == "59/60 41/60 1/3"
+  expect workloads(plan) == ["Ann: 59/120 41/120 1/6", "Bob: 59/120 41/120 1/6"]
+  expect extra_staff_to_deter(sites, plan.team) == 0
+}
+
+test "an inspector is idle once the sites that they may visit are at their maximums" {
+  sites = [mill, quarry, at_most(dairy, 1, 5), at_most(bakery, 1, 2)]
+  team: List<Inspector> = [ann, barred(bob, [mill, quarry])]
+  plan = TeamPlan(sites, team)
+  expect chances(plan) == "13/20 7/20 1/5 1/2"
+  expect workloads(plan) == ["Ann: 13/20 7/20 0 0", "Bob: 0 0 1/5 1/2"]
+  expect extra_staff_to_deter(sites, team) == 1
+
+  larger = TeamPlan(sites, team + [cy])
+  expect chances(larger) == "1 1 1/5 1/2"
+  expect workloads(larger) == ["Ann: 1/2 1/2 0 0", "Bob: 0 0 1/5 1/2", "Cy: 1/2 1/2 0 0"]
+  expect extra_staff_to_deter(sites, larger.team) == 0
+}
