@@ -27,12 +27,13 @@ pub type Site = site.Site
 pub type Fraction = fraction.Fraction
 
 // Why there's no plan. `too_few_inspectors` holds the number that the minimums alone take.
-pub type Problem = duplicate_name(Text) | too_few_inspectors(Int)
+pub type Problem = duplicate_name(Text) | minimum_above_maximum(Text) | too_few_inspectors(Int)
 
 pub Problem is Shown {
   fn text(self) -> Text {
     match self {
       :duplicate_name(name) => "more than one site is named {name}"
+      :minimum_above_maximum(name) => "the minimum coverage of {name} is above its maximum"
       :too_few_inspectors(needed) =>
         "the sites' minimum coverage takes {needed.with_noun("inspector", "inspectors")}"
     }
@@ -70,15 +71,35 @@ pub fn Plan.new(take sites: List<Site>, inspectors: Int) -> Plan fails Problem {
     every rival: Split { not rival.is_possible(old sites, inspectors) }
   }
 
-  // A refusal names a site that's listed twice, or the fewest inspectors who can meet the minimums.
-  claim if fails :duplicate_name(name) { is_listed_twice(old sites, name) }
-  claim if fails :too_few_inspectors(needed) {
-    needed > inspectors and split.is_fewest_possible(old sites, needed)
+  // A refusal names a site that's listed twice or whose minimum is above its maximum, or else the
+  // fewest inspectors who can meet the minimums.
+  claim if not are_sound(old sites) { fails problem and is_site_slip(problem, old sites) }
+  claim if fails problem and are_sound(old sites) {
+    problem is :too_few_inspectors(needed)
+      and needed > inspectors
+      and split.is_fewest_possible(old sites, needed)
   }
 
-  if repeated_name(sites) is some(name) { fail :duplicate_name(name) }
+  check_sites(sites)
   allocated = allocation.allocate(sites, inspectors) catch e { fail :too_few_inspectors(e.needed) }
   Plan { sites, inspectors, allocation: allocated }
+}
+
+fn check_sites(sites: [Site]) fails Problem {
+  claim succeeds == are_sound(sites)
+  claim if fails problem { is_site_slip(problem, sites) }
+
+  if repeated_name(sites) is some(name) { fail :duplicate_name(name) }
+  if crossed_limits(sites) is some(name) { fail :minimum_above_maximum(name) }
+}
+
+// Returns the name of the first site whose minimum is above its maximum.
+fn crossed_limits(sites: [Site]) -> Text? {
+  claim (result is none) == site.all_have_room(sites)
+  claim if result is some(name) { is_first_crossed(sites, name) }
+
+  at = try sites.find_where(site => site.has_crossed_limits())
+  sites[at].name
 }
 
 // A site that was listed twice would be staffed twice, and could be visited twice in a day.
@@ -261,14 +282,12 @@ fn largest_temptation_for(sites: [Site], shares: [Integer], whole: Integer) -> F
 }
 
 // Returns the fewest inspectors whose plan leaves no site anything to gain by cheating, and gives
-// each its minimum coverage. It only fails with `:duplicate_name`.
+// each its minimum coverage. It never fails with `:too_few_inspectors`.
 pub fn staff_to_deter(sites: [Site]) -> Int fails Problem {
   claim never panics except ["deep recursion"]
   claim terminates
-  claim succeeds == has_distinct_names(sites)
-  claim if fails problem {
-    problem is :duplicate_name(name) and is_listed_twice(sites, name)
-  }
+  claim succeeds == are_sound(sites)
+  claim if fails problem { is_site_slip(problem, sites) }
 
   claim if succeeds {
     any way: Split { way.is_possible(sites, result) and way.deters(sites) }
@@ -280,7 +299,7 @@ pub fn staff_to_deter(sites: [Site]) -> Int fails Problem {
     }
   }
 
-  if repeated_name(sites) is some(name) { fail :duplicate_name(name) }
+  check_sites(sites)
   allocation.staff_to_deter(sites)
 }
 
@@ -314,6 +333,25 @@ spec fn is_listed_twice(sites: [Site], name: Str) -> Bool {
   any j in 0..sites.size {
     sites[j].name == name and any i in 0..j { is_same_name(sites[i].name, name) }
   }
+}
+
+spec fn is_first_crossed(sites: [Site], name: Str) -> Bool {
+  any at, crossed in sites {
+    crossed.name == name and not crossed.has_room() and site.all_have_room(sites[..at])
+  }
+}
+
+// The problem is a real slip in the names or a site's limits, and none of an earlier kind applies.
+spec fn is_site_slip(problem: Problem, sites: [Site]) -> Bool {
+  match problem {
+    :duplicate_name(name) => is_listed_twice(sites, name)
+    :minimum_above_maximum(name) => has_distinct_names(sites) and is_first_crossed(sites, name)
+    :too_few_inspectors(_) => false
+  }
+}
+
+pub spec fn are_sound(sites: [Site]) -> Bool {
+  has_distinct_names(sites) and site.all_have_room(sites)
 }
 
 // No way to use the same staff, or fewer, leaves a smaller largest temptation.

@@ -22,6 +22,13 @@ pub data Site {
   maximum: Rate = Rate { visits: 1, days: 1 },
 }
 
+// No chance could suit such a site.
+internal fn Site.has_crossed_limits(self) -> Bool {
+  claim result == not @has_room()
+
+  i128(@minimum.visits) * i128(@maximum.days) > i128(@maximum.visits) * i128(@minimum.days)
+}
+
 // How much worse off a cheating site is for being caught.
 internal fn Site.stake(self) -> Integer {
   claim result.value() == @gain + @penalty
@@ -80,6 +87,15 @@ internal fn Site.share_at(self, level: Integer, whole: Integer) -> Integer {
 // are.
 pub spec fn Site.payoff(self, share: Int, whole: Int) -> Int {
   (whole - share) * @gain - share * @penalty
+}
+
+// The site's minimum is at most its maximum.
+pub spec fn Site.has_room(self) -> Bool {
+  @minimum.visits * @maximum.days <= @maximum.visits * @minimum.days
+}
+
+pub spec fn all_have_room(sites: [Site]) -> Bool {
+  every site in sites { site.has_room() }
 }
 
 // The share is at least the site's minimum, and at most its maximum.

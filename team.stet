@@ -9,6 +9,7 @@ pub type TeamProblem =
   | duplicate_name(Text)
   | duplicate_inspector(Text)
   | unknown_site(Bar)
+  | minimum_above_maximum(Text)
   | unmet_minimums(Shortfall)
 
 pub data Bar { inspector: Text, site: Text }
@@ -23,6 +24,7 @@ pub TeamProblem is Shown {
       :duplicate_name(name) => "{Problem.duplicate_name(name)}"
       :duplicate_inspector(name) => "more than one inspector is named {name}"
       :unknown_site(bar) => "{bar.inspector} is barred from {bar.site}, but no site has that name"
+      :minimum_above_maximum(name) => "{Problem.minimum_above_maximum(name)}"
       :unmet_minimums(short) => {
         more = short.extra_inspectors.with_noun("more inspector", "more inspectors")
         "the minimum coverage of {short.sites.join(", ")} takes {more}"
@@ -54,13 +56,13 @@ pub fn TeamPlan.new(take sites: List<Site>, take team: List<Inspector>) -> TeamP
     fails TeamProblem {
   claim if succeeds { result.sites == old sites and result.team == old team }
 
-  // A slip in the names is always refused, and comes before the minimums.
-  claim if not has_sound_names(old sites, old team) {
+  // A slip in the names or a site's limits is always refused, and comes before the minimums.
+  claim if has_slip(old sites, old team) {
     fails problem and is_first_slip(problem, old sites, old team)
   }
 
   // Otherwise it only refuses minimums that the team can't meet in any way.
-  claim if fails problem and has_sound_names(old sites, old team) {
+  claim if fails problem and not has_slip(old sites, old team) {
     problem is :unmet_minimums(short)
       and short.extra_inspectors > 0
       and sharing.is_fewest_possible(
@@ -189,7 +191,7 @@ pub fn TeamPlan.draw(self) -> List<TeamVisit> uses Random {
 // `:unmet_minimums`.
 pub fn extra_staff_to_deter(sites: [Site], team: [Inspector]) -> Int fails TeamProblem {
   spec allowed = permissions(sites, team)
-  claim succeeds == has_sound_names(sites, team)
+  claim fails == has_slip(sites, team)
   claim if fails problem { is_first_slip(problem, sites, team) }
   claim if succeeds {
     any way: Sharing {
@@ -206,9 +208,10 @@ pub fn extra_staff_to_deter(sites: [Site], team: [Inspector]) -> Int fails TeamP
   coverage.extra_to_deter(sites, allowed_sites(sites, team))
 }
 
-// Checks the names, and returns a row for each inspector that says which sites they may visit.
+// Checks the names and the sites' limits, and returns a row for each inspector that says which
+// sites they may visit.
 fn allowed_sites(sites: [Site], team: [Inspector]) -> List<List<Bool>> fails TeamProblem {
-  claim succeeds == has_sound_names(sites, team)
+  claim fails == has_slip(sites, team)
   claim if succeeds { result == permissions(sites, team) }
   claim if fails problem { is_first_slip(problem, sites, team) }
 
@@ -233,6 +236,7 @@ fn allowed_sites(sites: [Site], team: [Inspector]) -> List<List<Bool>> fails Tea
     allowed.push(spellings.map(spelling => not barred.has(spelling)))
   }
 
+  if crossed_limits(sites) is some(name) { fail :minimum_above_maximum(name) }
   allowed
 }
 
@@ -284,7 +288,11 @@ pub spec fn has_sound_names(sites: [Site], team: [Inspector]) -> Bool {
     and every inspector in team { are_listed(sites, inspector.barred_from) }
 }
 
-// The problem is a real slip in the names, and none of an earlier kind applies.
+pub spec fn has_slip(sites: [Site], team: [Inspector]) -> Bool {
+  not (has_sound_names(sites, team) and site.all_have_room(sites))
+}
+
+// The problem is a real slip in the names or a site's limits, and none of an earlier kind applies.
 spec fn is_first_slip(problem: TeamProblem, sites: [Site], team: [Inspector]) -> Bool {
   match problem {
     :duplicate_name(name) => is_listed_twice(sites, name)
@@ -294,6 +302,7 @@ spec fn is_first_slip(problem: TeamProblem, sites: [Site], team: [Inspector]) ->
     :unknown_site(bar) => has_distinct_names(sites)
       and has_distinct_inspectors(team)
       and is_first_unknown(bar, sites, team)
+    :minimum_above_maximum(name) => has_sound_names(sites, team) and is_first_crossed(sites, name)
     :unmet_minimums(_) => false
   }
 }

@@ -1,5 +1,7 @@
 // Worked examples for sites that have a maximum.
-import rounds { Inspector, Plan, Site, TeamPlan, extra_staff_to_deter, staff_to_deter }
+import rounds {
+  Inspector, Plan, Problem, Site, TeamPlan, TeamProblem, extra_staff_to_deter, staff_to_deter,
+}
 import ./team {
   ann, at_least, at_most, bakery, barred, bob, chances, cy, dairy, mill, quarry, shed, workloads,
 }
@@ -75,4 +77,37 @@ test "an inspector is idle once the sites that they may visit are at their maxim
   expect chances(larger) == "1 1 1/5 1/2"
   expect workloads(larger) == ["Ann: 1/2 1/2 0 0", "Bob: 0 0 1/5 1/2", "Cy: 1/2 1/2 0 0"]
   expect extra_staff_to_deter(sites, larger.team) == 0
+}
+
+test "the first site whose minimum is above its maximum is refused, whatever the staff" {
+  crossed = at_most(at_least(each(dairy, shed), 1, 5), each(0, 1), 6)
+  sites = [at_least(mill, 1, 1), crossed, at_most(at_least(quarry, 1, 1), 1, 2)]
+  team = [ann, bob, cy][..each(0, 3)]
+  expect Plan(sites, team.size) fails :minimum_above_maximum(name) and name == crossed.name
+  expect staff_to_deter(sites) fails :minimum_above_maximum(name) and name == crossed.name
+  expect TeamPlan(sites, team) fails :minimum_above_maximum(name) and name == crossed.name
+  expect extra_staff_to_deter(sites, team) fails :minimum_above_maximum(name)
+    and name == crossed.name
+}
+
+test "a slip in the names is refused before a minimum that's above its maximum" {
+  crossed = at_most(at_least(dairy, 1, 5), 1, 6)
+  expect Plan([crossed, mill, mill], 1) fails :duplicate_name("mill")
+  expect TeamPlan([crossed], [barred(ann, [mill])]) fails :unknown_site(_)
+}
+
+test "a minimum and a maximum are compared exactly, for the longest periods" {
+  most = Int.max_value()
+  expect plain_chances([at_most(at_least(mill, most - 2, most - 1), most - 1, most)], 1)
+    == "{most - 1}/{most}"
+  expect Plan(
+    [at_most(at_least(mill, most - 1, most), most - 2, most - 1)],
+    1,
+  ) fails :minimum_above_maximum("mill")
+}
+
+test "the refusals about a maximum can be shown to people" {
+  crossed = "the minimum coverage of dairy is above its maximum"
+  expect "{Problem.minimum_above_maximum("dairy")}" == crossed
+  expect "{TeamProblem.minimum_above_maximum("dairy")}" == crossed
 }
