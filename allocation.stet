@@ -160,19 +160,17 @@ fn allocation_at(sites: [Site], level: Integer, whole: Integer) -> Allocation {
   }
 }
 
-// The fewest inspectors who can give every site its minimum, and leave none a gain from cheating.
+// The fewest inspectors who can give every site its minimum, and leave none a gain from cheating
+// unless it has its maximum.
 pub fn staff_to_deter(sites: [Site]) -> Int {
   claim never panics except ["deep recursion"]
-  claim any way: Split { way.is_possible(sites, result) and way.deters(sites) }
-  claim every rival: Split {
-    not (rival.is_possible(sites, result - 1) and rival.deters(sites))
-  }
+  claim split.is_fewest_to_curb(sites, result)
 
   whole = parts_in_a_day(sites)
   staff = staff_for(total_at(sites, Integer.from_int(0), whole), whole)
   proof level_zero_deters(sites, whole.value(), staff)
   prove every rival: Split {
-    not (rival.is_possible(sites, staff - 1) and rival.deters(sites))
+    not (rival.is_possible(sites, staff - 1) and rival.curbs(sites))
   } by {
     level_zero_takes_least(sites, whole.value(), rival, staff - 1)
   }

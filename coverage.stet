@@ -92,15 +92,9 @@ pub fn short_of_minimums(sites: [Site], allowed: [List<Bool>]) -> Shortfall {
 }
 
 // The fewest extra inspectors, barred from nothing, who let the team give every site its minimum
-// and leave none a gain from cheating.
+// and leave none a gain from cheating unless it has its maximum.
 pub fn extra_to_deter(sites: [Site], allowed: [List<Bool>]) -> Int {
-  claim any way: Sharing {
-    way.is_possible(sites, allowed, result) and way.deters(sites)
-  }
-
-  claim every rival: Sharing {
-    not (rival.is_possible(sites, allowed, result - 1) and rival.deters(sites))
-  }
+  claim sharing.is_fewest_to_curb(sites, allowed, result)
 
   whole = allocation.parts_in_a_day(sites)
   needs = sites.map(site => site.share_at(Integer.from_int(0), whole))

@@ -26,8 +26,18 @@ pub type Rate = site.Rate
 pub type Site = site.Site
 pub type Fraction = fraction.Fraction
 
-// Why there's no plan. `too_few_inspectors` holds the number that the minimums alone take.
-pub type Problem = duplicate_name(Text) | minimum_above_maximum(Text) | too_few_inspectors(Int)
+// Why there's no plan, or no staff that deters everyone. `too_few_inspectors` holds the number that
+// the minimums alone take.
+pub type Problem =
+  | duplicate_name(Text)
+  | minimum_above_maximum(Text)
+  | too_few_inspectors(Int)
+  | undeterrable(Undeterrable)
+
+// The sites whose maximums are too low to deter them, in the order that they were given. `needed`
+// is the fewest inspectors, or extra inspectors for a team, who can give those their maximums, and
+// deter the rest and meet their minimums.
+pub data Undeterrable { sites: List<Text>, needed: Int }
 
 pub Problem is Shown {
   fn text(self) -> Text {
@@ -36,6 +46,8 @@ pub Problem is Shown {
       :minimum_above_maximum(name) => "the minimum coverage of {name} is above its maximum"
       :too_few_inspectors(needed) =>
         "the sites' minimum coverage takes {needed.with_noun("inspector", "inspectors")}"
+      :undeterrable(left) =>
+        "no staff can deter {left.sites.join(", ")} within the maximum coverage"
     }
   }
 }
@@ -282,12 +294,18 @@ fn largest_temptation_for(sites: [Site], shares: [Integer], whole: Integer) -> F
 }
 
 // Returns the fewest inspectors whose plan leaves no site anything to gain by cheating, and gives
-// each its minimum coverage. It never fails with `:too_few_inspectors`.
+// each its minimum coverage. If a maximum is too low to deter its site there's no such number, so
+// it fails with `:undeterrable`. It never fails with `:too_few_inspectors`.
 pub fn staff_to_deter(sites: [Site]) -> Int fails Problem {
   claim never panics except ["deep recursion"]
   claim terminates
-  claim succeeds == are_sound(sites)
-  claim if fails problem { is_site_slip(problem, sites) }
+  claim succeeds == (are_sound(sites) and undeterrable_names(sites).is_empty())
+  claim if not are_sound(sites) { fails problem and is_site_slip(problem, sites) }
+  claim if fails problem and are_sound(sites) {
+    problem is :undeterrable(left)
+      and left.sites == undeterrable_names(sites)
+      and split.is_fewest_to_curb(sites, left.needed)
+  }
 
   claim if succeeds {
     any way: Split { way.is_possible(sites, result) and way.deters(sites) }
@@ -300,7 +318,16 @@ pub fn staff_to_deter(sites: [Site]) -> Int fails Problem {
   }
 
   check_sites(sites)
-  allocation.staff_to_deter(sites)
+  needed = allocation.staff_to_deter(sites)
+  tempted = undeterrable_sites(sites)
+  if not tempted.is_empty() { fail :undeterrable(Undeterrable { sites: tempted, needed }) }
+  needed
+}
+
+fn undeterrable_sites(sites: [Site]) -> List<Text> {
+  claim result == undeterrable_names(sites)
+
+  sites.filter(site => not site.can_be_deterred()).map(site => site.name)
 }
 
 // The rest of this file is for claims, and is never compiled.
@@ -346,12 +373,16 @@ spec fn is_site_slip(problem: Problem, sites: [Site]) -> Bool {
   match problem {
     :duplicate_name(name) => is_listed_twice(sites, name)
     :minimum_above_maximum(name) => has_distinct_names(sites) and is_first_crossed(sites, name)
-    :too_few_inspectors(_) => false
+    :too_few_inspectors(_) | :undeterrable(_) => false
   }
 }
 
 pub spec fn are_sound(sites: [Site]) -> Bool {
   has_distinct_names(sites) and site.all_have_room(sites)
+}
+
+pub spec fn undeterrable_names(sites: [Site]) -> [Text] {
+  sites.filter(site => not site.is_deterrable()).map(site => site.name)
 }
 
 // No way to use the same staff, or fewer, leaves a smaller largest temptation.

@@ -55,6 +55,11 @@ pub spec fn Sharing.deters(self, sites: [Site]) -> Bool {
   every at in 0..sites.size { @payoff(sites, at) <= 0 }
 }
 
+// It deters every site, apart from any that have all the visits that their maximums allow.
+pub spec fn Sharing.curbs(self, sites: [Site]) -> Bool {
+  every at in 0..sites.size { sites[at].is_curbed(@share(at), @whole) }
+}
+
 // Wherever the rival leaves a smaller temptation, it leaves a larger one at a site where ours is at
 // least as large. So it can't lower the largest, nor the second largest without raising the first,
 // and so on.
@@ -74,6 +79,14 @@ pub spec fn Sharing.is_unbeaten_at(self, at: Int, rival: Sharing, sites: [Site])
 pub spec fn is_fewest_possible(sites: [Site], allowed: [List<Bool>], hired: Int) -> Bool {
   (any way: Sharing { way.is_possible(sites, allowed, hired) })
     and every rival: Sharing { not rival.is_possible(sites, allowed, hired - 1) }
+}
+
+// This many extra inspectors let the team meet every minimum and curb every site, and no fewer do.
+pub spec fn is_fewest_to_curb(sites: [Site], allowed: [List<Bool>], hired: Int) -> Bool {
+  (any way: Sharing { way.is_possible(sites, allowed, hired) and way.curbs(sites) })
+    and every rival: Sharing {
+      not (rival.is_possible(sites, allowed, hired - 1) and rival.curbs(sites))
+    }
 }
 
 // Everyone who may visit the reached sites spends their whole day on those, and so do any extras.

@@ -29,6 +29,13 @@ internal fn Site.has_crossed_limits(self) -> Bool {
   i128(@minimum.visits) * i128(@maximum.days) > i128(@maximum.visits) * i128(@minimum.days)
 }
 
+// Whether the most visits that the site allows would leave it nothing to gain by cheating.
+internal fn Site.can_be_deterred(self) -> Bool {
+  claim result == @is_deterrable()
+
+  @temptation(Integer.from_int(@maximum.visits), Integer.from_int(@maximum.days)).sign() <= 0
+}
+
 // How much worse off a cheating site is for being caught.
 internal fn Site.stake(self) -> Integer {
   claim result.value() == @gain + @penalty
@@ -111,6 +118,13 @@ pub spec fn Site.is_minimum(self, share: Int, whole: Int) -> Bool {
 
 pub spec fn Site.is_maximum(self, share: Int, whole: Int) -> Bool {
   share * @maximum.days == whole * @maximum.visits
+}
+
+pub spec fn Site.is_deterrable(self) -> Bool { @payoff(@maximum.visits, @maximum.days) <= 0 }
+
+// The site is deterred, or else has all the visits that its maximum allows.
+pub spec fn Site.is_curbed(self, share: Int, whole: Int) -> Bool {
+  @payoff(share, whole) <= 0 or @is_maximum(share, whole)
 }
 
 // A larger share is allowed, and would lower the site's temptation.

@@ -32,6 +32,20 @@ pub spec fn Split.deters(self, sites: [Site]) -> Bool {
   every at in 0..sites.size { @payoff(sites, at) <= 0 }
 }
 
+// It deters every site, apart from any that have all the visits that their maximums allow.
+pub spec fn Split.curbs(self, sites: [Site]) -> Bool {
+  @shares.size == sites.size
+    and every at in 0..sites.size { sites[at].is_curbed(@shares[at], @whole) }
+}
+
+// This many inspectors can meet every minimum and curb every site, and one fewer can't.
+pub spec fn is_fewest_to_curb(sites: [Site], inspectors: Int) -> Bool {
+  (any way: Split { way.is_possible(sites, inspectors) and way.curbs(sites) })
+    and every rival: Split {
+      not (rival.is_possible(sites, inspectors - 1) and rival.curbs(sites))
+    }
+}
+
 // The temptation of site `at`, times `whole`.
 pub spec fn Split.payoff(self, sites: [Site], at: Int) -> Int {
   if 0 <= at < min(sites.size, @shares.size) { sites[at].payoff(@shares[at], @whole) } else { 0 }

@@ -4,13 +4,15 @@ part of rounds
 // `barred_from` has the names of the sites that this inspector may not visit.
 pub data Inspector { name: Text, barred_from: List<Text> = [] }
 
-// Why there's no plan for a team. If several of these apply, the first is given.
+// Why there's no plan for a team, or no extra staff that deters everyone. If several of these
+// apply, the first is given.
 pub type TeamProblem =
   | duplicate_name(Text)
   | duplicate_inspector(Text)
   | unknown_site(Bar)
   | minimum_above_maximum(Text)
   | unmet_minimums(Shortfall)
+  | undeterrable(Undeterrable)
 
 pub data Bar { inspector: Text, site: Text }
 
@@ -29,6 +31,7 @@ pub TeamProblem is Shown {
         more = short.extra_inspectors.with_noun("more inspector", "more inspectors")
         "the minimum coverage of {short.sites.join(", ")} takes {more}"
       }
+      :undeterrable(left) => "{Problem.undeterrable(left)}"
     }
   }
 }
@@ -187,12 +190,19 @@ pub fn TeamPlan.draw(self) -> List<TeamVisit> uses Random {
 }
 
 // Returns the fewest extra inspectors, barred from nothing, with whom the team can give every site
-// its minimum coverage and leave none anything to gain by cheating. It never fails with
+// its minimum coverage and leave none anything to gain by cheating. If a maximum is too low to
+// deter its site there's no such number, so it fails with `:undeterrable`. It never fails with
 // `:unmet_minimums`.
 pub fn extra_staff_to_deter(sites: [Site], team: [Inspector]) -> Int fails TeamProblem {
   spec allowed = permissions(sites, team)
-  claim fails == has_slip(sites, team)
-  claim if fails problem { is_first_slip(problem, sites, team) }
+  claim succeeds == (not has_slip(sites, team) and undeterrable_names(sites).is_empty())
+  claim if has_slip(sites, team) { fails problem and is_first_slip(problem, sites, team) }
+  claim if fails problem and not has_slip(sites, team) {
+    problem is :undeterrable(left)
+      and left.sites == undeterrable_names(sites)
+      and sharing.is_fewest_to_curb(sites, allowed, left.needed)
+  }
+
   claim if succeeds {
     any way: Sharing {
       way.is_possible(sites, allowed, result) and way.deters(sites)
@@ -205,7 +215,10 @@ pub fn extra_staff_to_deter(sites: [Site], team: [Inspector]) -> Int fails TeamP
     }
   }
 
-  coverage.extra_to_deter(sites, allowed_sites(sites, team))
+  needed = coverage.extra_to_deter(sites, allowed_sites(sites, team))
+  tempted = undeterrable_sites(sites)
+  if not tempted.is_empty() { fail :undeterrable(Undeterrable { sites: tempted, needed }) }
+  needed
 }
 
 // Checks the names and the sites' limits, and returns a row for each inspector that says which
@@ -303,7 +316,7 @@ spec fn is_first_slip(problem: TeamProblem, sites: [Site], team: [Inspector]) ->
       and has_distinct_inspectors(team)
       and is_first_unknown(bar, sites, team)
     :minimum_above_maximum(name) => has_sound_names(sites, team) and is_first_crossed(sites, name)
-    :unmet_minimums(_) => false
+    :unmet_minimums(_) | :undeterrable(_) => false
   }
 }
 

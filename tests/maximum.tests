@@ -1,6 +1,7 @@
 // Worked examples for sites that have a maximum.
 import rounds {
-  Inspector, Plan, Problem, Site, TeamPlan, TeamProblem, extra_staff_to_deter, staff_to_deter,
+  Inspector, Plan, Problem, Site, TeamPlan, TeamProblem, Undeterrable, extra_staff_to_deter,
+  staff_to_deter,
 }
 import ./team {
   ann, at_least, at_most, bakery, barred, bob, chances, cy, dairy, mill, quarry, shed, workloads,
@@ -106,8 +107,38 @@ test "a minimum and a maximum are compared exactly, for the longest periods" {
   ) fails :minimum_above_maximum("mill")
 }
 
+test "no staff is said to deter a site whose maximum is too low" {
+  sites = [at_most(mill, 1, 2), quarry, at_most(bakery, 0, 1), at_most(shed, 0, 1), dairy]
+  expect temptations(sites, 100) == "40 -40 30 0 -90"
+  expect staff_to_deter(sites) fails :undeterrable(left)
+    and left == Undeterrable { sites: ["mill", "bakery"], needed: 2 }
+
+  expect extra_staff_to_deter(sites, [ann, barred(bob, sites)]) fails :undeterrable(left)
+    and left == Undeterrable { sites: ["mill", "bakery"], needed: 1 }
+}
+
+test "the staff that's needed counts no visits beyond a maximum" {
+  sites = [at_most(mill, 2, 5), quarry]
+  expect staff_to_deter([mill, quarry]) == 2 and temptations(sites, 1) == "50 0"
+  expect staff_to_deter(sites) fails :undeterrable(left) and left.needed == 1
+  expect extra_staff_to_deter(sites, [ann]) fails :undeterrable(left) and left.needed == 0
+}
+
+test "a maximum that leaves a temptation of exactly zero deters its site" {
+  expect staff_to_deter([at_most(bakery, 3, 10)]) == 1
+  expect extra_staff_to_deter([at_most(bakery, 3, 10)], []) == 1
+
+  just_under = at_most(bakery, 2_999_999_999_999_999_999 / 2, 5_000_000_000_000_000_000)
+  expect staff_to_deter([just_under]) fails :undeterrable(_)
+  expect extra_staff_to_deter([just_under], []) fails :undeterrable(_)
+}
+
 test "the refusals about a maximum can be shown to people" {
   crossed = "the minimum coverage of dairy is above its maximum"
   expect "{Problem.minimum_above_maximum("dairy")}" == crossed
   expect "{TeamProblem.minimum_above_maximum("dairy")}" == crossed
+
+  left = Undeterrable { sites: ["mill", "bakery"], needed: 2 }
+  tempted = "no staff can deter mill, bakery within the maximum coverage"
+  expect "{Problem.undeterrable(left)}" == tempted and "{TeamProblem.undeterrable(left)}" == tempted
 }
