@@ -1,23 +1,42 @@
 // Compares plans with a slow model, which follows the spec's words a step at a time.
-import rounds { Amount, Plan, Rate, Site }
+import rounds { Amount, Outlook, Plan, Rate, Site }
 import ./ratio { Ratio, total }
 
 // Small numbers make ties, and sites that reach their limits together.
 pub type Few = Int where 0 <= it <= 6
-pub data Sketch { gain: Few, penalty: Few, visits: Few, days_off: Few, has_minimum: Bool }
+
+pub data Sketch {
+  gain: Few,
+  penalty: Few,
+  visits: Few,
+  days_off: Few,
+  has_minimum: Bool,
+  room: Few?,
+}
+
 pub type Sketches = List<Sketch> where it.size <= 7
 type AnySites = List<(Amount, Amount, Rate)> where it.size <= 5
+type AnyLimitedSites = List<(Amount, Amount, Rate, Rate)> where it.size <= 5
 
 pub fn sites_of(sketches: [Sketch]) -> List<Site> {
   List.filled_by(sketches.size, at => {
-    Sketch { gain, penalty, visits, days_off, has_minimum } = sketches[at]
+    Sketch { gain, penalty, visits, days_off, has_minimum, room } = sketches[at]
     days = max(visits + days_off, 1)
     minimum = Rate { visits: if has_minimum { visits } else { 0 }, days }
-    Site { name: "{at}", gain, penalty, minimum }
+    site = Site { name: "{at}", gain, penalty, minimum }
+    if room is some(sixths) { limited(site, sixths) } else { site }
   })
 }
 
+// Gives the site a maximum that's so many sixths of the way from its minimum to a visit every day.
+pub fn limited(site: Site, sixths: Int) -> Site {
+  Rate { visits, days } = site.minimum
+  Site { ..site, maximum: Rate { visits: 6 * visits + sixths * (days - visits), days: 6 * days } }
+}
+
 pub fn minimum(site: Site) -> Ratio { Ratio(site.minimum.visits, site.minimum.days) }
+
+pub fn maximum(site: Site) -> Ratio { Ratio(site.maximum.visits, site.maximum.days) }
 
 pub fn stake(site: Site) -> Ratio { Ratio(site.gain).add(Ratio(site.penalty)) }
 
@@ -25,15 +44,20 @@ pub fn temptation(site: Site, chance: Ratio) -> Ratio {
   Ratio(1).sub(chance).mul(Ratio(site.gain)).sub(chance.mul(Ratio(site.penalty)))
 }
 
+// The names of the sites that are still tempted at their maximums.
+pub fn undeterrable(sites: [Site]) -> List<Text> {
+  sites.filter(site => Ratio(0).is_below(temptation(site, maximum(site)))).map(site => site.name)
+}
+
 // Each step raises the most tempted sites together, until they meet the next site, one of them is
-// visited every day, or the staff is used up.
+// at its maximum, or the staff is used up.
 fn model_chances(sites: [Site], inspectors: Int) -> List<Ratio> {
   var chances = sites.map(site => minimum(site))
   loop {
     spare = Ratio(inspectors).sub(total(chances))
     tempted = List.filled_by(sites.size, at => temptation(sites[at], chances[at]))
     var open = List.filled_by(sites.size, at => at)
-    open.retain(at => chances[at] != Ratio(1) and stake(sites[at]) != Ratio(0))
+    open.retain(at => chances[at] != maximum(sites[at]) and stake(sites[at]) != Ratio(0))
     if open.is_empty() or spare == Ratio(0) { return chances }
 
     open.sort_with((a, b) => tempted[b].is_below(tempted[a]))
@@ -41,7 +65,7 @@ fn model_chances(sites: [Site], inspectors: Int) -> List<Ratio> {
     raised = open.filter(at => tempted[at] == worst)
     var drop = spare.div(total(raised.map(at => Ratio(1).div(stake(sites[at])))))
     for at in open {
-      limit = if raised.has(at) { temptation(sites[at], Ratio(1)) } else { tempted[at] }
+      limit = if raised.has(at) { temptation(sites[at], maximum(sites[at])) } else { tempted[at] }
       drop = drop.lesser(worst.sub(limit))
     }
 
@@ -50,6 +74,11 @@ fn model_chances(sites: [Site], inspectors: Int) -> List<Ratio> {
 }
 
 fn expect_like_model(sites: [Site], inspectors: Int) {
+  if sites.first_where(site => maximum(site).is_below(minimum(site))) is some(crossed) {
+    expect Plan(sites, inspectors) fails :minimum_above_maximum(name) and name == crossed.name
+    return
+  }
+
   minimums = total(sites.map(site => minimum(site)))
   plan = Plan(sites, inspectors) catch e {
     :too_few_inspectors(needed) = e else panic("the names differ")
@@ -80,6 +109,20 @@ test "plans agree with the model, for amounts and periods of any size" (parts: A
   for inspectors in 0..=sites.size { expect_like_model(sites, inspectors) }
 }
 
+test "plans agree with the model, for maximums of any size" (parts: AnyLimitedSites) {
+  var sites = List.filled_by(parts.size, at => {
+    (gain, penalty, least, most) = parts[at]
+    Site { name: "{at}", gain, penalty, minimum: least, maximum: most }
+  })
+
+  expect_like_model(sites, sites.size)
+  for edit site in sites {
+    if maximum(site).is_below(minimum(site)) { swap(edit site.minimum, edit site.maximum) }
+  }
+
+  for inspectors in 0..=sites.size { expect_like_model(sites, inspectors) }
+}
+
 test "adding an inspector never raises any site's temptation" (sketches: Sketches) {
   sites = sites_of(sketches)
   for inspectors in 0..=sites.size {
@@ -93,11 +136,26 @@ test "adding an inspector never raises any site's temptation" (sketches: Sketche
 
 test "everyone is deterred by just the staffs that are large enough" (sketches: Sketches) {
   sites = sites_of(sketches)
-  needed = rounds.staff_to_deter(sites)
-  expect 0 <= needed <= sites.size
-  for inspectors in 0..=sites.size {
-    expect deters_everyone(sites, inspectors) == (inspectors >= needed)
+  (needed, tempted) = (rounds.staff_to_deter(sites), List<Text>()) catch :undeterrable(left) {
+    expect not left.sites.is_empty()
+    (left.needed, left.sites)
   }
+
+  expect 0 <= needed <= sites.size and tempted == undeterrable(sites)
+  for inspectors in 0..=sites.size {
+    expect deters_everyone(sites, inspectors) == (tempted.is_empty() and inspectors >= needed)
+    expect curbs_everyone(sites, inspectors) == (inspectors >= needed)
+  }
+}
+
+// The site is deterred, or has all the visits that its maximum allows.
+pub fn is_curbed(site: Site, outlook: Outlook) -> Bool {
+  outlook.temptation.sign() <= 0 or Ratio.of(outlook.chance) == maximum(site)
+}
+
+fn curbs_everyone(sites: [Site], inspectors: Int) -> Bool {
+  outlooks = Plan(sites, inspectors).outlooks() catch :too_few_inspectors(_) { return false }
+  List.filled_by(sites.size, at => at).all(at => is_curbed(sites[at], outlooks[at]))
 }
 
 fn deters_everyone(sites: [Site], inspectors: Int) -> Bool {
@@ -115,8 +173,9 @@ test "a day's visits keep the staff busy, and repeat no site or inspector" (sket
     expect visits.all(visit => 0 <= visit.inspector < inspectors)
     expect visits.map(visit => visit.inspector).is_sorted()
 
-    worth_visiting = sites.count(site => site.gain + site.penalty > 0)
-    expect min(inspectors, worth_visiting) <= visits.size <= inspectors
+    wanted = total(sites.filter(site => site.gain + site.penalty > 0).map(site => maximum(site)))
+    expect visits.size <= inspectors
+    expect visits.size == inspectors or wanted.is_below(Ratio(visits.size + 1))
   }
 }
 

@@ -88,9 +88,10 @@ test "with no team or no sites, no day has a visit" {
   }
 }
 
-test "days keep to the bars, where bars and minimums interact" {
+test "days keep to the bars, where bars, minimums and maximums interact" {
+  has_maximums = each(false, true)
   for seed in 0..200 {
-    (sites, team) = crowded_agency(seed)
+    (sites, team) = crowded_agency(seed, has_maximums)
     plan = TeamPlan(sites, team) catch :unmet_minimums(_) { continue }
     for _ in 0..10 { expect_lawful(plan, plan.draw()) }
   }

@@ -1,7 +1,9 @@
 // Compares a team's plans with a slow model, which looks at every group of sites.
 import random
 import rounds { Inspector, Plan, Rate, Shortfall, Site, TeamPlan, extra_staff_to_deter }
-import ./model { Sketches, minimum, sites_of, stake, temptation }
+import ./model {
+  Sketches, is_curbed, limited, maximum, minimum, sites_of, stake, temptation, undeterrable,
+}
 import ./ratio { Ratio, total }
 
 // For each inspector, which of the sites they're barred from.
@@ -15,7 +17,7 @@ fn team_of(bars: [[Bool; 7]], sites: [Site]) -> List<Inspector> {
 }
 
 // Generated inputs are mostly tiny, so these add many in which bars and minimums interact.
-pub fn crowded_agency(seed: Int) -> (List<Site>, List<Inspector>) {
+pub fn crowded_agency(seed: Int, has_maximums: Bool) -> (List<Site>, List<Inspector>) {
   var rng = random.new(u64(seed)), sites = List<Site>(), bars = List<[Bool; 7]>()
   for at in 0..rng.between(3, 7) {
     minimum = Rate { visits: if rng.below(3) == 0 { rng.below(5) } else { 0 }, days: 4 }
@@ -27,6 +29,10 @@ pub fn crowded_agency(seed: Int) -> (List<Site>, List<Inspector>) {
     odds = rng.between(1, 4)
     for edit is_barred in row { is_barred = rng.below(5) < odds }
     bars.push(row)
+  }
+
+  for edit site in sites {
+    if has_maximums and rng.below(2) == 0 { site = limited(site, rng.below(6)) }
   }
 
   team = team_of(bars, sites)
@@ -63,11 +69,11 @@ fn shortest(chances: [Ratio], sites: [Site], team: [Inspector]) -> (List<Int>, I
 fn chance_to_deter(site: Site) -> Ratio {
   if site.gain == 0 { return minimum(site) }
   deterring = Ratio(site.gain).div(stake(site))
-  if deterring.is_below(minimum(site)) { minimum(site) } else { deterring }
+  if deterring.is_below(minimum(site)) { minimum(site) } else { deterring.lesser(maximum(site)) }
 }
 
 // Each step raises the most tempted sites together, until they meet the next site, one of them is
-// visited every day, or some group of sites has all the time of those who may visit it.
+// at its maximum, or some group of sites has all the time of those who may visit it.
 fn model_chances(sites: [Site], team: [Inspector]) -> List<Ratio> {
   all = groups(sites.size)
   var chances = sites.map(site => minimum(site))
@@ -75,7 +81,7 @@ fn model_chances(sites: [Site], team: [Inspector]) -> List<Ratio> {
     spare = all.map(group => Ratio(0).sub(shortfall(group, chances, sites, team)))
     tempted = List.filled_by(sites.size, at => temptation(sites[at], chances[at]))
     var open = List.filled_by(sites.size, at => at)
-    open.retain(at => chances[at] != Ratio(1) and stake(sites[at]) != Ratio(0))
+    open.retain(at => chances[at] != maximum(sites[at]) and stake(sites[at]) != Ratio(0))
     for which, group in all {
       if spare[which] == Ratio(0) { open.retain(at => not group.has(at)) }
     }
@@ -87,7 +93,7 @@ fn model_chances(sites: [Site], team: [Inspector]) -> List<Ratio> {
     raised = open.filter(at => tempted[at] == worst)
     var drop = stake(sites[open[0]])
     for at in open {
-      limit = if raised.has(at) { temptation(sites[at], Ratio(1)) } else { tempted[at] }
+      limit = if raised.has(at) { temptation(sites[at], maximum(sites[at])) } else { tempted[at] }
       drop = drop.lesser(worst.sub(limit))
     }
 
@@ -148,9 +154,17 @@ pub fn inspectors_chances(plan: TeamPlan) -> List<List<Ratio>> {
   plan.workloads().map(load => load.chances.map(chance => Ratio.of(chance)))
 }
 
+// The extra inspectors that a team is told it needs, and the sites that even they wouldn't deter.
+fn advice(sites: [Site], team: [Inspector]) -> (Int, List<Text>) {
+  (extra_staff_to_deter(sites, team), List<Text>()) catch :undeterrable(left) {
+    expect not left.sites.is_empty()
+    (left.needed, left.sites)
+  }
+}
+
 fn expect_like_model(sites: [Site], team: [Inspector]) {
   (_, extra) = shortest(sites.map(site => chance_to_deter(site)), sites, team)
-  expect extra_staff_to_deter(sites, team) == extra
+  expect advice(sites, team) == (extra, undeterrable(sites))
 
   (group, needed) = shortest(sites.map(site => minimum(site)), sites, team)
   if needed > 0 {
@@ -194,11 +208,12 @@ test "a larger team's chances are spread as evenly as its bars allow" {
   expect_even(plan, chances)
 }
 
-test "a team's plans agree with the model, where bars and minimums interact" {
+test "a team's plans agree with the model, where bars, minimums and maximums interact" {
   set_time_limit(120s)
 
+  has_maximums = each(false, true)
   for seed in 0..400 {
-    (sites, team) = crowded_agency(seed)
+    (sites, team) = crowded_agency(seed, has_maximums)
     expect_like_model(sites, team)
   }
 }
@@ -227,7 +242,7 @@ test "with no bars, a team's chances are those of a plain staff" (sketches: Sket
 }
 
 test "adding an inspector or lifting a bar never raises the largest temptation" {
-  (sites, team) = crowded_agency(each(0..100))
+  (sites, team) = crowded_agency(each(0..100), each(false, true))
   plan = TeamPlan(sites, team) catch :unmet_minimums(_) { return }
   largest = plan.largest_temptation() else panic("there are sites")
   for who, inspector in team {
@@ -246,12 +261,18 @@ test "adding an inspector or lifting a bar never raises the largest temptation" 
 }
 
 test "a team deters everyone with just the extra inspectors that it's told to hire" {
-  (sites, team) = crowded_agency(each(0..100))
-  extra = extra_staff_to_deter(sites, team)
+  (sites, team) = crowded_agency(each(0..100), each(false, true))
+  (extra, tempted) = advice(sites, team)
   for hired in 0..=extra + 1 {
     larger = team + List.filled_by(hired, who => Inspector { name: "extra {who}" })
-    expect deters_everyone(sites, larger) == (hired >= extra)
+    expect deters_everyone(sites, larger) == (tempted.is_empty() and hired >= extra)
+    expect curbs_everyone(sites, larger) == (hired >= extra)
   }
+}
+
+fn curbs_everyone(sites: [Site], team: [Inspector]) -> Bool {
+  outlooks = TeamPlan(sites, team).outlooks() catch :unmet_minimums(_) { return false }
+  List.filled_by(sites.size, at => at).all(at => is_curbed(sites[at], outlooks[at]))
 }
 
 fn deters_everyone(sites: [Site], team: [Inspector]) -> Bool {
