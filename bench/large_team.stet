@@ -1,5 +1,6 @@
 // Plans for thirty inspectors and 200 sites, and fails if a plan takes a minute or a draw a second.
 // The amounts and periods are unrelated and near the largest, which gives the longest fractions.
+// With the argument `maximums`, every site has a maximum too, which makes them longer still.
 import random
 import rounds { Inspector, Rate, Site, TeamPlan }
 
@@ -18,11 +19,18 @@ fn is_barred(bars: Bars, who: Int, at: Int, edit rng: random.Rng) -> Bool {
 fn main() -> u8 {
   var rng = random.new(1)
   most = Int.max_value()
-  sites = List.filled_by(200, at => {
+  var sites = List.filled_by(200, at => {
     days = most - rng.below(most / 2)
     minimum = Rate { visits: rng.below(days / 30), days }
     Site { name: "{at}", gain: most - rng.below(most / 8), penalty: rng.below(most), minimum }
   })
+
+  if Env.args().any(arg => arg == "maximums") {
+    for edit site in sites {
+      days = most - rng.below(most / 2)
+      site.maximum = Rate { visits: days / 20 + rng.below(days / 2), days }
+    }
+  }
 
   for bars in Bars.all {
     team = List.filled_by(30, who => {
