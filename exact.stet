@@ -44,7 +44,7 @@ pub fn common_multiple(numbers: [u64]) -> Integer {
 
   var multiple = Nat.from_u64(1)
   for number in numbers {
-    if number > 0 {
+    if number > 1 {
       multiple = multiple.mul(Nat.from_u64(missing_factor(multiple, number)))
     }
   }

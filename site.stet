@@ -33,7 +33,7 @@ internal fn Site.has_crossed_limits(self) -> Bool {
 internal fn Site.can_be_deterred(self) -> Bool {
   claim result == @is_deterrable()
 
-  @temptation(Integer.from_int(@maximum.visits), Integer.from_int(@maximum.days)).sign() <= 0
+  i128(@maximum.days - @maximum.visits) * i128(@gain) <= i128(@maximum.visits) * i128(@penalty)
 }
 
 // How much worse off a cheating site is for being caught.
