@@ -7,7 +7,7 @@ part proofs/allocation
 
 import big { Integer }
 import ./exact { is_multiple }
-import ./site { Site }
+import ./site { Site, all_have_room }
 import ./split { Split }
 
 // The shares are in the order of the sites.
@@ -29,6 +29,7 @@ pub spec fn Allocation.is_balanced(self, sites: [Site], inspectors: Int) -> Bool
 pub data Understaffed { needed: Int }
 
 pub fn allocate(sites: [Site], inspectors: Int) -> Allocation fails Understaffed {
+  proved require all_have_room(sites)
   claim never panics except ["deep recursion"]
   claim if succeeds { result.is_balanced(sites, inspectors) }
   claim if fails {
@@ -107,6 +108,7 @@ fn interpolate(
   whole: Integer,
   inspectors: Int,
 ) -> Allocation {
+  proved require all_have_room(sites)
   proved require whole.value() > 0 and low.value() <= high.value()
   proved require divides_evenly(sites, low.value(), whole.value())
   proved require divides_evenly(sites, high.value(), whole.value())
@@ -143,6 +145,7 @@ fn interpolate(
 }
 
 fn allocation_at(sites: [Site], level: Integer, whole: Integer) -> Allocation {
+  proved require all_have_room(sites)
   proved require whole.value() > 0 and divides_evenly(sites, level.value(), whole.value())
   claim never panics except ["deep recursion"]
   claim result.whole == whole and result.level == level and result.shares.size == sites.size
@@ -153,6 +156,7 @@ fn allocation_at(sites: [Site], level: Integer, whole: Integer) -> Allocation {
   claim result.split().shares.sum() == total_for(sites, level.value(), whole.value())
   claim is_exact(sites, level.value(), whole.value())
 
+  proof maximums_are_exact(sites, whole.value())
   Allocation {
     whole,
     shares: sites.map(site => site.share_at(level, whole)),
@@ -163,12 +167,13 @@ fn allocation_at(sites: [Site], level: Integer, whole: Integer) -> Allocation {
 // The fewest inspectors who can give every site its minimum, and leave none a gain from cheating
 // unless it has its maximum.
 pub fn staff_to_deter(sites: [Site]) -> Int {
+  proved require all_have_room(sites)
   claim never panics except ["deep recursion"]
   claim split.is_fewest_to_curb(sites, result)
 
   whole = parts_in_a_day(sites)
   staff = staff_for(total_at(sites, Integer.from_int(0), whole), whole)
-  proof level_zero_deters(sites, whole.value(), staff)
+  proof level_zero_curbs(sites, whole.value(), staff)
   prove every rival: Split {
     not (rival.is_possible(sites, staff - 1) and rival.curbs(sites))
   } by {
@@ -194,12 +199,14 @@ pub fn parts_in_a_day(sites: [Site]) -> Integer {
 
 // The shares that it takes to bring every site's temptation as near to `level` as it can go.
 fn total_at(sites: [Site], level: Integer, whole: Integer) -> Integer {
+  proved require all_have_room(sites)
   proved require whole.value() > 0 and divides_evenly(sites, level.value(), whole.value())
   claim never panics except ["deep recursion"]
   claim 0 <= result.value() <= sites.size * whole.value()
   claim result.value() == total_for(sites, level.value(), whole.value())
   claim is_exact(sites, level.value(), whole.value())
 
+  proof maximums_are_exact(sites, whole.value())
   var total = Integer.from_int(0)
   for at, site in sites {
     invariant 0 <= total.value() <= at * whole.value()

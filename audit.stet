@@ -75,8 +75,9 @@ fn follows_the_rules(schedule: Schedule, sites: [Site], allowed: [List<Bool>]) -
 fn suits(site: Site, share: Integer, whole: Integer) -> Bool {
   claim if whole.value() > 0 { result == is_due(site, share.value(), whole.value()) }
 
+  if versus(site.maximum, share, whole) > 0 { return false }
   if site.stake().is_zero() { return is_minimum(site, share, whole) }
-  versus(site.minimum, share, whole) >= 0 and versus(site.maximum, share, whole) <= 0
+  versus(site.minimum, share, whole) >= 0
 }
 
 fn versus(rate: Rate, share: Integer, whole: Integer) -> Int {

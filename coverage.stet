@@ -8,7 +8,7 @@ import ./exact
 import ./flow { Flow, Reach, Routes }
 import ./grid { keeps_to, row_total }
 import ./sharing { Sharing }
-import ./site { Site }
+import ./site { Site, all_have_room }
 import ./split
 
 // The shares are in the order of the sites.
@@ -27,6 +27,8 @@ data Group { sites: List<Size>, inspectors: List<Size> }
 // bottleneck need all the time of everyone who may visit them. So they become a group with those
 // inspectors, the rest become another, and each group is planned in the same way.
 pub fn best(sites: [Site], allowed: [List<Bool>]) -> Coverage {
+  proved require all_have_room(sites)
+
   var coverage = Coverage {
     whole: Integer.from_int(1),
     shares: List.filled(sites.size, Integer.from_int(0)),
@@ -82,6 +84,7 @@ fn Coverage.settle(edit self, sites: [Size], group: Allocation) {
 }
 
 pub fn short_of_minimums(sites: [Site], allowed: [List<Bool>]) -> Shortfall {
+  proved require all_have_room(sites)
   claim result.extra >= 0 and sharing.is_fewest_possible(sites, allowed, result.extra)
 
   whole = allocation.parts_in_a_day(sites)
@@ -94,6 +97,7 @@ pub fn short_of_minimums(sites: [Site], allowed: [List<Bool>]) -> Shortfall {
 // The fewest extra inspectors, barred from nothing, who let the team give every site its minimum
 // and leave none a gain from cheating unless it has its maximum.
 pub fn extra_to_deter(sites: [Site], allowed: [List<Bool>]) -> Int {
+  proved require all_have_room(sites)
   claim sharing.is_fewest_to_curb(sites, allowed, result)
 
   whole = allocation.parts_in_a_day(sites)

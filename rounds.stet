@@ -321,6 +321,7 @@ pub fn staff_to_deter(sites: [Site]) -> Int fails Problem {
   needed = allocation.staff_to_deter(sites)
   tempted = undeterrable_sites(sites)
   if not tempted.is_empty() { fail :undeterrable(Undeterrable { sites: tempted, needed }) }
+  proof split.curbing_deters(sites, needed)
   needed
 }
 

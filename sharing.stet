@@ -136,6 +136,23 @@ pub proof fn bottleneck_is_full(
   prove their_shares.sum() * ours.whole <= (days * rival.whole + rival.extra.sum()) * ours.whole
 }
 
+// If every site can be deterred, then curbing them is the same as deterring them. If not, no
+// possible sharing deters them all.
+pub proof fn curbing_deters(sites: [Site], allowed: [List<Bool>], hired: Int) {
+  claim every way: Sharing {
+    if way.is_possible(sites, allowed, hired) {
+      way.deters(sites) == (way.curbs(sites) and every site in sites { site.is_deterrable() })
+    }
+  } by {
+    prove every at in 0..sites.size {
+      (way.payoff(sites, at) <= 0)
+        == (sites[at].is_deterrable() and sites[at].is_curbed(way.share(at), way.whole))
+    } by {
+      split.maximum_tempts_least(sites[at], way.share(at), way.whole)
+    }
+  }
+}
+
 // A table of big integers has the same totals as its values.
 pub proof fn has_same_totals(shares: [List<Integer>], extra: [Int], whole: Int) {
   spec ours = of(shares, extra, whole)

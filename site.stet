@@ -73,7 +73,7 @@ internal fn Site.maximum_share(self, whole: Integer) -> Integer {
 // The share that brings the site's temptation as near to `level` as it can go, between its minimum
 // and its maximum. A site with nothing at stake stays at its minimum.
 internal fn Site.share_at(self, level: Integer, whole: Integer) -> Integer {
-  proved require whole.value() > 0 and @divides_evenly(level.value(), whole.value())
+  proved require @has_room() and whole.value() > 0 and @divides_evenly(level.value(), whole.value())
   claim never panics except ["deep recursion"]
   claim @is_at(level.value(), result.value(), whole.value())
   claim result.value() == @share_for(level.value(), whole.value())

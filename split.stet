@@ -1,6 +1,6 @@
 // What the claims mean by a way to use the staff, and why a balanced one is the best. None of this
 // is compiled.
-import ./site { Site }
+import ./site { Rate, Site }
 
 // Any chances at all: site `at` has `shares[at] / whole`.
 pub spec data Split { whole: Int, shares: List<Int> }
@@ -99,7 +99,7 @@ pub proof fn less_tempted_takes_more(
   other: Int,
   other_whole: Int,
 ) {
-  require whole > 0 and other_whole > 0 and other <= other_whole
+  require whole > 0 and other_whole > 0 and site.allows(other, other_whole)
   require site.payoff(other, other_whole) * whole < site.payoff(share, whole) * other_whole
   claim share * other_whole < other * whole and site.could_use_more(share, whole)
 }
@@ -117,6 +117,46 @@ pub proof fn level_takes_least(
   require site.is_at(level, share, whole) and site.allows(other, other_whole)
   require site.payoff(other, other_whole) * whole <= level * other_whole
   claim share * other_whole <= other * whole
+}
+
+// If every site can be deterred, then curbing them is the same as deterring them. If not, no
+// possible split deters them all.
+pub proof fn curbing_deters(sites: [Site], inspectors: Int) {
+  claim every way: Split {
+    if way.is_possible(sites, inspectors) {
+      way.deters(sites) == (way.curbs(sites) and every site in sites { site.is_deterrable() })
+    }
+  } by {
+    prove every at in 0..sites.size {
+      (way.payoff(sites, at) <= 0)
+        == (sites[at].is_deterrable() and sites[at].is_curbed(way.shares[at], way.whole))
+    } by {
+      maximum_tempts_least(sites[at], way.shares[at], way.whole)
+    }
+  }
+}
+
+pub proof fn maximum_tempts_least(site: Site, share: Int, whole: Int) {
+  require whole > 0 and site.allows(share, whole)
+  claim (site.payoff(share, whole) <= 0) == (site.is_deterrable() and site.is_curbed(share, whole))
+
+  Rate { visits, days } = site.maximum
+  unused = whole * visits - share * days
+  prove site.payoff(share, whole) * days
+    == site.payoff(visits, days) * whole + unused * (site.gain + site.penalty)
+  prove unused * (site.gain + site.penalty) >= 0
+}
+
+// No share that's allowed and curbs the site is a smaller chance than the one at level zero.
+pub proof fn curbing_takes_least(site: Site, share: Int, whole: Int, other: Int, other_whole: Int) {
+  require whole > 0 and other_whole > 0
+  require site.is_at(0, share, whole) and site.allows(other, other_whole)
+  require site.is_curbed(other, other_whole)
+  claim share * other_whole <= other * whole
+
+  if not site.is_maximum(other, other_whole) {
+    level_takes_least(site, 0, share, whole, other, other_whole)
+  }
 }
 
 // If no chance in `a` is above the one in `b`, nor is their sum, and it's below if any of them is.

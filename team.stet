@@ -218,6 +218,7 @@ pub fn extra_staff_to_deter(sites: [Site], team: [Inspector]) -> Int fails TeamP
   needed = coverage.extra_to_deter(sites, allowed_sites(sites, team))
   tempted = undeterrable_sites(sites)
   if not tempted.is_empty() { fail :undeterrable(Undeterrable { sites: tempted, needed }) }
+  proof sharing.curbing_deters(sites, allowed, needed)
   needed
 }
 

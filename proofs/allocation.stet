@@ -10,20 +10,28 @@ spec fn total_for(sites: [Site], level: Int, whole: Int) -> Int {
 spec fn is_exact(sites: [Site], level: Int, whole: Int) -> Bool {
   every site in sites {
     site.is_minimum(site.least(whole), whole)
+      and site.is_maximum(site.most(whole), whole)
       and site.is_at(level, site.share_for(level, whole), whole)
+  }
+}
+
+proof fn maximums_are_exact(sites: [Site], whole: Int) {
+  require every site in sites { is_multiple(whole, site.maximum.days) }
+  claim every site in sites { site.is_maximum(site.most(whole), whole) } by {
+    prove site.most(whole) == whole / site.maximum.days * site.maximum.visits
   }
 }
 
 spec fn has_turning_points(levels: [Integer], site: Site, whole: Int) -> Bool {
   (any level in levels { level.value() == site.payoff(site.least(whole), whole) })
-    and any level in levels { level.value() == site.payoff(whole, whole) }
+    and any level in levels { level.value() == site.payoff(site.most(whole), whole) }
 }
 
 // No site has a turning point strictly between the two levels.
 spec fn is_straight(sites: [Site], low: Int, high: Int, whole: Int) -> Bool {
   every site in sites {
     not (low < site.payoff(site.least(whole), whole) < high)
-      and not (low < site.payoff(whole, whole) < high)
+      and not (low < site.payoff(site.most(whole), whole) < high)
   }
 }
 
@@ -67,7 +75,7 @@ proof fn totals_blend(sites: [Site], low: Int, high: Int, whole: Int, a: Int, b:
   totals_blend(sites[..sites.size - 1], low, high, whole, a, b)
   (level, finer) = (low * a + high * b, whole * (a + b))
   (x, y) = (site.share_for(low, whole), site.share_for(high, whole))
-  shares_blend(site, low, high, whole, a, b, x, y, site.least(whole))
+  shares_blend(site, low, high, whole, a, b, x, y, site.least(whole), site.most(whole))
   share_is_unique(site, level, finer, x * a + y * b, site.share_for(level, finer))
 }
 
@@ -81,17 +89,18 @@ proof fn shares_blend(
   x: Int,
   y: Int,
   least: Int,
+  most: Int,
 ) {
   require whole > 0 and low <= high and a >= 0 and b > 0
-  require site.is_minimum(least, whole)
+  require site.is_minimum(least, whole) and site.is_maximum(most, whole)
   require not (low < site.payoff(least, whole) < high)
-    and not (low < site.payoff(whole, whole) < high)
+    and not (low < site.payoff(most, whole) < high)
   require site.is_at(low, x, whole) and site.is_at(high, y, whole)
   claim site.is_at(low * a + high * b, x * a + y * b, whole * (a + b))
 
   (level, share, finer) = (low * a + high * b, x * a + y * b, whole * (a + b))
   prove site.payoff(share, finer) == site.payoff(x, whole) * a + site.payoff(y, whole) * b
-  prove least <= x and least <= y
+  prove least <= x <= most and least <= y <= most
   prove site.allows(share, finer)
 }
 
@@ -100,24 +109,24 @@ proof fn share_is_unique(site: Site, level: Int, whole: Int, x: Int, y: Int) {
   claim x == y
 }
 
-proof fn level_zero_deters(sites: [Site], whole: Int, staff: Int) {
+proof fn level_zero_curbs(sites: [Site], whole: Int, staff: Int) {
   require whole > 0 and is_exact(sites, 0, whole) and total_for(sites, 0, whole) <= staff * whole
-  claim any way: Split { way.is_possible(sites, staff) and way.deters(sites) }
+  claim any way: Split { way.is_possible(sites, staff) and way.curbs(sites) }
 
   ours = Split { whole, shares: sites.map(site => site.share_for(0, whole)) }
-  prove ours.is_possible(sites, staff) and ours.deters(sites)
+  prove ours.is_possible(sites, staff) and ours.curbs(sites)
 }
 
 proof fn level_zero_takes_least(sites: [Site], whole: Int, rival: Split, staff: Int) {
   require whole > 0 and is_exact(sites, 0, whole)
-  claim if rival.is_possible(sites, staff) and rival.deters(sites) {
+  claim if rival.is_possible(sites, staff) and rival.curbs(sites) {
     total_for(sites, 0, whole) <= staff * whole
   }
 
-  if not (rival.is_possible(sites, staff) and rival.deters(sites)) { return }
+  if not (rival.is_possible(sites, staff) and rival.curbs(sites)) { return }
   ours = sites.map(site => site.share_for(0, whole))
   prove every at in 0..sites.size { ours[at] * rival.whole <= rival.shares[at] * whole } by {
-    split.level_takes_least(sites[at], 0, ours[at], whole, rival.shares[at], rival.whole)
+    split.curbing_takes_least(sites[at], ours[at], whole, rival.shares[at], rival.whole)
   }
 
   split.sums_compare(ours, whole, rival.shares, rival.whole)
@@ -132,16 +141,22 @@ spec fn divides_evenly(sites: [Site], level: Int, whole: Int) -> Bool {
   every site in sites { site.divides_evenly(level, whole) }
 }
 
-// Each minimum share is a whole number, and every stake divides those and a whole day.
+// Each minimum or maximum share is a whole number, and every stake divides those and a whole day.
 spec fn is_fine_enough(sites: [Site], whole: Int) -> Bool {
   whole > 0 and stakes_divide(sites, whole) and every site in sites {
-    is_multiple(whole, site.minimum.days) and stakes_divide(sites, site.least(whole))
+    is_multiple(whole, site.minimum.days)
+      and stakes_divide(sites, site.least(whole))
+      and is_multiple(whole, site.maximum.days)
+      and stakes_divide(sites, site.most(whole))
   }
 }
 
 proof fn product_is_fine_enough(sites: [Site], stakes: Int, periods: Int) {
   require stakes > 0 and stakes_divide(sites, stakes)
-  require periods > 0 and every site in sites { is_multiple(periods, site.minimum.days) }
+  require periods > 0 and every site in sites {
+    is_multiple(periods, site.minimum.days) and is_multiple(periods, site.maximum.days)
+  }
+
   claim is_fine_enough(sites, stakes * periods)
 
   prove every site in sites {
@@ -150,6 +165,14 @@ proof fn product_is_fine_enough(sites: [Site], stakes: Int, periods: Int) {
   } by {
     spec times = periods / site.minimum.days * site.minimum.visits
     prove site.least(stakes * periods) == stakes * times
+  }
+
+  prove every site in sites {
+    is_multiple(stakes * periods, site.maximum.days)
+      and stakes_divide(sites, site.most(stakes * periods))
+  } by {
+    spec times = periods / site.maximum.days * site.maximum.visits
+    prove site.most(stakes * periods) == stakes * times
   }
 }
 

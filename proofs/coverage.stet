@@ -79,14 +79,14 @@ proof fn level_zero_is_needed(
   require whole > 0 and needs.size == sites.size
   require every at, site in sites { site.is_at(0, needs[at].value(), whole) }
   claim every rival: Sharing {
-    if rival.is_possible(sites, allowed, hired) and rival.deters(sites) {
+    if rival.is_possible(sites, allowed, hired) and rival.curbs(sites) {
       covers(rival, needs, whole)
     }
   } by {
     prove every at in 0..needs.size {
       needs[at].value() * rival.whole <= rival.share(at) * whole
     } by {
-      split.level_takes_least(sites[at], 0, needs[at].value(), whole, rival.share(at), rival.whole)
+      split.curbing_takes_least(sites[at], needs[at].value(), whole, rival.share(at), rival.whole)
     }
   }
 }
