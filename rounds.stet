@@ -158,6 +158,9 @@ pub fn Plan.outlooks(self) -> List<Outlook> {
       and outlook.temptation.is_written(@split().payoff(@sites, at), @split().whole)
   }
 
+  // No site is visited more often than was agreed.
+  claim every at, outlook in result { is_within(outlook.chance, @sites[at].maximum) }
+
   outlooks_for(@sites, @allocation.shares, @allocation.whole)
 }
 
@@ -363,6 +366,10 @@ spec fn is_listed_twice(sites: [Site], name: Str) -> Bool {
   }
 }
 
+pub spec fn is_within(chance: Fraction, rate: Rate) -> Bool {
+  chance.numerator() * rate.days <= rate.visits * chance.denominator()
+}
+
 spec fn is_first_crossed(sites: [Site], name: Str) -> Bool {
   any at, crossed in sites {
     crossed.name == name and not crossed.has_room() and site.all_have_room(sites[..at])
@@ -397,6 +404,22 @@ pub proof fn no_plan_is_better(plan: Plan, rival: Split) {
     rival.tempts(plan.sites, plan.split().payoff(plan.sites, at), plan.split().whole)
   } by {
     split.balanced_is_best(
+      plan.split(),
+      rival,
+      plan.sites,
+      plan.inspectors,
+      plan.allocation.level.value(),
+      at,
+    )
+  }
+}
+
+// Nor can it lower the second largest without raising the largest, and so on. That matters when a
+// maximum holds the largest where it is.
+pub proof fn no_plan_is_better_further_down(plan: Plan, rival: Split) {
+  require rival.is_possible(plan.sites, plan.inspectors)
+  claim every at in 0..plan.sites.size { plan.split().is_unbeaten_at(at, rival, plan.sites) } by {
+    split.balanced_is_unbeaten(
       plan.split(),
       rival,
       plan.sites,

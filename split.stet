@@ -56,9 +56,17 @@ pub spec fn Split.tempts(self, sites: [Site], top: Int, bottom: Int) -> Bool {
   any at in 0..sites.size { @payoff(sites, at) * bottom >= top * @whole }
 }
 
+// If the rival leaves a smaller temptation at site `at`, it leaves a larger one at a site where
+// ours is at least as large.
+pub spec fn Split.is_unbeaten_at(self, at: Int, rival: Split, sites: [Site]) -> Bool {
+  rival.payoff(sites, at) * @whole >= @payoff(sites, at) * rival.whole
+    or any other in 0..sites.size {
+      @payoff(sites, other) >= @payoff(sites, at)
+        and rival.payoff(sites, other) * @whole > @payoff(sites, other) * rival.whole
+    }
+}
+
 // Whichever site a balanced split leaves tempted, any rival leaves one that's at least as tempted.
-// To do better there, a rival needs more for that site and for each that's above its minimum, and
-// the staff is already used up.
 pub proof fn balanced_is_best(
   ours: Split,
   rival: Split,
@@ -71,7 +79,24 @@ pub proof fn balanced_is_best(
   require 0 <= worst < sites.size
   claim rival.tempts(sites, ours.payoff(sites, worst), ours.whole)
 
-  if rival.tempts(sites, ours.payoff(sites, worst), ours.whole) { return }
+  balanced_is_unbeaten(ours, rival, sites, inspectors, level, worst)
+}
+
+// To do better at one site and no worse at any that's as tempted, a rival needs more for that site
+// and as much for each that's above its minimum, and the staff is already used up.
+pub proof fn balanced_is_unbeaten(
+  ours: Split,
+  rival: Split,
+  sites: [Site],
+  inspectors: Int,
+  level: Int,
+  worst: Int,
+) {
+  require ours.is_balanced(sites, inspectors, level) and rival.is_possible(sites, inspectors)
+  require 0 <= worst < sites.size
+  claim ours.is_unbeaten_at(worst, rival, sites)
+
+  if ours.is_unbeaten_at(worst, rival, sites) { return }
   less_tempted_takes_more(
     sites[worst],
     ours.shares[worst],
@@ -80,13 +105,13 @@ pub proof fn balanced_is_best(
     rival.whole,
   )
 
-  // More visits would help that site, so it's within the level, and so is every site of the
-  // rival's.
+  // More visits would help that site, so it's within the level, and every site that's above its
+  // minimum is at least as tempted.
   prove ours.payoff(sites, worst) <= level
   prove every at in 0..sites.size {
     ours.shares[at] * rival.whole <= rival.shares[at] * ours.whole
   } by {
-    level_takes_least(sites[at], level, ours.shares[at], ours.whole, rival.shares[at], rival.whole)
+    takes_as_much(sites[at], ours.shares[at], ours.whole, rival.shares[at], rival.whole)
   }
 
   sums_compare(ours.shares, ours.whole, rival.shares, rival.whole)
@@ -102,6 +127,14 @@ pub proof fn less_tempted_takes_more(
   require whole > 0 and other_whole > 0 and site.allows(other, other_whole)
   require site.payoff(other, other_whole) * whole < site.payoff(share, whole) * other_whole
   claim share * other_whole < other * whole and site.could_use_more(share, whole)
+}
+
+pub proof fn takes_as_much(site: Site, share: Int, whole: Int, other: Int, other_whole: Int) {
+  require whole > 0 and other_whole > 0 and site.allows(other, other_whole)
+  require site.is_minimum(share, whole)
+    or (site.gain + site.penalty > 0
+      and site.payoff(other, other_whole) * whole <= site.payoff(share, whole) * other_whole)
+  claim share * other_whole <= other * whole
 }
 
 // No share that's allowed and keeps the temptation within the level is a smaller chance.

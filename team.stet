@@ -102,6 +102,9 @@ pub fn TeamPlan.outlooks(self) -> List<Outlook> {
       and outlook.temptation.is_written(@sharing().payoff(@sites, at), @sharing().whole)
   }
 
+  // No site is visited more often than was agreed.
+  claim every at, outlook in result { is_within(outlook.chance, @sites[at].maximum) }
+
   proof plan_is_possible(self)
 
   outlooks_for(@sites, @schedule.site_shares(@sites.size), @schedule.whole)

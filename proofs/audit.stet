@@ -76,18 +76,10 @@ proof fn rival_pays_elsewhere(
   prove every at in 0..sites.size {
     if reached.has_site(at) { ours.share(at) * rival.whole <= rival.share(at) * ours.whole }
   } by {
-    takes_as_much(sites[at], ours.share(at), ours.whole, rival.share(at), rival.whole)
+    split.takes_as_much(sites[at], ours.share(at), ours.whole, rival.share(at), rival.whole)
   }
 
   sharing.bottleneck_is_full(ours, rival, allowed, sites.size, reached, 0, 0)
-}
-
-proof fn takes_as_much(site: Site, share: Int, whole: Int, other: Int, other_whole: Int) {
-  require whole > 0 and other_whole > 0 and site.allows(other, other_whole)
-  require site.is_minimum(share, whole)
-    or (site.gain + site.penalty > 0
-      and site.payoff(other, other_whole) * whole <= site.payoff(share, whole) * other_whole)
-  claim share * other_whole <= other * whole
 }
 
 proof fn held_back_is_best(schedule: Schedule, sites: [Site], allowed: [List<Bool>]) {
