@@ -66,7 +66,6 @@ pub fn allocate(sites: [Site], inspectors: Int) -> Allocation fails Understaffed
     if is_in_reach { high = middle } else { low = middle }
   }
 
-  prove is_straight(sites, levels[low].value(), levels[high].value(), whole.value())
   interpolate(sites, levels[low], levels[high], whole, inspectors)
 }
 

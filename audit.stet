@@ -54,7 +54,6 @@ fn follows_the_rules(schedule: Schedule, sites: [Site], allowed: [List<Bool>]) -
   if whole.sign() <= 0 or schedule.shares.size != allowed.size { return false }
   for who, row in schedule.shares {
     invariant keeps_to(schedule.shares[..who], allowed[..who], sites.size)
-    invariant every done in 0..who { row_total(schedule.shares, done) <= whole.value() }
 
     if row.size != sites.size or exact.sum(row).compare(whole) > 0 { return false }
     for at, share in row {
@@ -64,8 +63,6 @@ fn follows_the_rules(schedule: Schedule, sites: [Site], allowed: [List<Bool>]) -
 
   shares = schedule.site_shares(sites.size)
   for at, site in sites {
-    invariant every done in 0..at { is_due(sites[done], shares[done].value(), whole.value()) }
-
     if not suits(site, shares[at], whole) { return false }
   }
 

@@ -121,7 +121,6 @@ fn shortfall(allowed: [List<Bool>], needs: [Integer], whole: Integer) -> Shortfa
   }
 
   (served, bottleneck) = flow.fullest(Routes { allowed }, List.filled(allowed.size, whole), needs)
-  prove every at in 0..needs.size { 0 <= served.lacking[at].value() <= whole.value() }
   proof sum_bounds(served.lacking, lack => lack.value(), 0, whole.value())
   extra = allocation.staff_for(exact.sum(served.lacking), whole)
   proof lack_takes_this_staff(served, bottleneck, allowed, needs, whole.value(), extra)

@@ -177,7 +177,6 @@ pub proof fn maximum_tempts_least(site: Site, share: Int, whole: Int) {
   unused = whole * visits - share * days
   prove site.payoff(share, whole) * days
     == site.payoff(visits, days) * whole + unused * (site.gain + site.penalty)
-  prove unused * (site.gain + site.penalty) >= 0
 }
 
 // No share that's allowed and curbs the site is a smaller chance than the one at level zero.

@@ -17,9 +17,7 @@ spec fn is_exact(sites: [Site], level: Int, whole: Int) -> Bool {
 
 proof fn maximums_are_exact(sites: [Site], whole: Int) {
   require every site in sites { is_multiple(whole, site.maximum.days) }
-  claim every site in sites { site.is_maximum(site.most(whole), whole) } by {
-    prove site.most(whole) == whole / site.maximum.days * site.maximum.visits
-  }
+  claim every site in sites { site.is_maximum(site.most(whole), whole) }
 }
 
 spec fn has_turning_points(levels: [Integer], site: Site, whole: Int) -> Bool {
@@ -101,7 +99,6 @@ proof fn shares_blend(
   (level, share, finer) = (low * a + high * b, x * a + y * b, whole * (a + b))
   prove site.payoff(share, finer) == site.payoff(x, whole) * a + site.payoff(y, whole) * b
   prove least <= x <= most and least <= y <= most
-  prove site.allows(share, finer)
 }
 
 proof fn share_is_unique(site: Site, level: Int, whole: Int, x: Int, y: Int) {
