@@ -2,7 +2,7 @@
 
 A Stet package that sets inspection chances so that cutting corners pays as little as possible anywhere, and draws daily assignments with exactly those chances.
 
-It gives each site its minimum coverage, and then raises coverage where cheating is most tempting until the staff is used up. To draw a day, it lays the chances end to end in a fresh random order, and samples them at even spacing from a random start. It then draws a roster, which gives those sites to different inspectors, with every way of doing so equally likely. Nothing is rounded along the way.
+It gives each site its minimum coverage, and then raises coverage where cheating is most tempting until the staff is used up, but never past [a site's maximum](#a-maximum). To draw a day, it lays the chances end to end in a fresh random order, and samples them at even spacing from a random start. It then draws a roster, which gives those sites to different inspectors, with every way of doing so equally likely. Nothing is rounded along the way.
 
 It can also plan for [a named team](#a-named-team), whose inspectors can't all go everywhere.
 
@@ -39,20 +39,50 @@ The last line changes from run to run. demo/main.stet plans for five inspectors 
 
 | Call | What it does |
 |-|-|
-| `Plan.new(sites, inspectors)` | Sets the chances. It fails with `:duplicate_name(name)`, or with `:too_few_inspectors(needed)` if the minimums alone take more staff. |
+| `Plan.new(sites, inspectors)` | Sets the chances. It fails with `:duplicate_name(name)`, with `:minimum_above_maximum(name)`, or with `:too_few_inspectors(needed)` if the minimums alone take more staff, in that order. |
 | `plan.outlooks()` | Returns each site's chance and remaining temptation, in the order given. |
 | `plan.largest_temptation()` | Returns the largest of those temptations, or none if there are no sites. |
 | `plan.draw()` | Returns one day's visits, in rising order of inspector. Inspectors are numbered from 0, and each makes at most one. An idle inspector has no entry, so the numbers may have gaps. |
-| `rounds.staff_to_deter(sites)` | Returns the fewest inspectors who meet every minimum and deter every site. It fails with `:duplicate_name(name)`, as `Plan.new` does. |
+| `rounds.staff_to_deter(sites)` | Returns the fewest inspectors who meet every minimum and deter every site. It fails in the first two ways that `Plan.new` does, or with `:undeterrable` if a maximum is too low to deter its site. |
 
 - **A name** is all that tells one site from another. "Mill", "mill" and "mill " are three sites, so tidy names that people typed before you pass them. An accented letter is the same whether it's stored as one character or two.
-- **Gains and penalties** are whole numbers from 0 up, all in one unit, such as dollars or cents. Check a number from outside with `rounds.Amount.of(n)`. A negative amount or staff panics. So does a `Rate`, unless `days` is at least 1 and `visits` is from 0 to `days`, so check those yourself. For no minimum, leave it out.
+- **Gains and penalties** are whole numbers from 0 up, all in one unit, such as dollars or cents. Check a number from outside with `rounds.Amount.of(n)`. A negative amount or staff panics. So does a `Rate`, unless `days` is at least 1 and `visits` is from 0 to `days`, so check those yourself. For no minimum or no maximum, leave it out.
 - **Temptation** is what a site can expect to make by cheating for a day: `(1 - chance) * gain - chance * penalty`. It's deterred if that's zero or less. So a visit always catches a cheat, who then loses the gain as well. If your sites keep their gain when they're caught, pass `penalty - gain` as the penalty. (If that's negative, no inspection can deter the site, and this package can't plan for it.)
 - **A minimum** is a daily chance. One visit in five days means 1/5 each day, and not that five days never pass without a visit, since a site could learn from that.
 - **Who goes where** is drawn afresh each day, and so is who's idle. An inspector's daily chance of going to a site is the site's chance divided by the number of inspectors. Read `visit.inspector`, since a visit's place in the list isn't its inspector's number.
 - **A `Fraction`** prints exactly, and has `lowest_terms()`, `compare(other)`, `sign()` and `to_float()`. With real amounts it can run to hundreds of digits, so show people the float.
 
 Exact fractions grow with the number of sites, so time and memory grow with its square. With unrelated amounts of up to a million dollars in cents, a plan for 80 sites took 0.5 ms, one for 1,000 took 44 ms, and one for 10,000 took 3.5 s, and 1.5 GB with its outlooks. Printing every exact fraction grows faster still: it took 1 ms for 80 sites, 0.6 s for 1,000, and about 30 ms a site for 10,000. `to_float` doesn't have that cost.
+
+## A maximum
+Any site can have a maximum, so that it isn't visited too often, with a plain staff or with a team.
+
+```stet
+import agency/rounds { Plan, Rate, Site }
+
+fn main() {
+  sites: List<Site> = [
+    Site { name: "quarry", gain: 60, penalty: 40 },
+    Site { name: "bakery", gain: 30, penalty: 70, maximum: Rate { visits: 2, days: 5 } },
+    Site { name: "dairy", gain: 10, penalty: 90 },
+  ]
+
+  for outlook in Plan.new(sites, inspectors: 2).outlooks() {
+    Console.print("{outlook.site}: chance {outlook.chance}, temptation {outlook.temptation}")
+  }
+}
+```
+```
+quarry: chance 1, temptation -40
+bakery: chance 2/5, temptation -10
+dairy: chance 3/5, temptation -50
+```
+Without its maximum, the bakery's chance would be 3/5.
+
+- **A maximum is a daily chance,** as a minimum is. Two visits in five days means at most 2/5 each day, so a site may still get three visits in some five days. Leaving it out is the same as one visit in one day.
+- **The time that it frees** goes to the other sites, and time that no site can take is left idle.
+- **A minimum above its maximum** is refused with `:minimum_above_maximum(name)`, which gives the first such site.
+- **A maximum can be too low to deter its site.** There's still a plan, and it shows the temptation that's left. But no staff deters everyone, so `staff_to_deter` and `extra_staff_to_deter` fail with `:undeterrable(Undeterrable { sites, needed })`. `sites` names each such site, in the order given. `needed` is the count with no visits beyond the maximums: the fewest inspectors, or extra inspectors, who can give those sites their maximums, and deter the rest and meet their minimums.
 
 ## A named team
 A team is a list of inspectors, each with a name and the names of any sites that they're barred from. Each makes at most one visit a day.
@@ -98,30 +128,33 @@ The last two lines change from run to run. The demo also plans for a team of fiv
 | `plan.outlooks()`, `plan.largest_temptation()` | Return the same things as for a plain staff. |
 | `plan.workloads()` | Returns each inspector's name and their daily `chances` of going to each site, in the orders given. At a site, these add up to its chance. |
 | `plan.draw()` | Returns one day's visits, each with an inspector's name and a site's, in the team's order. An idle inspector has no entry. |
-| `rounds.extra_staff_to_deter(sites, team)` | Returns the fewest extra inspectors, barred from nothing, with whom every minimum is met and every site is deterred. It works even if the team alone can't meet the minimums. |
+| `rounds.extra_staff_to_deter(sites, team)` | Returns the fewest extra inspectors, barred from nothing, with whom every minimum is met and every site is deterred. It works even if the team alone can't meet the minimums. It fails with `:undeterrable` if a maximum is too low to deter its site. |
 
-- **Sites' chances** make the largest temptation as small as the bars and minimums allow, then the second largest, and so on. A site with no gain and no penalty gets only its minimum, and one that nobody may visit has a chance of 0. With no bars, they're those of a plain staff of that size.
+- **Sites' chances** make the largest temptation as small as the bars, minimums and maximums allow, then the second largest, and so on. A site with no gain and no penalty gets only its minimum, and one that nobody may visit has a chance of 0. With no bars, they're those of a plain staff of that size.
 - **Who goes** is spread as evenly as the bars allow, without changing any site's chance. The largest of all the inspectors' chances is as small as it can be, then the second largest, and so on. Unlike a plain staff's, the ways to give out a day's sites needn't be equally likely.
 - **A draw** takes the inspectors and sites in a fresh random order, and has inspectors trade chances with each other until each is 0 or 1. A toss decides which way each trade goes, with odds that change no chance on average.
 - **Inspectors' names and bars** compare as sites' names do. Repeating a bar is harmless.
 
-A refusal is the first of these that applies. `extra_staff_to_deter` only gives the first three.
+A refusal is the first of these that applies. `TeamPlan.new` never gives the sixth, and `extra_staff_to_deter` never gives the fifth.
 1. `:duplicate_name(name)`: two sites share a name.
 2. `:duplicate_inspector(name)`: two inspectors share a name.
 3. `:unknown_site(Bar { inspector, site })`: a bar names no listed site. It's the first such bar.
-4. `:unmet_minimums(Shortfall { sites, extra_inspectors })`: the team can't meet the minimums. A group of sites falls short by the sum of its minimums, less the number of inspectors who may visit any of them. This names the group that falls shortest, or the smallest on a tie, in the sites' order. `extra_inspectors` is its shortfall rounded up, which is how many more would meet the minimums.
+4. `:minimum_above_maximum(name)`: a site's minimum is above its maximum. It's the first such site.
+5. `:unmet_minimums(Shortfall { sites, extra_inspectors })`: the team can't meet the minimums. A group of sites falls short by the sum of its minimums, less the number of inspectors who may visit any of them. This names the group that falls shortest, or the smallest on a tie, in the sites' order. `extra_inspectors` is its shortfall rounded up, which is how many more would meet the minimums.
+6. `:undeterrable(Undeterrable { sites, needed })`: some sites' [maximums](#a-maximum) are too low to deter them.
 
-For 30 inspectors and 200 sites, with many patterns of bars and unrelated amounts of up to a million dollars in cents, a plan took at most 0.3 s and a draw 55 ms. With amounts and periods near the largest `Int`, a plan took at most 4.6 s and a draw 0.25 s.
+For 30 inspectors and 200 sites, with many patterns of bars and unrelated amounts of up to a million dollars in cents, a plan took at most 0.3 s and a draw 55 ms. With amounts and periods near the largest `Int`, a plan took at most 4.6 s and a draw 0.25 s. Giving every site a maximum with such a period added up to about a third to a plan's time, and could double a draw's.
 
 ## What's proved
 These hold for any sites, and any staff or team.
 
 **Plans for a plain staff**
-- Each site's chance is at least its minimum and at most 1, and its published temptation follows from that chance. The chances use up the staff, unless more visits would lower no site's temptation.
-- No other chances that meet the minimums with the same staff leave a smaller largest temptation.
+- Each site's chance is at least its minimum and at most its maximum, and its published temptation follows from that chance. The chances use up the staff, unless more visits within the maximums would lower no site's temptation.
+- No other chances that keep to the minimums and maximums with the same staff leave a smaller largest temptation. Any that lower one site's temptation raise that of a site which is at least as tempted, so the second largest is as small as it can be too, and so on.
 - Adding an inspector never raises the largest remaining temptation.
-- A plan deters everyone exactly when it has at least the staff that `staff_to_deter` returns, and a plan for that many is never refused. `staff_to_deter` fails exactly when two sites share a name, and gives such a name.
-- A plan is only refused if two sites share a name, or no use of the staff could meet the minimums. The refusal gives such a name, or the fewest inspectors who could meet them.
+- A plan deters everyone exactly when it has at least the staff that `staff_to_deter` returns, and a plan for that many is never refused.
+- `staff_to_deter` fails exactly when two sites share a name, a minimum is above its maximum, or a site is still tempted at its maximum, in that order. It gives such a name, the first such site, or all such sites. In the last case, `needed` is the fewest inspectors with whom some chances keep to the minimums and maximums, and leave each site deterred or at its maximum.
+- A plan is only refused if two sites share a name, a minimum is above its maximum, or no use of the staff could meet the minimums. The refusal gives such a name, the first such site, or the fewest inspectors who could meet them.
 - A fraction's `compare` and `sign` are exact, and `lowest_terms` keeps its value.
 
 **Draws for a plain staff**
@@ -135,16 +168,16 @@ These hold for any sites, and any staff or team.
 - No inspector is favored. The runs that send one inspector to a site pair off, one for one, with those that send any other inspector there.
 
 **Plans for a team**
-- Two sites or two inspectors that share a name, and a bar that names no listed site, are always refused, in that order. The refusal gives such a name, or the first such bar and its inspector. `extra_staff_to_deter` fails in just those cases, and in the same way.
+- Two sites or two inspectors that share a name, a bar that names no listed site, and a minimum above its maximum are always refused, in that order. The refusal gives such a name, the first such bar and its inspector, or the first such site. `extra_staff_to_deter` fails in the same way.
 - Otherwise a plan is only refused if no use of the team could meet the minimums, and the refusal gives the fewest extra inspectors who could. Which sites it names is only tested.
-- `extra_staff_to_deter` returns the fewest extra inspectors with whom some chances keep to the bars, meet every minimum and deter every site.
+- `extra_staff_to_deter` returns the fewest extra inspectors with whom some chances keep to the bars and maximums, meet every minimum and deter every site. Apart from the refusals above, it fails exactly when a site is still tempted at its maximum. It then gives all such sites, and the fewest with whom each site can be deterred or at its maximum.
 
 **Checked on every call of `TeamPlan.new`**
 
 The search for a team's chances isn't proved. Its answer is checked before it's published, and `TeamPlan.new` would panic rather than return one that fails. It's proved that these hold for any plan that passes that check.
 - An inspector's chance is 0 at a site that they're barred from, and their chances add up to at most 1. At each site, the inspectors' chances add up to exactly the site's.
-- Each site's chance is at least its minimum and at most 1, and is just its minimum if it has no gain and no penalty. Its published temptation follows from that chance.
-- Any other use of the team that meets the minimums and lowers one site's temptation raises that of a site which is at least as tempted. So none leaves a smaller largest temptation, or the same largest and a smaller second largest, and so on.
+- Each site's chance is at least its minimum and at most its maximum, and is just its minimum if it has no gain and no penalty. Its published temptation follows from that chance.
+- Any other use of the team that keeps to the minimums and maximums and lowers one site's temptation raises that of a site which is at least as tempted. So none leaves a smaller largest temptation, or the same largest and a smaller second largest, and so on.
 - Adding an inspector or lifting a bar never raises the largest remaining temptation.
 
 **Draws for a team**
@@ -167,11 +200,12 @@ The search for a team's chances isn't proved. Its answer is checked before it's 
 - `lowest_terms`, and so printing a fraction, uses a greatest common divisor that `big` doesn't prove. That it divides both parts is checked on every call, which would panic rather than round. That the terms are the lowest is tested, and so are the printed text and `to_float`, and that they don't panic. So is the wording of a refusal.
 - How often two sites are visited together is only tested. Among eighty sites that are alike, no pair of sites comes up more or less often than chance allows.
 - That a draw stays quick and small with the largest staff that an `Int` holds is only tested.
-- That the chances equal those of a model which raises coverage a step at a time is tested.
+- That the chances equal those of a model which raises coverage a step at a time is tested, with and without maximums.
+- That the plan for the `needed` of an `:undeterrable` leaves each site deterred or at its maximum, and the plan for one fewer doesn't, is only tested, for a plain staff and for a team.
 - Whole draws are tested as well as proved. For eighty sites, the tests count each site's visits over every start, and over thousands of random days. They count each inspector's visits to each site too, over every roster of up to four inspectors, and over thousands of random days.
 
 **For a team**
-- That `TeamPlan.new` and `extra_staff_to_deter` come to an end and don't panic is only tested. So is their speed, and a draw's, in a built program with 30 inspectors and 200 sites.
+- That `TeamPlan.new` and `extra_staff_to_deter` come to an end and don't panic is only tested. So is their speed, and a draw's, in a built program with 30 inspectors and 200 sites. slow/large_team_with_maximums.sh, which is run by hand, does the same with maximums.
 - That the inspectors' chances are spread as evenly as they can be is only tested. For generated teams, the tests look for any way to hand visits around that would be more even.
 - The sites' chances, the group that a refusal names and the number to hire are compared with a model that looks at every group of sites. It's also tested that a team with no bars gets a plain staff's chances, and that the plan for a team which hires that number deters everyone.
 - That days don't come from a short list is only tested. For twenty sites and five inspectors, 2,000 days have every pair of sites, and at least 1,900 of them differ.
