@@ -146,62 +146,70 @@ A refusal is the first of these that applies. `TeamPlan.new` never gives the six
 For 30 inspectors and 200 sites, with many patterns of bars and unrelated amounts of up to a million dollars in cents, a plan took at most 0.3 s and a draw 55 ms. With amounts and periods near the largest `Int`, a plan took at most 4.6 s and a draw 0.25 s. Giving every site a maximum with such a period added up to about a third to a plan's time, and could double a draw's.
 
 ## What's proved
-These hold for any sites, and any staff or team.
+These hold for any sites, and any staff or team. A site's *limits* are its minimum and its maximum.
 
 **Plans for a plain staff**
-- Each site's chance is at least its minimum and at most its maximum, and its published temptation follows from that chance. The chances use up the staff, unless more visits within the maximums would lower no site's temptation.
-- No other chances that keep to the minimums and maximums with the same staff leave a smaller largest temptation. Any that lower one site's temptation raise that of a site which is at least as tempted, so the second largest is as small as it can be too, and so on.
+- Each site's chance is within its limits, and its published temptation follows from that chance.
+- The staff is used up, unless more visits within the maximums would lower no site's temptation.
+- No other use of the same staff, within the limits, leaves a smaller largest temptation. The second largest is then as small as it can be, and so on.
 - Adding an inspector never raises the largest remaining temptation.
-- A plan deters everyone exactly when it has at least the staff that `staff_to_deter` returns, and a plan for that many is never refused.
-- `staff_to_deter` fails exactly when two sites share a name, a minimum is above its maximum, or a site is still tempted at its maximum, in that order. It gives such a name, the first such site, or all such sites. In the last case, `needed` is the fewest inspectors with whom some chances keep to the minimums and maximums, and leave each site deterred or at its maximum.
-- A plan is only refused if two sites share a name, a minimum is above its maximum, or no use of the staff could meet the minimums. The refusal gives such a name, the first such site, or the fewest inspectors who could meet them.
+- A plan is only refused if two sites share a name, a minimum is above its maximum, or the staff can't meet the minimums. The refusal gives that name, the first such site, or the fewest inspectors who could meet them.
 - A fraction's `compare` and `sign` are exact, and `lowest_terms` keeps its value.
 
+**The staff that deters everyone**
+- A plan deters everyone exactly when it has at least the staff that `staff_to_deter` returns. A plan for that many is never refused.
+- `staff_to_deter` fails exactly when two sites share a name, a minimum is above its maximum, or a site is still tempted at its maximum, in that order. It gives that name, the first such site, or all such sites.
+- In the last case, `needed` is the fewest inspectors who could keep to the limits and leave each site either deterred or at its maximum.
+
 **Draws for a plain staff**
+
+A draw takes three things at random: an *order* in which to lay out the sites' chances, a *start* from which to sample them, and a *roster* of who goes where.
 - No site is assigned twice in a day, no inspector has two visits, and visits never outnumber the inspectors. Every visit goes to someone on the staff, and they come in rising order of inspector.
-- A draw takes one random order of the sites and one random start, and never throws either away. Those two and the plan decide which sites are visited, so yesterday has no bearing on it.
-- In any order, the fraction of the possible starts for which `draw` visits a site is exactly the chance that `outlooks` publishes for it.
-- No start is favored. A try makes a number from fresh random bytes, and each number comes from equally many values of those bytes. The start is the first try that's in range, and more than half of the numbers are.
-- No order is favored. Each order of all the sites comes from exactly one run of answers from `Random.below`.
-- Once the sites are settled, a draw takes one roster from the whole staff, and never throws it away. Each site goes to the inspector that the roster names. Only fresh answers from `Random.below` decide the roster, so neither yesterday nor a site's chance has any bearing on it.
-- No roster is favored. Each way of giving the day's sites to different inspectors comes from exactly one run of those answers.
-- No inspector is favored. The runs that send one inspector to a site pair off, one for one, with those that send any other inspector there.
+- Yesterday has no bearing on a draw. It takes one fresh order, start and roster, and never throws one away. The plan, the order and the start decide which sites are visited, and the roster then decides who goes.
+- Each site is visited as often as published. Whatever the order, the fraction of the possible starts that lead to a visit is exactly the site's chance.
+- No order, start or roster is favored. Each comes from just as many of `Random`'s possible answers as any other. The rosters are all the ways to give the day's sites to different inspectors.
+- No inspector is favored. As many of those answers send one inspector to a site as send any other, whatever the site's chance is.
 
-**Plans for a team**
-- Two sites or two inspectors that share a name, a bar that names no listed site, and a minimum above its maximum are always refused, in that order. The refusal gives such a name, the first such bar and its inspector, or the first such site. `extra_staff_to_deter` fails in the same way.
-- Otherwise a plan is only refused if no use of the team could meet the minimums, and the refusal gives the fewest extra inspectors who could. Which sites it names is only tested.
-- `extra_staff_to_deter` returns the fewest extra inspectors with whom some chances keep to the bars and maximums, meet every minimum and deter every site. Apart from the refusals above, it fails exactly when a site is still tempted at its maximum. It then gives all such sites, and the fewest with whom each site can be deterred or at its maximum.
+**A team's refusals, and the extra staff that deters everyone**
+- Two sites or two inspectors that share a name, a bar that names no listed site, and a minimum above its maximum are always refused, in that order. The refusal gives that name, the first such bar and its inspector, or the first such site. `extra_staff_to_deter` fails in the same way.
+- Otherwise a plan is only refused if the team can't meet the minimums, and the refusal gives the fewest extra inspectors who could. Which sites it names is only tested.
+- `extra_staff_to_deter` returns the fewest extra inspectors with whom the team could deter every site, within the limits and bars.
+- Its only other failure comes exactly when a site is still tempted at its maximum. It then gives all such sites, and the fewest extra inspectors who could leave each site either deterred or at its maximum.
 
-**Checked on every call of `TeamPlan.new`**
+**A team's chances, which are checked on every call**
 
-The search for a team's chances isn't proved. Its answer is checked before it's published, and `TeamPlan.new` would panic rather than return one that fails. It's proved that these hold for any plan that passes that check.
+The search for a team's chances isn't proved. `TeamPlan.new` checks its answer, and would panic rather than return one that fails. It's proved that these hold for any plan that passes that check.
 - An inspector's chance is 0 at a site that they're barred from, and their chances add up to at most 1. At each site, the inspectors' chances add up to exactly the site's.
-- Each site's chance is at least its minimum and at most its maximum, and is just its minimum if it has no gain and no penalty. Its published temptation follows from that chance.
-- Any other use of the team that keeps to the minimums and maximums and lowers one site's temptation raises that of a site which is at least as tempted. So none leaves a smaller largest temptation, or the same largest and a smaller second largest, and so on.
+- Each site's chance is within its limits, and is just its minimum if it has no gain and no penalty. Its published temptation follows from that chance.
+- No other use of the team, within the limits and bars, leaves a smaller largest temptation. The second largest is then as small as it can be, and so on.
 - Adding an inspector or lifting a bar never raises the largest remaining temptation.
 
+The check doesn't look at how evenly a site is shared among the inspectors. That's only tested.
+
 **Draws for a team**
+
+A draw has inspectors trade chances until each is 0 or 1, and a random *toss* decides each trade.
 - Nobody is sent to a site that they're barred from, no site is assigned twice in a day, and nobody has two visits. The visits come in the team's order.
-- A draw starts from the published chances, so yesterday has no bearing on it. Whether an inspector goes to a site, counted as 1 or 0, is exactly their published chance plus what each toss added to it. No toss is thrown away.
-- Each toss takes one random number, in the same unfavored way as a start above. Over all the numbers that it could take, it adds exactly nothing to any chance, whatever the earlier tosses did.
+- Yesterday has no bearing on a draw. It starts from the published chances, only its tosses change them, and no toss is thrown away. An inspector goes to a site just when that chance ends at 1.
+- Each toss is fair. Averaged over `Random`'s possible answers, it changes no chance, whatever the earlier tosses did.
 
 **Panics and ending**
-- With valid input, `Plan.new`, `outlooks`, `largest_temptation`, `draw`, `staff_to_deter` and a fraction's `compare` and `sign` never panic. No division that's meant to be exact in them leaves a remainder.
+- With valid input, `Plan.new`, `staff_to_deter`, a fraction's `compare` and `sign`, and either kind of plan's `outlooks`, `largest_temptation` and `draw` never panic. Nor does `workloads`.
 - All of those but `draw` come to an end.
-- A team plan's `outlooks`, `largest_temptation`, `workloads` and `draw` never panic, and all but `draw` come to an end.
+- Neither is proved of `TeamPlan.new` or `extra_staff_to_deter`. What's said of those two above holds whenever they give an answer or a refusal.
 
 ## Where the proofs stop
-- They count starts, orders and rosters, and don't speak of probability. "Each site's daily chance is exactly the published fraction" and "an inspector's chance of going there is that fraction divided by the staff" follow from those counts if `Random` gives fair and independent numbers, which is assumed. A program that provides its own `Random` answers for that, and for its not panicking.
-- For a team, it's proved that each toss is fair and that a day is the sum of its tosses. That an inspector's chance of going to a site, and so the site's own, is exactly the published fraction follows from those two by averaging, if `Random` is fair. That last step isn't checked by the prover.
-- A draw isn't proved to end, since any try for a start or a toss could be out of range. With fair numbers it takes fewer than two tries on average. That each of a team's tosses settles at least one chance isn't proved either.
-- They don't rule out running out of memory. Except in `sign`, `workloads` and a plain staff's `draw`, they also allow any recursion to run out of stack. The package has none of its own, but the `big` library multiplies and divides that way. They take that library's claims about its arithmetic as given, and `unicode`'s about which texts are the same.
+- **`Random` is assumed to be fair,** with each number independent of the others. The proofs count its possible answers, and don't speak of probability. That a site or an inspector has exactly the published daily chance follows from those counts, but the prover doesn't check that last step. For a team, the step is to average over all of a day's tosses. A program that provides its own `Random` answers for its being fair, and for its not panicking.
+- **A draw isn't proved to end.** When a random number is too large for a start or a toss, the draw tries another. More than half of the numbers fit, so that takes fewer than two tries on average. Nor is it proved that each toss brings at least one chance to 0 or 1.
+- **Nothing is proved about time or memory.** Except in `sign`, `workloads` and a plain staff's `draw`, the proofs also allow any recursion to run out of stack. The package has none of its own, but the `big` library multiplies and divides that way.
+- **Two libraries' claims are taken as given:** `big`'s about its arithmetic, and `unicode`'s about which texts are the same.
 
 ## What's only tested, or checked as it runs
 - `lowest_terms`, and so printing a fraction, uses a greatest common divisor that `big` doesn't prove. That it divides both parts is checked on every call, which would panic rather than round. That the terms are the lowest is tested, and so are the printed text and `to_float`, and that they don't panic. So is the wording of a refusal.
 - How often two sites are visited together is only tested. Among eighty sites that are alike, no pair of sites comes up more or less often than chance allows.
 - That a draw stays quick and small with the largest staff that an `Int` holds is only tested.
 - That the chances equal those of a model which raises coverage a step at a time is tested, with and without maximums.
-- That the plan for the `needed` of an `:undeterrable` leaves each site deterred or at its maximum, and the plan for one fewer doesn't, is only tested, for a plain staff and for a team.
+- After an `:undeterrable`, a plan with the staff that's `needed` leaves each site deterred or at its maximum, and one with one fewer doesn't. That's only tested, for a plain staff and for a team.
 - Whole draws are tested as well as proved. For eighty sites, the tests count each site's visits over every start, and over thousands of random days. They count each inspector's visits to each site too, over every roster of up to four inspectors, and over thousands of random days.
 
 **For a team**
