@@ -1,11 +1,15 @@
 // Draws many days for teams that fall into districts, and looks at them as a site that hears of
 // another district's visits would.
 import clock { FakeRandom }
-import rounds { Plan, TeamPlan, TeamVisit }
+import random
+import rounds { Inspector, Plan, Site, TeamPlan, TeamVisit }
 import ./days { is_near }
+import ./ratio { Ratio, total }
 import ./team {
   ann, at_most, bakery, barred, bob, chances, cy, dairy, mill, quarry, shed, workloads,
 }
+import ./team_days { expect_lawful }
+import ./team_model { inspectors_chances }
 
 with Random = FakeRandom.new()
 
@@ -59,4 +63,110 @@ test "Cy goes out on a third of the days, whatever Ann and Bob do" {
     },
     [("1+0", 1.0 / 3.0), ("2+0", 1.0 / 3.0), ("1+1", 1.0 / 6.0), ("2+1", 1.0 / 6.0)],
   )
+}
+
+// Each inspector may visit few sites, so there are often several districts, some of them chains.
+// Maximums leave time idle, and the sites that gain nothing may get no chance, though many may go.
+fn scattered_team(seed: Int) -> TeamPlan {
+  var rng = random.new(u64(seed))
+  sites = List.filled_by(rng.between(4, 9), at => {
+    site = Site { name: "{at}", gain: rng.below(4), penalty: rng.below(3) }
+    at_most(site, rng.between(1, 4), rng.between(4, 7))
+  })
+
+  team = List.filled_by(rng.between(3, 7), who => {
+    usual = [rng.below(sites.size), rng.below(sites.size)].map(at => sites[at].name)
+    barred(
+      Inspector { name: "{who}" },
+      sites.filter(site => site.gain > 0 and not usual.has(site.name)),
+    )
+  })
+
+  TeamPlan(sites, team)
+}
+
+// Follows chains of colleagues from each inspector, by the published chances alone.
+fn model_districts(plan: TeamPlan) -> List<List<Int>> {
+  rows = inspectors_chances(plan)
+  sites = List.filled_by(plan.sites.size, at => at)
+  var districts = List<List<Int>>()
+  for first in 0..rows.size {
+    if districts.any(district => district.has(first)) { continue }
+    var members: List<Int> = [first], next = 0
+    while members.get(next) is some(who) {
+      next += 1
+      for other, row in rows {
+        if sites.any(at => rows[who][at] != Ratio(0) and row[at] != Ratio(0)) {
+          members.push_unique(other)
+        }
+      }
+    }
+
+    districts.push(members)
+  }
+
+  districts
+}
+
+// Knowing any one thing about a day elsewhere leaves each thing here as likely as it was.
+fn expect_independent(here: [Text], elsewhere: [Text]) {
+  var ours = Map<Text, Int>(), theirs = Map<Text, Int>(), both = Map<(Text, Text), Int>()
+  for day, seen in here {
+    ours.increment(seen)
+    theirs.increment(elsewhere[day])
+    both.increment((seen, elsewhere[day]))
+  }
+
+  for seen, count in ours {
+    for heard, days in theirs {
+      // Rarer pairs are too far from a bell curve to judge.
+      if count * days < 10 * here.size { continue }
+      hits = both.get((seen, heard)) else 0
+      expect is_near(hits, days, F64(count) / F64(here.size), deviations: 5.0)
+    }
+  }
+}
+
+// A site might hear how many visits there were, which sites had them, or who went where.
+type Detail = number | sites | everything
+
+fn heard(visits: [TeamVisit], detail: Detail) -> Text {
+  match detail {
+    :number => "{visits.size}"
+    :sites => visits.map(visit => visit.site).sorted().join(" ")
+    :everything => "{visits}"
+  }
+}
+
+test "each district's day is independent of the rest, and has its chances' sum of visits, rounded" {
+  set_time_limit(120s)
+
+  var divided = 0
+  for seed in 0..40 {
+    plan = scattered_team(seed)
+    days = List.filled_by(1000, _ => plan.draw())
+    for visits in days { expect_lawful(plan, visits) }
+
+    rows = inspectors_chances(plan)
+    districts = model_districts(plan)
+    if districts.size > 1 { divided += 1 }
+    for members in districts {
+      names = members.map(who => plan.team[who].name)
+      here = days.map(visits => visits.filter(visit => names.has(visit.inspector)))
+      elsewhere = days.map(visits => visits.filter(visit => not names.has(visit.inspector)))
+      for detail in Detail.all {
+        expect_independent(
+          here.map(visits => heard(visits, detail)),
+          elsewhere.map(visits => heard(visits, detail)),
+        )
+      }
+
+      sum = total(members.flat_map(who => rows[who]))
+      for count in Set.of(here.map(visits => visits.size)) {
+        expect Ratio(count - 1).is_below(sum) and sum.is_below(Ratio(count + 1))
+      }
+    }
+  }
+
+  expect 20 <= divided < 40
 }
