@@ -1,8 +1,7 @@
 # Notes
 
 ## Open questions about the spec
-1. **What should the counts of staff say when a maximum is too low to deter its site?** A mill that takes a chance of 9/10 to deter, with a maximum of 1 visit in 2 days, is deterred by no staff. The ticket on maximums says to "count no visits beyond them", but returning that count as the staff that deters everyone would break rule 7. So both counts fail with `:undeterrable`, which names those sites and holds the ticket's count. Plans are still made. Should the counts return that number instead, with rule 7 changed to match?
-2. **Which gives way when a site's minimum is above its maximum?** The ticket doesn't say, and no plan could keep both rule 4 and rule 13. So neither does: plans and counts are refused with `:minimum_above_maximum`, which names the site.
+None.
 
 ## Rules that must always hold
 1. No site is assigned twice in a day.
@@ -16,8 +15,10 @@
 9. Nobody on a team is sent to a site that they're barred from. A bar that names no listed site is refused, and never ignored.
 10. A team's inspector goes to each site with exactly the published chance, whatever happened yesterday. At a site, those chances add up to the site's own.
 11. Without changing any site's chance, the largest of a team's chances of going somewhere is as small as the bars allow, then the second largest, and so on.
-12. A team's days don't come from a short list, in which one visit would give away the rest.
+12. A team's days don't come from a short list that's fixed in advance, since each is drawn afresh. That doesn't make every pair of sites possible. Within one district, as with a plain staff, some sites may never be visited on the same day, so a visit to one shows that the other is safe.
 13. No site's daily chance is above its maximum.
+14. What one district does on a day says nothing about what another does, either in which sites are visited or in who goes. Two of a team's inspectors are in the same district if both have a chance above 0 of going to some site, or if a chain of such colleagues links them.
+15. A district's number of visits in a day is the sum of its chances, rounded up or down.
 
 ## Other rules
 - The staff is used up, as far as the maximums and any bars allow, even once everyone is deterred, so temptations can go below zero. Time that no site can take is left idle. And a site with no gain and no penalty gets only its minimum, even if that leaves inspectors idle.

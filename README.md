@@ -50,6 +50,7 @@ The last line changes from run to run. demo/main.stet plans for five inspectors 
 - **Temptation** is what a site can expect to make by cheating for a day: `(1 - chance) * gain - chance * penalty`. It's deterred if that's zero or less. So a visit always catches a cheat, who then loses the gain as well. If your sites keep their gain when they're caught, pass `penalty - gain` as the penalty. (If that's negative, no inspection can deter the site, and this package can't plan for it.)
 - **A minimum** is a daily chance. One visit in five days means 1/5 each day, and not that five days never pass without a visit, since a site could learn from that.
 - **Who goes where** is drawn afresh each day, and so is who's idle. An inspector's daily chance of going to a site is the site's chance divided by the number of inspectors. Read `visit.inspector`, since a visit's place in the list isn't its inspector's number.
+- **Some sites may never be visited on the same day,** so a visit to one shows that the other is safe. That comes from the even spacing. With three quarries (60, 40), two dairies (10, 90) and a staff of two, the dairies are never both visited.
 - **A `Fraction`** prints exactly, and has `lowest_terms()`, `compare(other)`, `sign()` and `to_float()`. With real amounts it can run to hundreds of digits, so show people the float.
 
 Exact fractions grow with the number of sites, so time and memory grow with its square. With unrelated amounts of up to a million dollars in cents, a plan for 80 sites took 0.5 ms, one for 1,000 took 44 ms, and one for 10,000 took 3.5 s, and 1.5 GB with its outlooks. Printing every exact fraction grows faster still: it took 1 ms for 80 sites, 0.6 s for 1,000, and about 30 ms a site for 10,000. `to_float` doesn't have that cost.
@@ -132,7 +133,9 @@ The last two lines change from run to run. The demo also plans for a team of fiv
 
 - **Sites' chances** make the largest temptation as small as the bars, minimums and maximums allow, then the second largest, and so on. A site with no gain and no penalty gets only its minimum, and one that nobody may visit has a chance of 0. With no bars, they're those of a plain staff of that size.
 - **Who goes** is spread as evenly as the bars allow, without changing any site's chance. The largest of all the inspectors' chances is as small as it can be, then the second largest, and so on. Unlike a plain staff's, the ways to give out a day's sites needn't be equally likely.
-- **A draw** takes the inspectors and sites in a fresh random order, and has inspectors trade chances with each other until each is 0 or 1. A toss decides which way each trade goes, with odds that change no chance on average.
+- **Districts** are drawn separately, so what one does on a day says nothing about what another does. Two inspectors are in the same district if both have a chance above 0 of going to some site, or if a chain of such colleagues links them. A district's number of visits in a day is the sum of its chances, rounded up or down.
+- **Within one district, some sites may never be visited on the same day,** so a visit to one shows that the other is safe. If a district's chances add up to 1, say, it makes exactly one visit a day.
+- **A draw** takes a district's inspectors and sites in a fresh random order, and has inspectors trade chances with each other until each is 0 or 1. A toss decides which way each trade goes, with odds that change no chance on average.
 - **Inspectors' names and bars** compare as sites' names do. Repeating a bar is harmless.
 
 A refusal is the first of these that applies. `TeamPlan.new` never gives the sixth, and `extra_staff_to_deter` never gives the fifth.

@@ -10,11 +10,11 @@ import unicode
 import ./allocation { Allocation }
 import ./audit
 import ./coverage
+import ./district { District }
 import ./fraction
 import ./grid
 import ./lottery
 import ./roster
-import ./rounding
 import ./schedule { Schedule }
 import ./sharing
 import ./site

@@ -41,6 +41,7 @@ pub type TeamPlan {
   pub readonly sites: List<Site>,
   pub readonly team: List<Inspector>,
   schedule: Schedule,
+  districts: List<District>,
 }
   claim has_sound_names(@sites, @team)
   claim audit.is_lawful(@schedule, @sites, permissions(@sites, @team))
@@ -88,7 +89,8 @@ pub fn TeamPlan.new(take sites: List<Site>, take team: List<Inspector>) -> TeamP
 
   spread_out = spread.evenly(coverage.best(sites, allowed), allowed)
   if not audit.passes(spread_out, sites, allowed) { panic("the search finds the best chances") }
-  TeamPlan { sites, team, schedule: spread_out }
+  districts = district.find(spread_out, sites.size)
+  TeamPlan { sites, team, schedule: spread_out, districts }
 }
 
 // Returns each site's chance and remaining temptation, in the order that the sites were given.
@@ -146,8 +148,9 @@ pub fn TeamPlan.workloads(self) -> List<Workload> {
 }
 
 // Draws one day's assignments, in the team's order. An idle inspector has no entry. Each inspector
-// goes to each site with exactly the chance in their workload. It takes no seed, since anyone who
-// learned or guessed one would know every day's visits.
+// goes to each site with exactly the chance in their workload, and each district's day is
+// independent of the others'. It takes no seed, since anyone who learned or guessed one would know
+// every day's visits.
 pub fn TeamPlan.draw(self) -> List<TeamVisit> uses Random {
   claim never panics except ["deep recursion"]
 
@@ -166,13 +169,13 @@ pub fn TeamPlan.draw(self) -> List<TeamVisit> uses Random {
   }
 
   // It rounds the published chances once, and the visits are just those, in the team's order.
-  claim rounding.draw.calls.size == 1
-  claim never uses Random except [rounding.draw]
-  claim any rounding.draw(rounded, count) returned sent {
-    rounded == @schedule and count == @sites.size and result == @visits_for(sent)
+  claim district.draw.calls.size == 1
+  claim never uses Random except [district.draw]
+  claim any district.draw(rounded, districts) returned sent {
+    rounded == @schedule and districts == @districts and result == @visits_for(sent)
   }
 
-  sent = rounding.draw(@schedule, @sites.size)
+  sent = district.draw(@schedule, @districts)
   var visits = List<TeamVisit>()
   for who, inspector in @team {
     invariant visits == @visits_for(sent[..who])

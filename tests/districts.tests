@@ -66,7 +66,7 @@ test "Cy goes out on a third of the days, whatever Ann and Bob do" {
 }
 
 // Each inspector may visit few sites, so there are often several districts, some of them chains.
-// Maximums leave time idle, and the sites that gain nothing may get no chance, though many may go.
+// Maximums leave time idle. Anyone may visit a site with nothing at stake, but its chance is 0.
 fn scattered_team(seed: Int) -> TeamPlan {
   var rng = random.new(u64(seed))
   sites = List.filled_by(rng.between(4, 9), at => {
@@ -78,7 +78,7 @@ fn scattered_team(seed: Int) -> TeamPlan {
     usual = [rng.below(sites.size), rng.below(sites.size)].map(at => sites[at].name)
     barred(
       Inspector { name: "{who}" },
-      sites.filter(site => site.gain > 0 and not usual.has(site.name)),
+      sites.filter(site => site.gain + site.penalty > 0 and not usual.has(site.name)),
     )
   })
 
