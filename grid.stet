@@ -24,6 +24,10 @@ pub spec fn column_total(shares: [List<Integer>], at: Int) -> Int {
   shares.sum(row => entry(row, at))
 }
 
+pub proof fn column_adds_up(shares: [List<Integer>], at: Int) {
+  claim shares.map(row => entry(row, at)).sum() == column_total(shares, at)
+}
+
 pub spec fn is_allowed(allowed: [List<Bool>], who: Int, at: Int) -> Bool {
   0 <= who < allowed.size and 0 <= at < allowed[who].size and allowed[who][at]
 }

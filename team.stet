@@ -46,6 +46,7 @@ pub type TeamPlan {
   claim has_sound_names(@sites, @team)
   claim audit.is_lawful(@schedule, @sites, permissions(@sites, @team))
   claim audit.is_best(@schedule, @sites, permissions(@sites, @team))
+  claim district.are_districts(@districts, @schedule, @sites.size)
 
 // One inspector's daily chance of going to each site, in the order that the sites were given.
 pub data Workload { inspector: Text, chances: List<Fraction> }
@@ -171,11 +172,11 @@ pub fn TeamPlan.draw(self) -> List<TeamVisit> uses Random {
   // It rounds the published chances once, and the visits are just those, in the team's order.
   claim district.draw.calls.size == 1
   claim never uses Random except [district.draw]
-  claim any district.draw(rounded, districts) returned sent {
+  claim any district.draw(rounded, districts, _) returned sent {
     rounded == @schedule and districts == @districts and result == @visits_for(sent)
   }
 
-  sent = district.draw(@schedule, @districts)
+  sent = district.draw(@schedule, @districts, proof_only(@sites.size))
   var visits = List<TeamVisit>()
   for who, inspector in @team {
     invariant visits == @visits_for(sent[..who])

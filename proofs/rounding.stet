@@ -73,15 +73,11 @@ proof fn row_has_another(table: Schedule, order: Order, row: Int, column: Int) {
   prove any other in 0..order.columns.size { other != column and is_between(table, row, other) }
 }
 
-proof fn column_adds_up(shares: [List<Integer>], at: Int) {
-  claim shares.map(row => entry(row, at)).sum() == column_total(shares, at)
-}
-
 proof fn column_has_another(table: Schedule, order: Order, row: Int, column: Int) {
   require order.fits(table) and is_between(table, row, column)
   claim any other in order.rows { other != row and is_between(table, other, column) }
 
-  column_adds_up(table.shares, column)
+  grid.column_adds_up(table.shares, column)
   has_another_between(table.shares.map(shares => entry(shares, column)), table.whole.value(), row)
 }
 
@@ -241,7 +237,7 @@ proof fn border_makes_whole_days(
     schedule.shares.map(row => row.sum(share => share.value())),
     whole,
   )
-  column_adds_up(rows, sites)
+  grid.column_adds_up(rows, sites)
   division_is_unique(row_total(table.shares, inspectors), whole, sites - days, 0)
   division_is_unique(column_total(table.shares, sites), whole, inspectors - days, 0)
   prove every at in 0..sites { 0 <= column_total(schedule.shares, at) }
