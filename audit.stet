@@ -24,20 +24,33 @@ pub fn passes(schedule: Schedule, sites: [Site], allowed: [List<Bool>]) -> Bool 
   can_give_up = List.filled_by(sites.size, at => not is_minimum(sites[at], shares[at], whole))
   routes = Routes { allowed }
 
+  var order = List.filled_by(sites.size, at => Size(at))
+  order.sort_with((a, b) => tempted[a].compare(tempted[b]) > 0)
+
   // For a site to get more, someone it reaches needs spare time, or has to leave another site. That
-  // would be an improvement unless the other is at its minimum, or is at least as tempted.
-  for worst, site in sites {
-    invariant every done in 0..worst { is_held_back(schedule, sites, allowed, done) }
+  // would be an improvement unless the other is at its minimum, or is at least as tempted. What
+  // holds a site back does the same for any that's less tempted, so one reach grows to take them
+  // all in.
+  var reached = Reach {
+    sites: List.filled(sites.size, none),
+    inspectors: List.filled(allowed.size, none),
+  }
 
+  for worst in order {
+    site = sites[worst]
     if site.stake().is_zero() or versus(site.maximum, shares[worst], whole) == 0 { continue }
-    reached = flow.reach(routes, schedule.shares, List.filled_by(sites.size, at => at == worst))
-    for who, step in reached.inspectors {
-      if step is not none and not is_busy[who] { return false }
-    }
 
-    for at, step in reached.sites {
-      is_less_tempted = tempted[at].compare(tempted[worst]) < 0
-      if step is not none and can_give_up[at] and is_less_tempted { return false }
+    reached.sites[worst] = 0
+    if brings_anyone_new(worst, reached, allowed) {
+      reached = flow.reach(routes, schedule.shares, reached.sites.map(step => step is not none))
+      for who, step in reached.inspectors {
+        if step is not none and not is_busy[who] { return false }
+      }
+
+      for at, step in reached.sites {
+        is_less_tempted = tempted[at].compare(tempted[worst]) < 0
+        if step is not none and can_give_up[at] and is_less_tempted { return false }
+      }
     }
 
     proof bottleneck_holds_back(schedule, sites, allowed, reached, worst)
@@ -45,6 +58,15 @@ pub fn passes(schedule: Schedule, sites: [Site], allowed: [List<Bool>]) -> Bool 
 
   proof held_back_is_best(schedule, sites, allowed)
   true
+}
+
+// Whether someone who hasn't been reached may visit this site.
+fn brings_anyone_new(at: Size, reached: Reach, allowed: [List<Bool>]) -> Bool {
+  for who, row in allowed {
+    if row[at] and reached.inspectors[who] is none { return true }
+  }
+
+  false
 }
 
 fn follows_the_rules(schedule: Schedule, sites: [Site], allowed: [List<Bool>]) -> Bool {

@@ -30,3 +30,12 @@ test "the audit refuses a share above a maximum, or below one while there's time
   schedule = Schedule { whole: Integer.from_int(20), shares: [[Integer.from_int(share)]] }
   expect passes(schedule, [limited], [[true]]) == (share == 10)
 }
+
+test "the audit looks past a site that's held back, to one that more inspectors may visit" {
+  // The two mills have all of the first inspector's time, and the second may only visit the quarry.
+  share = each(19, 20)
+  shares = [[0, 10, 10], [share, 0, 0]].map(row => row.map(part => Integer.from_int(part)))
+  schedule = Schedule { whole: Integer.from_int(20), shares }
+  allowed: List<List<Bool>> = [[true, true, true], [true, false, false]]
+  expect passes(schedule, [quarry, mill, mill], allowed) == (share == 20)
+}
