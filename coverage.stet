@@ -78,9 +78,17 @@ fn divided(members: [Size], steps: [Int?]) -> (List<Size>, List<Size>) {
 
 // Records the shares of a group's sites, and cuts the day finely enough for every group so far.
 fn Coverage.settle(edit self, sites: [Size], group: Allocation) {
-  for edit share in @shares { share = share.mul(group.whole) }
-  for member, at in sites { @shares[at] = group.shares[member].mul(@whole) }
-  @whole = @whole.mul(group.whole)
+  // An allocation's numbers are often many times as long as they need be. Every inspector's share
+  // of every site would be too, so it pays to reduce them.
+  common = exact.common_divisor(group.whole, group.shares)
+  whole = exact.quotient(group.whole, common)
+  (ours, theirs) = exact.factors_to_match(@whole, whole)
+  for edit share in @shares { share = share.mul(ours) }
+  for member, at in sites {
+    @shares[at] = exact.quotient(group.shares[member], common).mul(theirs)
+  }
+
+  @whole = @whole.mul(ours)
 }
 
 pub fn short_of_minimums(sites: [Site], allowed: [List<Bool>]) -> Shortfall {

@@ -10,11 +10,18 @@ pub fn divide(multiple: Integer, factor: Integer) -> Integer {
   checked_divide(multiple, factor) else panic("a factor leaves no remainder")
 }
 
+// The same, for a factor that isn't proved to be one, such as a greatest common divisor.
+pub fn quotient(multiple: Integer, factor: Integer) -> Integer {
+  claim factor.value() != 0 and result.value() * factor.value() == multiple.value()
+
+  checked_divide(multiple, factor) else panic("a common divisor leaves no remainder")
+}
+
 // Returns none if the divisor is zero, or would leave a remainder.
 pub fn checked_divide(number: Integer, divisor: Integer) -> Integer? {
   claim if is_multiple(number.value(), divisor.value()) { result is not none }
-  claim if result is some(quotient) {
-    divisor.value() != 0 and quotient.value() * divisor.value() == number.value()
+  claim if result is some(answer) {
+    divisor.value() != 0 and answer.value() * divisor.value() == number.value()
   }
 
   division = try number.div_rem_floor(divisor)
@@ -35,6 +42,19 @@ pub fn lesser(a: Integer, b: Integer) -> Integer {
 }
 
 pub fn gcd(a: Integer, b: Integer) -> Integer { a.magnitude.gcd(b.magnitude).to_integer() }
+
+// The greatest number that divides `first`, which is positive, and all of the rest.
+pub fn common_divisor(first: Integer, rest: [Integer]) -> Integer {
+  var common = copy first
+  for number in rest { common = gcd(common, number) }
+  common
+}
+
+// The least that two positive numbers can be multiplied by to make them equal.
+pub fn factors_to_match(a: Integer, b: Integer) -> (Integer, Integer) {
+  common = gcd(a, b)
+  (quotient(b, common), quotient(a, common))
+}
 
 // Returns the least common multiple of the numbers that aren't zero.
 pub fn common_multiple(numbers: [u64]) -> Integer {

@@ -18,3 +18,15 @@ test "a common multiple agrees with the library's greatest common divisor" (numb
 
   expect common_multiple(numbers) == expected
 }
+
+fn integers(numbers: [Int]) -> List<Integer> { numbers.map(number => Integer.from_int(number)) }
+
+test "a common divisor is the greatest one, and zeros don't bear on it" {
+  expect common_divisor(Integer.from_int(60), integers([0, 24, 90])).to_int() == 6
+  expect common_divisor(Integer.from_int(60), integers([0, 0][..each(0, 2)])).to_int() == 60
+}
+
+test "two numbers are matched at their least common multiple" {
+  (first, second) = factors_to_match(Integer.from_int(4), Integer.from_int(6))
+  expect [first, second].map(factor => factor.to_int()) == [3, 2]
+}

@@ -36,9 +36,7 @@ pub fn Fraction.lowest_terms(self) -> (Integer, Integer) {
 
   // The library doesn't prove its greatest common divisor, so this checks it.
   common = exact.gcd(@top, @bottom)
-  top = exact.checked_divide(@top, common) else panic("a common divisor divides the top")
-  bottom = exact.checked_divide(@bottom, common) else panic("a common divisor divides the bottom")
-  (top, bottom)
+  (exact.quotient(@top, common), exact.quotient(@bottom, common))
 }
 
 // Returns -1, 0 or 1, as this fraction is less than, equal to or greater than the other.
