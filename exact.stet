@@ -73,7 +73,7 @@ pub fn common_multiple(numbers: [u64]) -> Integer {
 }
 
 // What it takes to make `product` a multiple of `number`.
-fn missing_factor(product: Nat, number: u64) -> u64 {
+pub fn missing_factor(product: Nat, number: u64) -> u64 {
   require number > 0
   claim result > 0 and is_multiple(product.value() * result, number)
 

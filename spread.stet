@@ -2,108 +2,230 @@
 //
 // It finds the lowest limit on any one share that still serves every site. At that limit there's a
 // bottleneck, and every way to serve the sites has the same shares across it. So it settles those,
-// and finds the lowest limit for the rest. Each round cuts some connected sites and inspectors in
-// two, so there are fewer rounds than sites and inspectors.
+// and does the same for the group on each side.
+//
+// Most bottlenecks are just the neediest site, split equally among all who may go there, and a run
+// of those is settled at once. Any other divides the inspectors, so there are fewer than them.
 import big { Integer }
 import ./coverage { Coverage }
-import ./flow { Flow, Routes }
+import ./exact
+import ./flow { Routes }
 import ./schedule { Schedule }
 
-// `settled` has the shares that are decided, and `is_open` says which are still to be.
-data Progress { whole: Integer, settled: Flow, is_open: List<List<Bool>> }
+// Sites that still lack time, with the neediest first, and the inspectors who could give it. Each
+// of the coverage's parts of a day is cut into `scale` here.
+data Group { needs: List<Need>, helpers: List<Helper>, scale: Integer }
 
-// Sites that need more than some inspectors have to spare. The rest has to come from other
-// inspectors, by the open shares that cross to those sites.
+// `routes` is how many of the group's inspectors may visit the site.
+data Need { at: Size, lack: Integer, routes: Int }
+
+data Helper { who: Size, spare: Integer }
+
+// A group's sites that need more than some of its inspectors have to spare. The rest has to come
+// from its other inspectors, by the shares that cross to those sites.
 data Cut { sites: List<Bool>, inspectors: List<Bool> }
 
 // The limit on a share is `need / routes`.
 data Limit { need: Integer, routes: Int }
 
+// Each of these inspectors has the same share of each of these sites that they may visit.
+data Block { inspectors: List<Size>, sites: List<Size>, share: Integer, scale: Integer }
+
 // Makes the largest share as small as it can be, then the second largest, and so on. The team has
 // to be able to give this coverage.
 pub fn evenly(coverage: Coverage, allowed: [List<Bool>]) -> Schedule {
-  supply = List.filled(allowed.size, coverage.whole)
-  var progress = Progress {
-    whole: coverage.whole,
-    settled: Flow.empty(supply, coverage.shares),
-    is_open: copy allowed,
+  needs =
+    List.filled_by(coverage.shares.size, at => Need { at, lack: coverage.shares[at], routes: 0 })
+  helpers = List.filled_by(allowed.size, who => Helper { who, spare: coverage.whole })
+  var pending: List<Group> = [Group.new(needs, helpers, Integer.from_int(1), allowed)]
+  var blocks = List<Block>()
+  while pending.pop() is some(next) {
+    var group = next
+    blocks.append(group.settle_neediest(allowed))
+    if group.needs.is_empty() { continue }
+
+    cut = group.tightest_cut(allowed)
+    blocks.push(group.settle(cut, allowed))
+    for side in [false, true] { pending.push(group.side_of(cut, side, allowed)) }
   }
 
-  while progress.neediest_site() is some(first) {
-    var cut = copy first
-    while progress.tighter_cut(cut) is some(tighter) { cut = tighter }
-    progress.settle(cut)
-  }
-
-  Schedule { whole: progress.whole, shares: progress.settled.shares }
+  schedule_of(blocks, coverage, allowed)
 }
 
-// The site that takes the highest limit on its own, or none if every site is served. It's often the
-// bottleneck, so starting there saves most of the search.
-fn Progress.neediest_site(self) -> Cut? {
-  lacking = @settled.lacking
-  routes = List.filled_by(lacking.size, at => @is_open.count(row => row[at]))
-  var neediest = try lacking.find_where(lack => not lack.is_zero())
-  for at, lack in lacking {
-    if lack.mul_int(routes[neediest]).compare(lacking[neediest].mul_int(routes[at])) > 0 {
-      neediest = at
+// Leaves out the sites that lack nothing, and the inspectors who have nothing to spare.
+fn Group.new(
+  take needs: List<Need>,
+  take helpers: List<Helper>,
+  scale: Integer,
+  allowed: [List<Bool>],
+) -> Group {
+  helpers.retain(helper => not helper.spare.is_zero())
+  needs.retain(need => not need.lack.is_zero())
+  for edit need in needs {
+    need.routes = helpers.count(helper => allowed[helper.who][need.at])
+  }
+
+  needs.sort_with((a, b) => a.lack.mul_int(b.routes).compare(b.lack.mul_int(a.routes)) > 0)
+  Group { needs, helpers, scale }
+}
+
+// Splits as many of the neediest sites equally as it can, while the rest can still be served with
+// no larger shares. It tries longer and longer runs until one is too long, and then shorter ones.
+fn Group.settle_neediest(edit self, allowed: [List<Bool>]) -> List<Block> {
+  var blocks = List<Block>(), run = 1, is_growing = true
+  while run > 0 and not @needs.is_empty() {
+    var rest = copy self
+    tried = rest.split_equally(min(run, @needs.size), allowed)
+    limit = Limit { need: tried[tried.size - 1].share, routes: 1 }
+    if rest.helpers.all(helper => helper.spare.sign() >= 0)
+        and rest.bottleneck(limit, allowed) is none {
+      self = rest
+      blocks.append(tried)
+    } else {
+      is_growing = false
     }
+
+    run = if is_growing { run * 2 } else { run / 2 }
   }
 
-  Cut {
-    sites: List.filled_by(lacking.size, at => at == neediest),
-    inspectors: List.filled(@is_open.size, false),
-  }
+  blocks
 }
 
-// Returns a cut that takes a higher limit, or none if this one's limit serves every site.
-fn Progress.tighter_cut(self, cut: Cut) -> Cut? {
-  Limit { need, routes } = @limit_for(cut)
+// Gives the first sites equal shares from all who may go there, even if they can't spare the time.
+fn Group.split_equally(edit self, count: Size, allowed: [List<Bool>]) -> List<Block> {
+  @refine_for(@needs[..count].map(need => Limit { need: need.lack, routes: need.routes }))
+  inspectors = @helpers.map(helper => helper.who)
+  var blocks = List<Block>()
+  for need in @needs[..count] {
+    share = exact.quotient(need.lack, Integer.from_int(need.routes))
+    for edit helper in @helpers {
+      if allowed[helper.who][need.at] { helper.spare = helper.spare.sub(share) }
+    }
+
+    blocks.push(Block { inspectors, sites: [need.at], share, scale: @scale })
+  }
+
+  @needs.remove_range(0, count)
+  blocks
+}
+
+// Cuts the day finely enough that each of these limits is a whole number of parts.
+fn Group.refine_for(edit self, limits: [Limit]) {
+  factor = exact.common_multiple(
+    limits.map(limit => exact.missing_factor(limit.need.magnitude, u64(limit.routes)))
+  )
+  @scale = @scale.mul(factor)
+  for edit need in @needs { need.lack = need.lack.mul(factor) }
+  for edit helper in @helpers { helper.spare = helper.spare.mul(factor) }
+}
+
+// The cut that takes the highest limit. Each limit that's too low shows a cut that takes a higher
+// one.
+fn Group.tightest_cut(self, allowed: [List<Bool>]) -> Cut {
+  var cut = Cut {
+    sites: List.filled_by(@needs.size, at => at == 0),
+    inspectors: List.filled(@helpers.size, false),
+  }
+
+  while @bottleneck(@limit_for(cut, allowed), allowed) is some(tighter) { cut = tighter }
+  cut
+}
+
+// Returns a cut that takes a higher limit, or none if this one serves every site.
+fn Group.bottleneck(self, limit: Limit, allowed: [List<Bool>]) -> Cut? {
+  open = @helpers.map(helper => @needs.map(need => allowed[helper.who][need.at]))
 
   // Multiplying the rest by `routes` saves dividing `need` by it.
-  (_, bottleneck) = flow.fullest(
-    Routes { allowed: @is_open, limit: need },
-    @settled.spare.map(time => time.mul_int(routes)),
-    @settled.lacking.map(lack => lack.mul_int(routes)),
+  (_, reached) = flow.fullest(
+    Routes { allowed: open, limit: limit.need },
+    @helpers.map(helper => helper.spare.mul_int(limit.routes)),
+    @needs.map(need => need.lack.mul_int(limit.routes)),
   )
 
-  if bottleneck.sites.all(step => step is none) { return none }
+  if reached.sites.all(step => step is none) { return none }
   Cut {
-    sites: bottleneck.sites.map(step => step is not none),
-    inspectors: bottleneck.inspectors.map(step => step is not none),
+    sites: reached.sites.map(step => step is not none),
+    inspectors: reached.inspectors.map(step => step is not none),
   }
 }
 
 // The lowest limit that lets enough across the cut.
-fn Progress.limit_for(self, cut: Cut) -> Limit {
-  var need = Integer.from_int(0), routes = 0
-  for at, lack in @settled.lacking {
-    if not cut.sites[at] { continue }
-    need = need.add(lack)
-    for who, row in @is_open {
-      if row[at] and not cut.inspectors[who] { routes += 1 }
-    }
-  }
-
-  for who, time in @settled.spare {
-    if cut.inspectors[who] { need = need.sub(time) }
-  }
-
+fn Group.limit_for(self, cut: Cut, allowed: [List<Bool>]) -> Limit {
+  (outside, inside) = (@inspectors_on(cut, false), @sites_on(cut, true))
+  routes = outside.sum(who => inside.count(at => allowed[who][at]))
   if routes == 0 { panic("the team can give this coverage") }
-  Limit { need, routes }
+
+  var total = Integer.from_int(0)
+  for member, need in @needs {
+    if cut.sites[member] { total = total.add(need.lack) }
+  }
+
+  for member, helper in @helpers {
+    if cut.inspectors[member] { total = total.sub(helper.spare) }
+  }
+
+  Limit { need: total, routes }
+}
+
+fn Group.inspectors_on(self, cut: Cut, side: Bool) -> List<Size> {
+  on_side(@helpers.map(helper => helper.who), cut.inspectors, side)
+}
+
+fn Group.sites_on(self, cut: Cut, side: Bool) -> List<Size> {
+  on_side(@needs.map(need => need.at), cut.sites, side)
+}
+
+fn on_side<T: Copy + Owned>(members: [T], sides: [Bool], side: Bool) -> List<T> {
+  List.filled_by(members.size, at => at).filter(at => sides[at] == side).map(at => members[at])
 }
 
 // Shares that cross to the cut's sites are all at the limit, and the cut's inspectors have nothing
 // left for any other site.
-fn Progress.settle(edit self, cut: Cut) {
-  Limit { need, routes } = @limit_for(cut)
-  @whole = @whole.mul_int(routes)
-  @settled.multiply(routes)
-  for who, edit row in @is_open {
-    for at, edit is_open in row {
-      if not is_open or cut.sites[at] == cut.inspectors[who] { continue }
-      if cut.sites[at] { @settled.send(who, at, need) }
-      is_open = false
+fn Group.settle(edit self, cut: Cut, allowed: [List<Bool>]) -> Block {
+  @refine_for([@limit_for(cut, allowed)])
+  limit = @limit_for(cut, allowed)
+  share = exact.quotient(limit.need, Integer.from_int(limit.routes))
+  (outside, inside) = (@inspectors_on(cut, false), @sites_on(cut, true))
+  for member, edit need in @needs {
+    if cut.sites[member] {
+      need.lack = need.lack.sub(share.mul_int(outside.count(who => allowed[who][need.at])))
     }
   }
+
+  for member, edit helper in @helpers {
+    if not cut.inspectors[member] {
+      helper.spare = helper.spare.sub(share.mul_int(inside.count(at => allowed[helper.who][at])))
+    }
+  }
+
+  Block { inspectors: outside, sites: inside, share, scale: @scale }
+}
+
+fn Group.side_of(self, cut: Cut, side: Bool, allowed: [List<Bool>]) -> Group {
+  Group.new(
+    on_side(@needs, cut.sites, side),
+    on_side(@helpers, cut.inspectors, side),
+    @scale,
+    allowed,
+  )
+}
+
+// Cuts the day finely enough for every block, and fills in their shares.
+fn schedule_of(blocks: [Block], coverage: Coverage, allowed: [List<Bool>]) -> Schedule {
+  var scale = Integer.from_int(1)
+  for block in blocks {
+    scale = scale.mul(exact.factors_to_match(scale, block.scale).0)
+  }
+
+  var shares = List.filled(allowed.size, List.filled(coverage.shares.size, Integer.from_int(0)))
+  for block in blocks {
+    share = block.share.mul(exact.quotient(scale, block.scale))
+    for who in block.inspectors {
+      for at in block.sites {
+        if allowed[who][at] { shares[who][at] = share }
+      }
+    }
+  }
+
+  Schedule { whole: coverage.whole.mul(scale), shares }
 }
