@@ -7,9 +7,9 @@
 // Most bottlenecks are just the neediest site, split equally among all who may go there, and a run
 // of those is settled at once. Any other divides the inspectors, so there are fewer than them.
 import big { Integer }
+import ./bottleneck { Cut }
 import ./coverage { Coverage }
 import ./exact
-import ./flow { Routes }
 import ./schedule { Schedule }
 
 // Sites that still lack time, with the neediest first, and the inspectors who could give it. Each
@@ -20,10 +20,6 @@ data Group { needs: List<Need>, helpers: List<Helper>, scale: Integer }
 data Need { at: Size, lack: Integer, routes: Int }
 
 data Helper { who: Size, spare: Integer }
-
-// A group's sites that need more than some of its inspectors have to spare. The rest has to come
-// from its other inspectors, by the shares that cross to those sites.
-data Cut { sites: List<Bool>, inspectors: List<Bool> }
 
 // The limit on a share is `need / routes`.
 data Limit { need: Integer, routes: Int }
@@ -78,7 +74,7 @@ fn Group.settle_neediest(edit self, allowed: [List<Bool>]) -> List<Block> {
     tried = rest.split_equally(min(run, @needs.size), allowed)
     limit = Limit { need: tried[tried.size - 1].share, routes: 1 }
     if rest.helpers.all(helper => helper.spare.sign() >= 0)
-        and rest.bottleneck(limit, allowed) is none {
+        and rest.tighter_cut(limit, allowed) is none {
       self = rest
       blocks.append(tried)
     } else {
@@ -127,26 +123,21 @@ fn Group.tightest_cut(self, allowed: [List<Bool>]) -> Cut {
     inspectors: List.filled(@helpers.size, false),
   }
 
-  while @bottleneck(@limit_for(cut, allowed), allowed) is some(tighter) { cut = tighter }
+  while @tighter_cut(@limit_for(cut, allowed), allowed) is some(tighter) { cut = tighter }
   cut
 }
 
 // Returns a cut that takes a higher limit, or none if this one serves every site.
-fn Group.bottleneck(self, limit: Limit, allowed: [List<Bool>]) -> Cut? {
+fn Group.tighter_cut(self, limit: Limit, allowed: [List<Bool>]) -> Cut? {
   open = @helpers.map(helper => @needs.map(need => allowed[helper.who][need.at]))
 
   // Multiplying the rest by `routes` saves dividing `need` by it.
-  (_, reached) = flow.fullest(
-    Routes { allowed: open, limit: limit.need },
+  bottleneck.find(
+    open,
+    limit.need,
     @helpers.map(helper => helper.spare.mul_int(limit.routes)),
     @needs.map(need => need.lack.mul_int(limit.routes)),
   )
-
-  if reached.sites.all(step => step is none) { return none }
-  Cut {
-    sites: reached.sites.map(step => step is not none),
-    inspectors: reached.inspectors.map(step => step is not none),
-  }
 }
 
 // The lowest limit that lets enough across the cut.
