@@ -4,7 +4,7 @@ part proofs/audit
 
 import big { Integer }
 import ./exact
-import ./flow { Reach, Routes }
+import ./flow { Reach }
 import ./grid { cell, column_total, is_allowed, keeps_to, row_total }
 import ./schedule { Schedule }
 import ./sharing { Sharing }
@@ -22,7 +22,6 @@ pub fn passes(schedule: Schedule, sites: [Site], allowed: [List<Bool>]) -> Bool 
   is_busy = schedule.shares.map(row => exact.sum(row) == whole)
   tempted = List.filled_by(sites.size, at => sites[at].temptation(shares[at], whole))
   can_give_up = List.filled_by(sites.size, at => not is_minimum(sites[at], shares[at], whole))
-  routes = Routes { allowed }
 
   var order = List.filled_by(sites.size, at => Size(at))
   order.sort_with((a, b) => tempted[a].compare(tempted[b]) > 0)
@@ -42,7 +41,7 @@ pub fn passes(schedule: Schedule, sites: [Site], allowed: [List<Bool>]) -> Bool 
 
     reached.sites[worst] = 0
     if brings_anyone_new(worst, reached, allowed) {
-      reached = flow.reach(routes, schedule.shares, reached.sites.map(step => step is not none))
+      reached = flow.reach(allowed, schedule.shares, reached.sites.map(step => step is not none))
       for who, step in reached.inspectors {
         if step is not none and not is_busy[who] { return false }
       }

@@ -1,13 +1,11 @@
 // Gives sites as much as they need of the inspectors' time, when not everyone may go everywhere.
 // This is a maximum flow, in exact numbers. site.stet explains shares.
 //
-// Every table here has a row for each inspector, and a column for each site.
+// Every table here has a row for each inspector, and a column for each site. An inspector may only
+// go where `allowed` says.
 import big { Integer }
 import ./exact
 import ./grid { cell, column_total, entry, is_allowed, keeps_to, row_total }
-
-// An inspector may only go where `allowed` says, and give no one site more than `limit`.
-pub data Routes { allowed: List<List<Bool>>, limit: Integer? = none }
 
 // What each inspector gives each site, the time that each has left, and what each site still needs.
 pub data Flow { shares: List<List<Integer>>, spare: List<Integer>, lacking: List<Integer> }
@@ -16,38 +14,19 @@ pub data Flow { shares: List<List<Integer>>, spare: List<Integer>, lacking: List
 // more to a site is at that site's step, and the other sites that they'd leave are at the next.
 pub data Reach { sites: List<Int?>, inspectors: List<Int?> }
 
-pub fn Flow.empty(supply: [Integer], demand: [Integer]) -> Flow {
+fn Flow.empty(supply: [Integer], demand: [Integer]) -> Flow {
   shares = List.filled(supply.size, List.filled(demand.size, Integer.from_int(0)))
   Flow { shares, spare: copy supply, lacking: copy demand }
 }
 
-pub fn Flow.send(edit self, who: Size, at: Size, amount: Integer) {
-  @shares[who][at] = @shares[who][at].add(amount)
-  @spare[who] = @spare[who].sub(amount)
-  @lacking[at] = @lacking[at].sub(amount)
-}
-
-pub fn Flow.multiply(edit self, factor: Int) {
-  for edit row in @shares {
-    for edit share in row { share = share.mul_int(factor) }
-  }
-
-  for edit time in @spare { time = time.mul_int(factor) }
-  for edit lack in @lacking { lack = lack.mul_int(factor) }
-}
-
 // Returns the fullest flow, and its bottleneck: the sites that still lack something, with all the
 // inspectors and sites that they reach. None of those inspectors has time to spare.
-pub fn fullest(routes: Routes, supply: [Integer], demand: [Integer]) -> (Flow, Reach) {
-  // The claims are only for routes with no limit.
-  spec is_covered = routes.limit is none
-    and supply.size == routes.allowed.size
+pub fn fullest(allowed: [List<Bool>], supply: [Integer], demand: [Integer]) -> (Flow, Reach) {
+  spec is_covered = supply.size == allowed.size
     and (every time in supply { time.value() >= 0 })
     and every need in demand { need.value() >= 0 }
-  claim if is_covered { result.0.serves(routes, supply, demand) }
-  claim if is_covered {
-    result.1.is_closed(routes.allowed, result.0.shares, demand.size)
-  }
+  claim if is_covered { result.0.serves(allowed, supply, demand) }
+  claim if is_covered { result.1.is_closed(allowed, result.0.shares, demand.size) }
 
   claim if is_covered {
     (every at in 0..demand.size { result.1.has_site(at) or entry(result.0.lacking, at) == 0 })
@@ -58,72 +37,69 @@ pub fn fullest(routes: Routes, supply: [Integer], demand: [Integer]) -> (Flow, R
 
   var flow = Flow.empty(supply, demand)
   loop {
-    invariant if is_covered { flow.serves(routes, supply, demand) }
+    invariant if is_covered { flow.serves(allowed, supply, demand) }
 
-    reached = reach(routes, flow.shares, flow.lacking.map(lack => not lack.is_zero()))
+    reached = reach(allowed, flow.shares, flow.lacking.map(lack => not lack.is_zero()))
     var helpers = List.filled_by(supply.size, who => Size(who))
     helpers.retain(who => reached.inspectors[who] is not none)
     if helpers.all(who => flow.spare[who].is_zero()) { return (flow, reached) }
 
     // The farthest go first, so that the time they free is passed on in the same round.
     helpers.sort_by(who => reached.inspectors[who] else panic("a helper was reached"))
-    for who in reverse helpers { flow.pass_on(routes, reached, who) }
+    for who in reverse helpers { flow.pass_on(allowed, reached, who) }
   }
 }
 
 // Uses an inspector's spare time at the sites that reached them. They give a site what it lacks, or
 // else stand in for someone who's a step nearer to one that lacks something.
-fn Flow.pass_on(edit self, routes: Routes, reached: Reach, who: Size) {
-  claim @follows(old self, routes)
+fn Flow.pass_on(edit self, allowed: [List<Bool>], reached: Reach, who: Size) {
+  claim @follows(old self, allowed)
 
   step = reached.inspectors[who] else panic("a helper was reached")
   for at in 0..@lacking.size {
-    if reached.sites[at] != step or not routes.allowed[who][at] { continue }
+    if reached.sites[at] != step or not allowed[who][at] { continue }
     if step == 0 {
-      @give(routes, who, at)
+      @give(allowed, who, at)
     } else {
       for other in 0..@spare.size {
-        if reached.inspectors[other] == step - 1 { @stand_in(routes, who, other, at) }
+        if reached.inspectors[other] == step - 1 { @stand_in(allowed, who, other, at) }
       }
     }
   }
 }
 
-fn Flow.give(edit self, routes: Routes, who: Size, at: Size) {
-  proved require is_allowed(routes.allowed, who, at)
-  claim @follows(old self, routes)
+fn Flow.give(edit self, allowed: [List<Bool>], who: Size, at: Size) {
+  proved require is_allowed(allowed, who, at)
+  claim @follows(old self, allowed)
 
   if @spare[who].is_zero() or @lacking[at].is_zero() { return }
-  @send(who, at, exact.lesser(@room(routes, who, at), @lacking[at]))
+  amount = exact.lesser(@spare[who], @lacking[at])
+  @shares[who][at] = @shares[who][at].add(amount)
+  @spare[who] = @spare[who].sub(amount)
+  @lacking[at] = @lacking[at].sub(amount)
 }
 
-fn Flow.stand_in(edit self, routes: Routes, who: Size, other: Size, at: Size) {
-  proved require is_allowed(routes.allowed, who, at) and who != other
-  claim @follows(old self, routes)
+fn Flow.stand_in(edit self, allowed: [List<Bool>], who: Size, other: Size, at: Size) {
+  proved require is_allowed(allowed, who, at) and who != other
+  claim @follows(old self, allowed)
 
   if @spare[who].is_zero() or @shares[other][at].is_zero() { return }
-  amount = exact.lesser(@room(routes, who, at), @shares[other][at])
+  amount = exact.lesser(@spare[who], @shares[other][at])
   @shares[other][at] = @shares[other][at].sub(amount)
   @spare[other] = @spare[other].add(amount)
   @shares[who][at] = @shares[who][at].add(amount)
   @spare[who] = @spare[who].sub(amount)
 }
 
-// The most that an inspector could add to their share of a site.
-fn Flow.room(self, routes: Routes, who: Size, at: Size) -> Integer {
-  limit = routes.limit else return @spare[who]
-  exact.lesser(@spare[who], limit.sub(@shares[who][at]))
-}
-
 // Finds all that the starting sites reach, each by the fewest steps.
-pub fn reach(routes: Routes, shares: [List<Integer>], starts: [Bool]) -> Reach {
-  spec is_covered = routes.limit is none and keeps_to(shares, routes.allowed, starts.size)
+pub fn reach(allowed: [List<Bool>], shares: [List<Integer>], starts: [Bool]) -> Reach {
+  spec is_covered = keeps_to(shares, allowed, starts.size)
   claim result.sites.size == starts.size and result.inspectors.size == shares.size
   claim every at, is_start in starts {
     if is_start { result.has_site(at) }
   }
 
-  claim if is_covered { result.is_closed(routes.allowed, shares, starts.size) }
+  claim if is_covered { result.is_closed(allowed, shares, starts.size) }
 
   var sites: List<Int?> = starts.map(is_start => if is_start { 0 } else { none })
   var inspectors: List<Int?> = List.filled(shares.size, none)
@@ -138,14 +114,14 @@ pub fn reach(routes: Routes, shares: [List<Integer>], starts: [Bool]) -> Reach {
           (inspectors[who] is not none
               or sites[at] is none
               or sites[at] == step
-              or not is_allowed(routes.allowed, who, at))
+              or not is_allowed(allowed, who, at))
             and (inspectors[who] is none or sites[at] is not none or cell(shares, who, at) == 0)
         }
       }
     }
 
     inspectors = List.filled_by(inspectors.size, who => {
-      is_new = inspectors[who] is none and routes.has_room_at(step, sites, shares, who)
+      is_new = inspectors[who] is none and may_visit_at(step, sites, allowed, who)
       if is_new { step } else { inspectors[who] }
     })
 
@@ -160,15 +136,12 @@ pub fn reach(routes: Routes, shares: [List<Integer>], starts: [Bool]) -> Reach {
   Reach { sites, inspectors }
 }
 
-// Whether an inspector could give more to one of the sites at this step.
-fn Routes.has_room_at(self, step: Int, sites: [Int?], shares: [List<Integer>], who: Size) -> Bool {
-  claim if @limit is none {
-    result == any at in 0..sites.size { sites[at] == step and is_allowed(@allowed, who, at) }
-  }
+// Whether an inspector may visit one of the sites at this step.
+fn may_visit_at(step: Int, sites: [Int?], allowed: [List<Bool>], who: Size) -> Bool {
+  claim result == any at in 0..sites.size { sites[at] == step and is_allowed(allowed, who, at) }
 
   for at, found in sites {
-    if found != step or not @allowed[who][at] { continue }
-    if not (@limit is some(limit) and shares[who][at].compare(limit) >= 0) { return true }
+    if found == step and allowed[who][at] { return true }
   }
 
   false
@@ -187,10 +160,9 @@ fn is_visited_at(step: Int, inspectors: [Int?], shares: [List<Integer>], at: Siz
 }
 
 // Nothing is negative, and nobody goes where they aren't allowed.
-pub spec fn Flow.is_sound(self, routes: Routes) -> Bool {
-  routes.limit is none
-    and @spare.size == routes.allowed.size
-    and keeps_to(@shares, routes.allowed, @lacking.size)
+pub spec fn Flow.is_sound(self, allowed: [List<Bool>]) -> Bool {
+  @spare.size == allowed.size
+    and keeps_to(@shares, allowed, @lacking.size)
     and (every who in 0..@spare.size { @spare[who].value() >= 0 })
     and every at in 0..@lacking.size { @lacking[at].value() >= 0 }
 }
@@ -199,8 +171,8 @@ pub spec fn Flow.supply(self, who: Int) -> Int { row_total(@shares, who) + entry
 
 pub spec fn Flow.demand(self, at: Int) -> Int { column_total(@shares, at) + entry(@lacking, at) }
 
-pub spec fn Flow.serves(self, routes: Routes, supply: [Integer], demand: [Integer]) -> Bool {
-  @is_sound(routes)
+pub spec fn Flow.serves(self, allowed: [List<Bool>], supply: [Integer], demand: [Integer]) -> Bool {
+  @is_sound(allowed)
     and @spare.size == supply.size
     and @lacking.size == demand.size
     and (every who in 0..supply.size { @supply(who) == supply[who].value() })
@@ -208,11 +180,11 @@ pub spec fn Flow.serves(self, routes: Routes, supply: [Integer], demand: [Intege
 }
 
 // A sound flow stays sound, and no time is made or lost.
-spec fn Flow.follows(self, earlier: Flow, routes: Routes) -> Bool {
+spec fn Flow.follows(self, earlier: Flow, allowed: [List<Bool>]) -> Bool {
   @spare.size == earlier.spare.size
     and @lacking.size == earlier.lacking.size
-    and if earlier.is_sound(routes) {
-      @is_sound(routes)
+    and if earlier.is_sound(allowed) {
+      @is_sound(allowed)
         and (every who in 0..@spare.size { @supply(who) == earlier.supply(who) })
         and every at in 0..@lacking.size { @demand(at) == earlier.demand(at) }
     } else {

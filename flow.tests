@@ -8,7 +8,7 @@ fn small(number: Integer) -> Int { number.to_int() else panic("the numbers are s
 
 test "time is passed along a chain of inspectors to the site that lacks it" {
   allowed: List<List<Bool>> = [[true, false, true], [true, true, false], [false, true, false]]
-  (flow, _) = fullest(Routes { allowed }, integers([5, 5, 5]), integers([5, 5, 5]))
+  (flow, _) = fullest(allowed, integers([5, 5, 5]), integers([5, 5, 5]))
   expect flow.shares == [integers([0, 0, 5]), integers([5, 0, 0]), integers([0, 5, 0])]
 }
 
@@ -17,12 +17,10 @@ test "a flow keeps to its routes, and fills the cut at its bottleneck" (
   supply: Supply,
   demand: Demand,
   bars: [[Bool; 6]; 5],
-  limit: Few?,
 ) {
   allowed = List.filled_by(supply.size, who => List.filled_by(demand.size, at => not bars[who][at]))
-  routes = Routes { allowed, limit: limit.map(most => Integer.from_int(most)) }
   (flow, bottleneck) = fullest(
-    routes,
+    allowed,
     supply.map(time => Integer.from_int(time)),
     demand.map(need => Integer.from_int(need)),
   )
@@ -33,7 +31,7 @@ test "a flow keeps to its routes, and fills the cut at its bottleneck" (
     expect row.sum(share => small(share)) + small(flow.spare[who]) == supply[who]
     if bottleneck.inspectors[who] is not none { cut += supply[who] }
     for at, share in row {
-      most = if allowed[who][at] { limit else 10 } else { 0 }
+      most = if allowed[who][at] { 10 } else { 0 }
       expect 0 <= small(share) <= most
       if bottleneck.inspectors[who] is none and bottleneck.sites[at] is not none { cut += most }
     }
