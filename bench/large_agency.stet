@@ -1,5 +1,5 @@
-// Plans for teams of up to 100 with thousands of sites, and fails if a plan takes ten seconds or
-// has the wrong chances.
+// Plans for agencies with thousands of sites, and ranks their sites. It fails if either takes ten
+// seconds, or gives the wrong answer.
 import rounds { Fraction, Inspector, Plan, Rate, Site, TeamPlan }
 import ./numbered
 
@@ -27,6 +27,7 @@ fn main() {
 
   check_ties(has_bars: false)
   check_ties(has_bars: true)
+  check_most_tempted()
 }
 
 fn check_ties(has_bars: Bool) {
@@ -50,13 +51,30 @@ fn check_ties(has_bars: Bool) {
   }
 }
 
+fn check_most_tempted() {
+  started = Clock.monotonic()
+  var ranked = Plan.new(numbered.sites(5000), 250).outlooks()
+  ranked.sort_with((a, b) => a.temptation.compare(b.temptation) > 0)
+  check_time("5,000 sites, planned and ranked", started)
+
+  worst = ranked[0].temptation
+  check(worst.to_float().to_fixed(2) == "63916527.31", "the worst is about 63,916,527.31")
+  check(ranked.find_where(outlook => outlook.temptation.compare(worst) != 0) == 1795, "1,795 tie")
+  last = ranked.last_items(3).map(outlook => "{outlook.site} at {outlook.temptation}").join(", ")
+  check(last == "573 at 49696, 2 at 44021, 1 at 20264", "sites 573, 2 and 1 are last")
+}
+
 fn timed(name: Str, sites: [Site], team: [Inspector]) -> TeamPlan {
   started = Clock.monotonic()
   plan = TeamPlan.new(sites, team)
-  planning = Clock.monotonic() - started
-  Console.print("{name}: a plan took {planning}")
-  check(planning < 10s, "a plan takes under ten seconds")
+  check_time(name, started)
   plan
+}
+
+fn check_time(name: Str, started: MonotonicTime) {
+  taken = Clock.monotonic() - started
+  Console.print("{name}: {taken}")
+  check(taken < 10s, "it takes under ten seconds")
 }
 
 fn check(holds: Bool, expected: Str) {

@@ -1,5 +1,5 @@
 #!/bin/sh
-# Checks that a built program plans in time for teams with thousands of sites.
+# Checks that a built program plans for thousands of sites in time, and ranks them.
 set -eu
 
 mkdir -p tmp
