@@ -27,6 +27,7 @@ fn main() {
 
   check_ties(has_bars: false)
   check_ties(has_bars: true)
+  check_every_ranking()
   check_most_tempted()
 }
 
@@ -62,6 +63,28 @@ fn check_most_tempted() {
   check(ranked.find_where(outlook => outlook.temptation.compare(worst) != 0) == 1795, "1,795 tie")
   last = ranked.last_items(3).map(outlook => "{outlook.site} at {outlook.temptation}").join(", ")
   check(last == "573 at 49696, 2 at 44021, 1 at 20264", "sites 573, 2 and 1 are last")
+}
+
+// Each list of fractions that either kind of plan publishes can be ranked in time.
+fn check_every_ranking() {
+  sites = numbered.with_close_gains(5000)
+  team = TeamPlan.new(sites, numbered.team(2, 5000, (who, site) => site == who))
+  for (kind, outlooks) in [
+    ("a team", team.outlooks()),
+    ("a staff", Plan.new(sites, 250).outlooks()),
+  ] {
+    check_ranking("{kind}'s chances", outlooks.map(outlook => outlook.chance))
+    check_ranking("{kind}'s temptations", outlooks.map(outlook => outlook.temptation))
+  }
+
+  check_ranking("the inspectors' chances", team.workloads().flat_map(load => load.chances))
+}
+
+fn check_ranking(name: Str, take fractions: List<Fraction>) {
+  started = Clock.monotonic()
+  fractions.sort_with((a, b) => a.compare(b) < 0)
+  check_time("{name}, ranked", started)
+  check(fractions.map(fraction => fraction.to_float()).is_sorted(), "they're in order")
 }
 
 fn timed(name: Str, sites: [Site], team: [Inspector]) -> TeamPlan {

@@ -21,10 +21,7 @@ fn sites_of(agency: Agency) -> List<Site> {
   match agency {
     :unlimited => numbered.sites(count)
     :limited | :fifty | :many => numbered.with_limits(count)
-
-    // Every site then has a chance of its own, which gives the longest fractions.
-    :close_gains =>
-      numbered.sites(count).map(site => Site { ..site, gain: 99_000_000 + site.gain / 100 })
+    :close_gains => numbered.with_close_gains(count)
     :alike => numbered.alike(count)
     :three_kinds => numbered.sites(count)
       .map(site => Site { ..site, gain: 100, penalty: 100 * (site.penalty % 3) })

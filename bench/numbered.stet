@@ -20,6 +20,11 @@ pub fn with_limits(count: Size) -> List<Site> {
   sites(count).map(site => Site { ..site, minimum: least, maximum: most })
 }
 
+// Most of these get a chance of their own, which gives the longest fractions.
+pub fn with_close_gains(count: Size) -> List<Site> {
+  sites(count).map(site => Site { ..site, gain: 99_000_000 + site.gain / 100 })
+}
+
 pub fn alike(count: Size) -> List<Site> {
   List.filled_by(count, at => Site { name: "{at + 1}", gain: 1, penalty: 1 })
 }
