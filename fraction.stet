@@ -46,6 +46,9 @@ pub fn Fraction.compare(self, other: Fraction) -> Int {
   claim -1 <= result <= 1
   claim (result < 0) == @is_below(other) and (result > 0) == other.is_below(self)
 
+  // All of a plan's fractions have one denominator, and multiplying by it would take most of a
+  // sort.
+  if @bottom == other.bottom { return @top.compare(other.top) }
   @top.mul(other.bottom).compare(other.top.mul(@bottom))
 }
 

@@ -39,6 +39,12 @@ test "fractions compare by value" (a: Int, b: Denominator, c: Int, d: Denominato
   expect Fraction(a, b).sign() == a.sign()
 }
 
+test "fractions with one denominator compare exactly, where floats would tie" {
+  huge = Integer.from_int(10).pow(500)
+  (top, difference) = (huge.mul_int(each(-1, 1)), each(-1, 0, 1))
+  expect of(top.add_int(difference), huge).compare(of(top, huge)) == difference
+}
+
 test "a fraction whose parts are too large for floats still converts to one" {
   huge = Integer.from_int(10).pow(500)
   expect of(huge, huge.mul_int(4)).to_float() == 0.25
