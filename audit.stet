@@ -35,7 +35,19 @@ pub fn passes(schedule: Schedule, sites: [Site], allowed: [List<Bool>]) -> Bool 
     inspectors: List.filled(allowed.size, none),
   }
 
-  for worst in order {
+  for done, worst in order {
+    invariant every earlier in order[..done] { is_held_back(schedule, sites, allowed, earlier) }
+    invariant reached.is_closed(allowed, schedule.shares, sites.size)
+    invariant reached.inspectors.size == allowed.size
+      and every who in 0..allowed.size { not reached.has_inspector(who) or is_busy[who] }
+
+    invariant every later in order[done..] {
+      every at in 0..sites.size {
+        not (reached.has_site(at) and can_give_up[at])
+          or tempted[at].value() >= tempted[later].value()
+      }
+    }
+
     site = sites[worst]
     if site.stake().is_zero() or versus(site.maximum, shares[worst], whole) == 0 { continue }
 
@@ -61,6 +73,10 @@ pub fn passes(schedule: Schedule, sites: [Site], allowed: [List<Bool>]) -> Bool 
 
 // Whether someone who hasn't been reached may visit this site.
 fn brings_anyone_new(at: Size, reached: Reach, allowed: [List<Bool>]) -> Bool {
+  claim result == any who in 0..allowed.size {
+    is_allowed(allowed, who, at) and not reached.has_inspector(who)
+  }
+
   for who, row in allowed {
     if row[at] and reached.inspectors[who] is none { return true }
   }
