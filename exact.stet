@@ -37,7 +37,7 @@ pub fn sum(numbers: [Integer]) -> Integer {
   total
 }
 
-pub fn lesser(a: Integer, b: Integer) -> Integer {
+pub fn lesser(a: Integer, b: Integer) -> read Integer {
   if a.compare(b) <= 0 { a } else { b }
 }
 

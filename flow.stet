@@ -73,7 +73,7 @@ fn Flow.give(edit self, allowed: [List<Bool>], who: Size, at: Size) {
   claim @follows(old self, allowed)
 
   if @spare[who].is_zero() or @lacking[at].is_zero() { return }
-  amount = exact.lesser(@spare[who], @lacking[at])
+  amount = copy exact.lesser(@spare[who], @lacking[at])
   @shares[who][at] = @shares[who][at].add(amount)
   @spare[who] = @spare[who].sub(amount)
   @lacking[at] = @lacking[at].sub(amount)
@@ -84,7 +84,7 @@ fn Flow.stand_in(edit self, allowed: [List<Bool>], who: Size, other: Size, at: S
   claim @follows(old self, allowed)
 
   if @spare[who].is_zero() or @shares[other][at].is_zero() { return }
-  amount = exact.lesser(@spare[who], @shares[other][at])
+  amount = copy exact.lesser(@spare[who], @shares[other][at])
   @shares[other][at] = @shares[other][at].sub(amount)
   @spare[other] = @spare[other].add(amount)
   @shares[who][at] = @shares[who][at].add(amount)
