@@ -75,6 +75,18 @@ test "the chances hold when maximums leave an inspector idle" {
   expect_chance(List.filled_by(4000, _ => plan.draw().all(visit => visit.inspector != "Bob")), 0.3)
 }
 
+test "the chances hold for districts whose inspectors and sites are listed in among each other's" {
+  sites = [at_most(mill, 3, 4), shed, at_most(bakery, 1, 3), at_most(quarry, 3, 4)]
+  team = [
+    barred(ann, [bakery]),
+    barred(Inspector { name: "Di" }, sites),
+    barred(cy, [mill, quarry]),
+    barred(bob, [bakery]),
+  ]
+
+  expect_published_chances(TeamPlan(sites, team), 4000)
+}
+
 test "a team whose time is all taken works every day" {
   plan = TeamPlan([mill, quarry, tannery, bakery], [ann, bob, barred(cy, [mill])])
   for _ in 0..500 {

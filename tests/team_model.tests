@@ -208,6 +208,31 @@ test "a larger team's chances are spread as evenly as its bars allow" {
   expect_even(plan, chances)
 }
 
+// With few bars, long runs of sites are split equally between the cuts that divide the team.
+test "chances are spread evenly with few bars, and many sites that tie" {
+  set_time_limit(120s)
+
+  var rng = random.new(each(0..12))
+  sites = List.filled_by(rng.between(20, 40), at => {
+    Site {
+      name: "{at}",
+      gain: 10,
+      penalty: rng.below(4),
+      maximum: Rate { visits: 1, days: rng.between(2, 7) },
+    }
+  })
+
+  team = List.filled_by(rng.between(4, 8), who => Inspector {
+    name: "{who}",
+    barred_from: sites.map(site => site.name).filter(_ => rng.below(12) == 0),
+  })
+
+  plan = TeamPlan(sites, team)
+  chances = inspectors_chances(plan)
+  expect_workable(plan, chances)
+  expect_even(plan, chances)
+}
+
 test "a team's plans agree with the model, where bars, minimums and maximums interact" {
   set_time_limit(120s)
 
