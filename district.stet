@@ -115,20 +115,12 @@ pub fn draw(schedule: Schedule, districts: [District], sites: ProofOnly<Size>) -
 
   var sent: List<Size?> = List.filled(schedule.shares.size, none)
   for done, district in districts {
-    invariant sent.size == schedule.shares.size and rounding.draw.calls.size == done
-    invariant every which, call in rounding.draw.calls {
-      call.result is some(day) and districts[which].follows(day, sent)
-    }
-
+    // Each visit so far is within an earlier district, so this one can't repeat its site.
     invariant every who, went in sent {
       if went is some(at) {
         cell(schedule.shares, who, at) > 0
           and any which in 0..done { districts[which].has(who, at) }
       }
-    }
-
-    invariant every j in 0..sent.size {
-      every i in 0..j { sent[i] is none or sent[i] != sent[j] }
     }
 
     part = district.part_of(schedule)

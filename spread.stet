@@ -5,7 +5,8 @@
 // and does the same for the group on each side.
 //
 // Most bottlenecks are just the neediest site, split equally among all who may go there, and a run
-// of those is settled at once. Any other divides the inspectors, so there are fewer than them.
+// of those is settled at once. Any other divides the inspectors, so there are fewer such
+// bottlenecks than inspectors.
 import big { Integer }
 import ./bottleneck { Cut }
 import ./coverage { Coverage }
@@ -127,7 +128,7 @@ fn Group.tightest_cut(self, allowed: [List<Bool>]) -> Cut {
   cut
 }
 
-// Returns a cut that takes a higher limit, or none if this one serves every site.
+// Returns a cut that takes a higher limit than this, or none if the limit serves every site.
 fn Group.tighter_cut(self, limit: Limit, allowed: [List<Bool>]) -> Cut? {
   open = @helpers.map(helper => @needs.map(need => allowed[helper.who][need.at]))
 

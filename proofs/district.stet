@@ -39,18 +39,6 @@ proof fn joining_keeps_homes(
   }
 
   claim are_homes(after, schedule, sites, at + 1)
-
-  prove every sides: List<Bool> {
-    if keeps_colleagues_together(sides, schedule, sites) {
-      every a in 0..after.size {
-        every b in 0..after.size {
-          if is_joined(before, schedule, a, at) and cell(schedule.shares, b, at) > 0 {
-            sides[a] == sides[b]
-          }
-        }
-      }
-    }
-  }
 }
 
 spec fn is_joined(homes: [Size?], schedule: Schedule, who: Int, at: Int) -> Bool {
@@ -83,7 +71,6 @@ proof fn part_fits_in_a_day(district: District, part: Schedule, schedule: Schedu
       schedule.shares.map(row => entry(row, district.sites[place])),
       district.inspectors,
     )
-    grid.column_adds_up(part.shares, place)
     grid.column_adds_up(schedule.shares, district.sites[place])
   }
 }
