@@ -53,7 +53,7 @@ The last line changes from run to run. demo/main.stet plans for five inspectors 
 - **Some sites may never be visited on the same day,** so a visit to one shows that the other is safe. That comes from the even spacing. With three quarries (60, 40), two dairies (10, 90) and a staff of two, the dairies are never both visited.
 - **A `Fraction`** prints exactly, and has `lowest_terms()`, `compare(other)`, `sign()` and `to_float()`. With real amounts it can run to hundreds of digits, so show people the float.
 
-Exact fractions grow with the number of sites, so time and memory grow with its square. With unrelated amounts of up to a million dollars in cents, a plan for 80 sites took 0.5 ms, one for 1,000 took 44 ms, and one for 10,000 took 3.5 s, and 1.5 GB with its outlooks. Printing every exact fraction grows faster still: it took 1 ms for 80 sites, 0.6 s for 1,000, and about 30 ms a site for 10,000. `to_float` doesn't have that cost.
+Exact fractions grow with the number of sites, so [time and memory](#time-and-memory) grow with its square. No list is refused for its length.
 
 ## A maximum
 Any site can have a maximum, so that it isn't visited too often, with a plain staff or with a team.
@@ -146,7 +146,38 @@ A refusal is the first of these that applies. `TeamPlan.new` never gives the six
 5. `:unmet_minimums(Shortfall { sites, extra_inspectors })`: the team can't meet the minimums. A group of sites falls short by the sum of its minimums, less the number of inspectors who may visit any of them. This names the group that falls shortest, or the smallest on a tie, in the sites' order. `extra_inspectors` is its shortfall rounded up, which is how many more would meet the minimums.
 6. `:undeterrable(Undeterrable { sites, needed })`: some sites' [maximums](#a-maximum) are too low to deter them.
 
-For 30 inspectors and 200 sites, with many patterns of bars and unrelated amounts of up to a million dollars in cents, a plan took at most 0.3 s and a draw 55 ms. With amounts and periods near the largest `Int`, a plan took at most 4.6 s and a draw 0.25 s. Giving every site a maximum with such a period added up to about a third to a plan's time, and could double a draw's.
+## Time and memory
+These are from a built program, run alone, and memory is its peak. The same work has taken up to twice as long in other runs, so allow for that. Unless a row says otherwise, the amounts are unrelated, and up to a million dollars in cents.
+
+**A plain staff**
+
+| Sites | Inspectors | A plan and its outlooks | Sorting by `compare` | A draw | Memory |
+|-|-|-|-|-|-|
+| 80 | 5 | 0.5 ms | 0.02 ms | 0.02 ms | under 15 MB |
+| 1,000 | 50 | 60 ms | 3 ms | 0.5 ms | 16 MB |
+| 5,000 | 250 | 0.8 s | 0.1 s | 7 ms | 350 MB |
+| 10,000 | 500 | 2.9 s | 0.4 s | 22 ms | 1.3 GB |
+| 20,000 | 1,000 | 12 s | 1.2 s | 70 ms | 4.8 GB |
+| 200,000 that are alike | 500 | 0.6 s | 2 ms | 24 ms | 95 MB |
+
+`compare` is quick for the fractions of one plan. Comparing those of two different plans takes long multiplication, which took 1.4 ms a time for 5,000 sites. Printing exact fractions is slower still: every chance and temptation took 0.6 ms for 80 sites, 0.4 s for 1,000, and an average of 14 ms a site for 10,000. `to_float` doesn't have that cost.
+
+**A team**
+
+"With limits" gives each site a minimum of 1 visit in 365 days and a maximum of 1 in 7. "Close gains" are within 1% of each other, so most sites get a chance of their own, which gives the longest fractions. The slowest plan and draw are the worst seen over many patterns of bars, from none to nearly all. Memory is for a plan with a draw or its workloads, with no bars or 2% of the pairs barred.
+
+| Sites | Inspectors | A plan with no bars | The slowest plan | The slowest draw | Memory |
+|-|-|-|-|-|-|
+| 200, with close gains | 30 | 12 ms | 0.1 s | 40 ms | under 15 MB |
+| 200, with amounts and periods near the largest `Int` | 30 | 90 ms | 0.3 s | 0.11 s | 45 MB |
+| 1,000, with limits | 50 | 0.2 s | 0.7 s | 0.5 s | 85 MB |
+| 1,000 | 100 | 0.2 s | 0.7 s | 0.8 s | 280 MB |
+| 1,000, with limits | 100 | 0.2 s | 1 s | 0.8 s | 130 MB |
+| 1,000, with close gains | 100 | 0.8 s | 7 s | 4.4 s | 800 MB |
+| 3,000 that are alike | 30 | 40 ms | 0.7 s | 0.4 s | under 15 MB |
+| 3,000, with limits | 30 | 1.1 s | 3.6 s | 5.5 s | 380 MB |
+
+A draw can take longer than its plan. For 3,000 sites with close gains, and 30 inspectors with 2% of the pairs barred, a plan took 4.7 s, a draw 32 s, and the two 1.8 GB.
 
 ## What's proved
 These hold for any sites, and any staff or team. A site's *limits* are its minimum and its maximum.
@@ -194,6 +225,7 @@ The check doesn't look at how evenly a site is shared among the inspectors. That
 A draw has inspectors trade chances until each is 0 or 1, and a random *toss* decides each trade.
 - Nobody is sent to a site that they're barred from, no site is assigned twice in a day, and nobody has two visits. The visits come in the team's order.
 - Yesterday has no bearing on a draw. It starts from the published chances, only its tosses change them, and no toss is thrown away. An inspector goes to a site just when that chance ends at 1.
+- Districts are drawn separately. A plan's districts are just those that chains of colleagues make. Each is drawn once, from its own chances alone and with its own tosses, and nothing else decides where its inspectors go.
 - Each toss is fair. Averaged over `Random`'s possible answers, it changes no chance, whatever the earlier tosses did.
 
 **Panics and ending**
@@ -202,7 +234,7 @@ A draw has inspectors trade chances until each is 0 or 1, and a random *toss* de
 - Neither is proved of `TeamPlan.new` or `extra_staff_to_deter`. What's said of those two above holds whenever they give an answer or a refusal.
 
 ## Where the proofs stop
-- **`Random` is assumed to be fair,** with each number independent of the others. The proofs count its possible answers, and don't speak of probability. That a site or an inspector has exactly the published daily chance follows from those counts, but the prover doesn't check that last step. For a team, the step is to average over all of a day's tosses. A program that provides its own `Random` answers for its being fair, and for its not panicking.
+- **`Random` is assumed to be fair,** with each number independent of the others. The proofs count its possible answers, and don't speak of probability. That a site or an inspector has exactly the published daily chance follows from those counts, but the prover doesn't check that last step. For a team, the step is to average over all of a day's tosses. That districts are independent follows in the same way from their being drawn separately. A program that provides its own `Random` answers for its being fair, and for its not panicking.
 - **A draw isn't proved to end.** When a random number is too large for a start or a toss, the draw tries another. More than half of the numbers fit, so that takes fewer than two tries on average. Nor is it proved that each toss brings at least one chance to 0 or 1.
 - **Nothing is proved about time or memory.** Except in `sign`, `workloads` and a plain staff's `draw`, the proofs also allow any recursion to run out of stack. The package has none of its own, but the `big` library multiplies and divides that way.
 - **Two libraries' claims are taken as given:** `big`'s about its arithmetic, and `unicode`'s about which texts are the same.
@@ -211,13 +243,15 @@ A draw has inspectors trade chances until each is 0 or 1, and a random *toss* de
 - `lowest_terms`, and so printing a fraction, uses a greatest common divisor that `big` doesn't prove. That it divides both parts is checked on every call, which would panic rather than round. That the terms are the lowest is tested, and so are the printed text and `to_float`, and that they don't panic. So is the wording of a refusal.
 - How often two sites are visited together is only tested. Among eighty sites that are alike, no pair of sites comes up more or less often than chance allows.
 - That a draw stays quick and small with the largest staff that an `Int` holds is only tested.
+- That a plan's chances or temptations can be sorted in seconds is only tested, in a built program with 5,000 sites.
 - That the chances equal those of a model which raises coverage a step at a time is tested, with and without maximums.
 - After an `:undeterrable`, a plan with the staff that's `needed` leaves each site deterred or at its maximum, and one with one fewer doesn't. That's only tested, for a plain staff and for a team.
 - Whole draws are tested as well as proved. For eighty sites, the tests count each site's visits over every start, and over thousands of random days. They count each inspector's visits to each site too, over every roster of up to four inspectors, and over thousands of random days.
 
 **For a team**
-- That `TeamPlan.new` and `extra_staff_to_deter` come to an end and don't panic is only tested. So is their speed, and a draw's, in a built program with 30 inspectors and 200 sites. slow/large_team_with_maximums.sh, which is run by hand, does the same with maximums.
+- That `TeamPlan.new` and `extra_staff_to_deter` come to an end and don't panic is only tested. So is a plan's speed, in built programs with up to 100 inspectors or 3,000 sites, and a draw's, with 30 inspectors and 200 sites. slow/many_teams.sh, which is run by hand, times the plans that take longest.
 - That the inspectors' chances are spread as evenly as they can be is only tested. For generated teams, the tests look for any way to hand visits around that would be more even.
 - The sites' chances, the group that a refusal names and the number to hire are compared with a model that looks at every group of sites. It's also tested that a team with no bars gets a plain staff's chances, and that the plan for a team which hires that number deters everyone.
-- That days don't come from a short list is only tested. For twenty sites and five inspectors, 2,000 days have every pair of sites, and at least 1,900 of them differ.
+- That a district's number of visits is the sum of its chances, rounded up or down, is only tested. For generated teams, the tests also compare each district's days with the rest of the team's, and find no link.
+- How much the days vary is only tested, and depends on the chances. For twenty alike sites and five inspectors, 2,000 days have every pair of sites, and at least 1,900 of them differ.
 - The tests work out each inspector's chances exactly, over every run of tosses for three inspectors and three sites, and count visits over thousands of random days.

@@ -1,4 +1,5 @@
 # Reviews
+The bugs in the reviews at 92bad20 and bcf4753 are fixed, and the owner has answered their questions. README.md and NOTES.md say what holds today.
 
 ## 2027-01-09, at 92bad20
 I found one bug, which is in speed. I found no wrong answer, and no panic on valid input.
