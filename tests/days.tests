@@ -127,6 +127,18 @@ test "inspectors take equal turns at a site that's held to its maximum" {
   expect_equal_turns(plan, 12_000)
 }
 
+// README.md warns of this, since a visit to one dairy shows that the other is safe.
+test "with three quarries and a staff of two, two dairies are never visited on the same day" {
+  quarries = List.filled_by(3, at => Site { ..quarry, name: "quarry {at}" })
+  dairies = List.filled_by(2, at => Site { name: "dairy {at}", gain: 10, penalty: 90 })
+  plan = Plan(quarries + dairies, 2)
+  expect chances(plan) == ["3/5", "3/5", "3/5", "1/10", "1/10"]
+  for _ in 0..4000 {
+    visits = plan.draw()
+    expect visits.size == 2 and not dairies.all(site => is_visited(visits, site.name))
+  }
+}
+
 fn described(visits: [Visit]) -> Text {
   visits.map(visit => "{visit.inspector} {visit.site}").join(", ")
 }

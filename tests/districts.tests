@@ -65,6 +65,36 @@ test "Cy goes out on a third of the days, whatever Ann and Bob do" {
   )
 }
 
+fn who_went_where(visits: [TeamVisit]) -> Text {
+  visits.map(visit => "{visit.inspector} {visit.site}").join(", ")
+}
+
+test "an inspector who has a chance at both sites links two others into one district" {
+  sites = [at_most(bakery, 1, 2), at_most(dairy, 1, 2)]
+  plan = TeamPlan(sites, [barred(ann, [dairy]), bob, barred(cy, [bakery])])
+  expect workloads(plan) == ["Ann: 1/4 0", "Bob: 1/4 1/4", "Cy: 0 1/4"]
+  expect_kinds(plan, who_went_where, [
+    ("Ann bakery", 0.25),
+    ("Bob bakery", 0.25),
+    ("Bob dairy", 0.25),
+    ("Cy dairy", 0.25),
+  ])
+}
+
+test "an inspector who may visit another's sites, but has no chance there, is a district apart" {
+  sites = [mill, quarry, at_most(dairy, 1, 5), at_most(bakery, 1, 2)]
+  plan = TeamPlan(sites, [ann, barred(bob, [mill, quarry])])
+  expect workloads(plan) == ["Ann: 13/20 7/20 0 0", "Bob: 0 0 1/5 1/2"]
+  expect_kinds(plan, who_went_where, [
+    ("Ann mill, Bob dairy", 13.0 / 100.0),
+    ("Ann mill, Bob bakery", 13.0 / 40.0),
+    ("Ann mill", 39.0 / 200.0),
+    ("Ann quarry, Bob dairy", 7.0 / 100.0),
+    ("Ann quarry, Bob bakery", 7.0 / 40.0),
+    ("Ann quarry", 21.0 / 200.0),
+  ])
+}
+
 // Each inspector may visit few sites, so there are often several districts, some of them chains.
 // Maximums leave time idle. Anyone may visit a site with nothing at stake, but its chance is 0.
 fn scattered_team(seed: Int) -> TeamPlan {

@@ -124,6 +124,19 @@ test "the staff that's needed counts no visits beyond a maximum" {
   expect extra_staff_to_deter(sites, [ann]) fails :undeterrable(left) and left.needed == 0
 }
 
+test "a plan is refused for its minimums, and a count of staff for a maximum that's too low" {
+  fixed_mill = at_most(at_least(mill, 1, 2), 1, 2)
+  sites = [fixed_mill, at_least(quarry, 1, 1), at_least(dairy, 1, 1)]
+  expect TeamPlan(sites, [ann]) fails problem
+    and "{problem}" == "the minimum coverage of mill, quarry, dairy takes 2 more inspectors"
+  expect extra_staff_to_deter(sites, [ann]) fails :undeterrable(left)
+    and left == Undeterrable { sites: ["mill"], needed: 2 }
+  expect staff_to_deter(sites) fails :undeterrable(left)
+    and left == Undeterrable { sites: ["mill"], needed: 3 }
+  expect Plan([fixed_mill], 0) fails problem
+    and "{problem}" == "the sites' minimum coverage takes 1 inspector"
+}
+
 test "a maximum that leaves a temptation of exactly zero deters its site" {
   expect staff_to_deter([at_most(bakery, 3, 10)]) == 1
   expect extra_staff_to_deter([at_most(bakery, 3, 10)], []) == 1

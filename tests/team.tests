@@ -69,6 +69,21 @@ test "a site that's visited every day is shared by those who may go there" {
     == ["Ann: 1/2 13/60 13/60 1/15", "Bob: 1/2 13/60 13/60 1/15", "Cy: 0 1/3 1/3 1/3"]
 }
 
+test "neither the order of the sites and the team nor the unit of money changes a chance" {
+  sites = [bakery, tannery, quarry, mill].map(site => Site {
+    ..site,
+    gain: 100 * site.gain,
+    penalty: 100 * site.penalty,
+  })
+
+  plan = TeamPlan(sites, [barred(cy, [mill]), bob, ann])
+  expect chances(plan) == "7/15 23/30 23/30 1"
+  expect workloads(plan)
+    == ["Cy: 1/3 1/3 1/3 0", "Bob: 1/15 13/60 13/60 1/2", "Ann: 1/15 13/60 13/60 1/2"]
+  expect plan.outlooks().map(outlook => "{outlook.temptation}")
+    == ["-5000/3", "-5000/3", "-5000/3", "-1000"]
+}
+
 test "a site that nobody may visit is left with its whole gain" {
   sites = [mill, quarry, dairy, at_least(shed, 1, 4)]
   plan = TeamPlan(sites, [barred(ann, [mill]), barred(bob, [mill, dairy])])

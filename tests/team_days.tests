@@ -1,6 +1,6 @@
 // Draws many days for a team, and looks at them as a site that's trying to learn the rota would.
 import clock { FakeRandom }
-import rounds { Inspector, TeamPlan, TeamVisit }
+import rounds { Inspector, Site, TeamPlan, TeamVisit }
 import ./days { is_near }
 import ./large { unrelated_sites }
 import ./team {
@@ -127,4 +127,26 @@ test "a team's days don't come from a short list" {
 
   expect pairs.size == 20 * 19 / 2
   expect days.size >= 1900
+}
+
+// If a draw took the sites in a fixed order, every published chance would hold, but the pairs would
+// range from 18% to 21% of days. It takes this many days to tell those from a fifth.
+test "a team visits each pair of six sites that are alike on a fifth of the days" {
+  set_time_limit(120s)
+
+  days = 20_000
+  sites = List.filled_by(6, at => Site { name: "{at}", gain: 1, penalty: 1 })
+  plan = TeamPlan(sites, [ann, bob, cy])
+  var pairs = Map<(Text, Text), Int>()
+  for _ in 0..days {
+    visits = plan.draw()
+    for visit in visits {
+      for other in visits {
+        if visit.site < other.site { pairs.increment((visit.site, other.site)) }
+      }
+    }
+  }
+
+  expect pairs.size == 15
+  expect pairs.all((_, count) => is_near(count, days, 1.0 / 5.0))
 }
