@@ -4,7 +4,7 @@ part proofs/audit
 
 import big { Integer }
 import ./exact
-import ./flow { Reach }
+import ./uncapped_flow { Reach }
 import ./grid { cell, column_total, is_allowed, keeps_to, row_total }
 import ./schedule { Schedule }
 import ./sharing { Sharing }
@@ -53,7 +53,8 @@ pub fn passes(schedule: Schedule, sites: [Site], allowed: [List<Bool>]) -> Bool 
 
     reached.sites[worst] = 0
     if brings_anyone_new(worst, reached, allowed) {
-      reached = flow.reach(allowed, schedule.shares, reached.sites.map(step => step is not none))
+      reached =
+        uncapped_flow.reach(allowed, schedule.shares, reached.sites.map(step => step is not none))
       for who, step in reached.inspectors {
         if step is not none and not is_busy[who] { return false }
       }

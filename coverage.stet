@@ -5,7 +5,7 @@ part proofs/coverage
 import big { Integer }
 import ./allocation { Allocation }
 import ./exact
-import ./flow { Flow, Reach }
+import ./uncapped_flow { UncappedFlow, Reach }
 import ./grid { keeps_to, row_total }
 import ./sharing { Sharing }
 import ./site { Site, all_have_room }
@@ -47,7 +47,7 @@ pub fn best(sites: [Site], allowed: [List<Bool>]) -> Coverage {
 
     routes = group.inspectors.map(who => group.sites.map(at => allowed[who][at]))
     supply = List.filled(group.inspectors.size, unbarred.whole)
-    (_, bottleneck) = flow.fullest(routes, supply, unbarred.shares)
+    (_, bottleneck) = uncapped_flow.fullest(routes, supply, unbarred.shares)
     if bottleneck.sites.all(step => step is none) {
       coverage.settle(group.sites, unbarred)
     } else {
@@ -125,7 +125,7 @@ fn shortfall(allowed: [List<Bool>], needs: [Integer], whole: Integer) -> Shortfa
     not (rival.fits(allowed, needs.size, result.extra - 1) and covers(rival, needs, whole.value()))
   }
 
-  (served, bottleneck) = flow.fullest(allowed, List.filled(allowed.size, whole), needs)
+  (served, bottleneck) = uncapped_flow.fullest(allowed, List.filled(allowed.size, whole), needs)
   proof sum_bounds(served.lacking, lack => lack.value(), 0, whole.value())
   extra = allocation.staff_for(exact.sum(served.lacking), whole)
   proof lack_takes_this_staff(served, bottleneck, allowed, needs, whole.value(), extra)

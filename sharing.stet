@@ -3,7 +3,7 @@
 part proofs/sharing
 
 import big { Integer }
-import ./flow { Reach }
+import ./uncapped_flow { Reach }
 import ./grid { cell, column_total, entry, is_allowed, keeps_to, row_total }
 import ./site { Site }
 import ./split { Split }

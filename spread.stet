@@ -1,6 +1,6 @@
 // Shares each site out among the inspectors who may visit it, as evenly as the bars allow.
 //
-// It finds the lowest limit on any one share that still serves every site. At that limit there's a
+// It finds the lowest cap on any one share that still serves every site. At that cap there's a
 // bottleneck, and every way to serve the sites has the same shares across it. So it settles those,
 // and does the same for the group on each side.
 //
@@ -8,7 +8,7 @@
 // of those is settled at once. Any other divides the inspectors, so there are fewer such
 // bottlenecks than inspectors.
 import big { Integer }
-import ./bottleneck { Cut }
+import ./capped_flow { Cut }
 import ./coverage { Coverage }
 import ./exact
 import ./schedule { Schedule }
@@ -22,8 +22,8 @@ data Need { at: Size, lack: Integer, routes: Int }
 
 data Helper { who: Size, spare: Integer }
 
-// The limit on a share is `need / routes`.
-data Limit { need: Integer, routes: Int }
+// The cap on a share is `need / routes`.
+data Cap { need: Integer, routes: Int }
 
 // Each of these inspectors has the same share of each of these sites that they may visit.
 data Block { inspectors: List<Size>, sites: List<Size>, share: Integer, scale: Integer }
@@ -73,9 +73,9 @@ fn Group.settle_neediest(edit self, allowed: [List<Bool>]) -> List<Block> {
   while run > 0 and not @needs.is_empty() {
     var rest = copy self
     tried = rest.split_equally(min(run, @needs.size), allowed)
-    limit = Limit { need: tried[tried.size - 1].share, routes: 1 }
+    cap = Cap { need: tried[tried.size - 1].share, routes: 1 }
     if rest.helpers.all(helper => helper.spare.sign() >= 0)
-        and rest.tighter_cut(limit, allowed) is none {
+        and rest.tighter_cut(cap, allowed) is none {
       self = rest
       blocks.append(tried)
     } else {
@@ -90,7 +90,7 @@ fn Group.settle_neediest(edit self, allowed: [List<Bool>]) -> List<Block> {
 
 // Gives the first sites equal shares from all who may go there, even if they can't spare the time.
 fn Group.split_equally(edit self, count: Size, allowed: [List<Bool>]) -> List<Block> {
-  @refine_for(@needs[..count].map(need => Limit { need: need.lack, routes: need.routes }))
+  @refine_for(@needs[..count].map(need => Cap { need: need.lack, routes: need.routes }))
   inspectors = @helpers.map(helper => helper.who)
   var blocks = List<Block>()
   for need in @needs[..count] {
@@ -106,17 +106,17 @@ fn Group.split_equally(edit self, count: Size, allowed: [List<Bool>]) -> List<Bl
   blocks
 }
 
-// Cuts the day finely enough that each of these limits is a whole number of parts.
-fn Group.refine_for(edit self, limits: [Limit]) {
+// Cuts the day finely enough that each of these caps is a whole number of parts.
+fn Group.refine_for(edit self, caps: [Cap]) {
   factor = exact.common_multiple(
-    limits.map(limit => exact.missing_factor(limit.need.magnitude, u64(limit.routes)))
+    caps.map(cap => exact.missing_factor(cap.need.magnitude, u64(cap.routes)))
   )
   @scale = @scale.mul(factor)
   for edit need in @needs { need.lack = need.lack.mul(factor) }
   for edit helper in @helpers { helper.spare = helper.spare.mul(factor) }
 }
 
-// The cut that takes the highest limit. Each limit that's too low shows a cut that takes a higher
+// The cut that takes the highest cap. Each cap that's too low shows a cut that takes a higher
 // one.
 fn Group.tightest_cut(self, allowed: [List<Bool>]) -> Cut {
   var cut = Cut {
@@ -124,25 +124,25 @@ fn Group.tightest_cut(self, allowed: [List<Bool>]) -> Cut {
     inspectors: List.filled(@helpers.size, false),
   }
 
-  while @tighter_cut(@limit_for(cut, allowed), allowed) is some(tighter) { cut = tighter }
+  while @tighter_cut(@cap_for(cut, allowed), allowed) is some(tighter) { cut = tighter }
   cut
 }
 
-// Returns a cut that takes a higher limit than this, or none if the limit serves every site.
-fn Group.tighter_cut(self, limit: Limit, allowed: [List<Bool>]) -> Cut? {
+// Returns a cut that takes a higher cap than this, or none if the cap serves every site.
+fn Group.tighter_cut(self, cap: Cap, allowed: [List<Bool>]) -> Cut? {
   open = @helpers.map(helper => @needs.map(need => allowed[helper.who][need.at]))
 
   // Multiplying the rest by `routes` saves dividing `need` by it.
-  bottleneck.find(
+  capped_flow.find(
     open,
-    limit.need,
-    @helpers.map(helper => helper.spare.mul_int(limit.routes)),
-    @needs.map(need => need.lack.mul_int(limit.routes)),
+    cap.need,
+    @helpers.map(helper => helper.spare.mul_int(cap.routes)),
+    @needs.map(need => need.lack.mul_int(cap.routes)),
   )
 }
 
-// The lowest limit that lets enough across the cut.
-fn Group.limit_for(self, cut: Cut, allowed: [List<Bool>]) -> Limit {
+// The lowest cap that lets enough across the cut.
+fn Group.cap_for(self, cut: Cut, allowed: [List<Bool>]) -> Cap {
   (outside, inside) = (@inspectors_on(cut, false), @sites_on(cut, true))
   routes = outside.sum(who => inside.count(at => allowed[who][at]))
   if routes == 0 { panic("the team can give this coverage") }
@@ -156,7 +156,7 @@ fn Group.limit_for(self, cut: Cut, allowed: [List<Bool>]) -> Limit {
     if cut.inspectors[member] { total = total.sub(helper.spare) }
   }
 
-  Limit { need: total, routes }
+  Cap { need: total, routes }
 }
 
 fn Group.inspectors_on(self, cut: Cut, side: Bool) -> List<Size> {
@@ -171,12 +171,12 @@ fn on_side<T: Copy + Owned>(members: [T], sides: [Bool], side: Bool) -> List<T> 
   List.filled_by(members.size, at => at).filter(at => sides[at] == side).map(at => members[at])
 }
 
-// Shares that cross to the cut's sites are all at the limit, and the cut's inspectors have nothing
+// Shares that cross to the cut's sites are all at the cap, and the cut's inspectors have nothing
 // left for any other site.
 fn Group.settle(edit self, cut: Cut, allowed: [List<Bool>]) -> Block {
-  @refine_for([@limit_for(cut, allowed)])
-  limit = @limit_for(cut, allowed)
-  share = exact.quotient(limit.need, Integer.from_int(limit.routes))
+  @refine_for([@cap_for(cut, allowed)])
+  cap = @cap_for(cut, allowed)
+  share = exact.quotient(cap.need, Integer.from_int(cap.routes))
   (outside, inside) = (@inspectors_on(cut, false), @sites_on(cut, true))
   for member, edit need in @needs {
     if cut.sites[member] {

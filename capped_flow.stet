@@ -1,19 +1,19 @@
-// Finds the sites that can't be served if no inspector may give any one site more than a limit.
+// Finds the sites that can't be served if no inspector may give any one site more than a cap.
 //
-// This is a maximum flow, as in flow.stet. But spreading a team's time takes hundreds of these, and
-// most shares in each are nothing or the whole limit. So it counts time in limits, and only needs
-// long arithmetic for what's left over.
+// This is a maximum flow, as in uncapped_flow.stet, but it's made to be quick and is only tested.
+// Spreading a team's time takes hundreds of these, and most shares in each are nothing or the whole
+// cap. So it counts time in caps, and only needs long arithmetic for what's left over.
 import big { Integer }
 
 // Sites that need more than some inspectors have to spare. The rest has to come from the other
 // inspectors, by the shares that cross to those sites.
 pub data Cut { sites: List<Bool>, inspectors: List<Bool> }
 
-// So many times the limit, and a rest that's less than it.
-data Time { limits: Int, rest: Integer }
+// So many times the cap, and a rest that's less than it.
+data Time { caps: Int, rest: Integer }
 
 // What each inspector gives each site, the time that each has left, and what each site still needs.
-data Flow { limit: Integer, shares: List<List<Time>>, spare: List<Time>, lacking: List<Time> }
+data CappedFlow { cap: Integer, shares: List<List<Time>>, spare: List<Time>, lacking: List<Time> }
 
 // Some sites that want more time, and the inspectors who could give more to them. The first step's
 // sites lack something, and a later one's have shares from the inspectors of the step before.
@@ -21,14 +21,14 @@ data Step { sites: List<Size>, inspectors: List<Size> }
 
 // Returns the cut that falls shortest, or none if every site can be served. `allowed` has a row for
 // each inspector, and a column for each site.
-pub fn find(allowed: [List<Bool>], limit: Integer, supply: [Integer], demand: [Integer]) -> Cut? {
-  require limit.sign() > 0
+pub fn find(allowed: [List<Bool>], cap: Integer, supply: [Integer], demand: [Integer]) -> Cut? {
+  require cap.sign() > 0
 
-  var flow = Flow {
-    limit,
+  var flow = CappedFlow {
+    cap,
     shares: List.filled(supply.size, List.filled(demand.size, Time.new(0))),
-    spare: supply.map(time => Time.of(time, limit, demand.size)),
-    lacking: demand.map(need => Time.of(need, limit, supply.size)),
+    spare: supply.map(time => Time.of(time, cap, demand.size)),
+    lacking: demand.map(need => Time.of(need, cap, supply.size)),
   }
 
   loop {
@@ -54,7 +54,7 @@ pub fn find(allowed: [List<Bool>], limit: Integer, supply: [Integer], demand: [I
 }
 
 // Returns the steps from the sites that lack something, and the cut that has all of their members.
-fn Flow.reach(self, allowed: [List<Bool>]) -> (List<Step>, Cut) {
+fn CappedFlow.reach(self, allowed: [List<Bool>]) -> (List<Step>, Cut) {
   var cut = Cut {
     sites: List.filled(@lacking.size, false),
     inspectors: List.filled(@spare.size, false),
@@ -64,7 +64,7 @@ fn Flow.reach(self, allowed: [List<Bool>]) -> (List<Step>, Cut) {
   while not sites.is_empty() {
     inspectors = take_in(
       edit cut.inspectors,
-      who => sites.any(at => allowed[who][at] and @shares[who][at].limits == 0),
+      who => sites.any(at => allowed[who][at] and @shares[who][at].caps == 0),
     )
     next = take_in(edit cut.sites, at => inspectors.any(who => not @shares[who][at].is_zero()))
     steps.push(Step { sites, inspectors })
@@ -86,60 +86,60 @@ fn take_in(edit is_in: List<Bool>, is_reached: fn(Size) -> Bool) -> List<Size> {
   added
 }
 
-fn Flow.give(edit self, who: Size, at: Size) {
+fn CappedFlow.give(edit self, who: Size, at: Size) {
   amount = @send(who, at, @lacking[at])
-  @lacking[at].sub(amount, @limit)
+  @lacking[at].sub(amount, @cap)
 }
 
 // Takes over the others' shares of a site, which frees their time.
-fn Flow.stand_in(edit self, who: Size, others: [Size], at: Size) {
+fn CappedFlow.stand_in(edit self, who: Size, others: [Size], at: Size) {
   for other in others {
     if @shares[other][at].is_zero() { continue }
     amount = @send(who, at, @shares[other][at])
     if amount.is_zero() { return }
-    @shares[other][at].sub(amount, @limit)
-    @spare[other].add(amount, @limit)
+    @shares[other][at].sub(amount, @cap)
+    @spare[other].add(amount, @cap)
   }
 }
 
-// Adds as much of what's wanted to a share as the inspector and the limit allow, and returns that.
-fn Flow.send(edit self, who: Size, at: Size, wanted: Time) -> Time {
-  var room = Time.new(1)
-  room.sub(@shares[who][at], @limit)
-  amount = copy lesser(lesser(room, wanted), @spare[who])
-  @shares[who][at].add(amount, @limit)
-  @spare[who].sub(amount, @limit)
+// Adds as much of what's wanted to a share as the inspector and the cap allow, and returns that.
+fn CappedFlow.send(edit self, who: Size, at: Size, wanted: Time) -> Time {
+  var under_cap = Time.new(1)
+  under_cap.sub(@shares[who][at], @cap)
+  amount = copy lesser(lesser(under_cap, wanted), @spare[who])
+  @shares[who][at].add(amount, @cap)
+  @spare[who].sub(amount, @cap)
   amount
 }
 
-fn Time.new(limits: Int) -> Time { Time { limits, rest: Integer.from_int(0) } }
+fn Time.new(caps: Int) -> Time { Time { caps, rest: Integer.from_int(0) } }
 
-// No flow can use up an amount that's more than `routes` limits, so it doesn't matter how much more
+// No flow can use up an amount that's more than `routes` caps, so it doesn't matter how much more
 // it is. The true count might not fit in an Int.
-fn Time.of(amount: Integer, limit: Integer, routes: Size) -> Time {
-  if amount.compare(limit.mul_int(routes)) > 0 { return Time.new(routes + 1) }
-  division = amount.div_rem_floor(limit) else panic("the limit is positive")
-  limits = division.quotient.to_int() else panic("it's at most the number of routes")
-  Time { limits, rest: division.remainder }
+fn Time.of(amount: Integer, cap: Integer, routes: Size) -> Time {
+  if amount.compare(cap.mul_int(routes)) > 0 { return Time.new(routes + 1) }
+  division = amount.div_rem_floor(cap) else panic("the cap is positive")
+  caps = division.quotient.to_int() else panic("it's at most the number of routes")
+  Time { caps, rest: division.remainder }
 }
 
-fn Time.is_zero(self) -> Bool { @limits == 0 and @rest.is_zero() }
+fn Time.is_zero(self) -> Bool { @caps == 0 and @rest.is_zero() }
 
 fn lesser(a: Time, b: Time) -> read Time {
-  is_first = if a.limits == b.limits { a.rest.compare(b.rest) <= 0 } else { a.limits < b.limits }
+  is_first = if a.caps == b.caps { a.rest.compare(b.rest) <= 0 } else { a.caps < b.caps }
   if is_first { a } else { b }
 }
 
-fn Time.add(edit self, other: Time, limit: Integer) {
-  @limits += other.limits
+fn Time.add(edit self, other: Time, cap: Integer) {
+  @caps += other.caps
   if other.rest.is_zero() { return }
   @rest = @rest.add(other.rest)
-  if @rest.compare(limit) >= 0 { (@limits, @rest) = (@limits + 1, @rest.sub(limit)) }
+  if @rest.compare(cap) >= 0 { (@caps, @rest) = (@caps + 1, @rest.sub(cap)) }
 }
 
-fn Time.sub(edit self, other: Time, limit: Integer) {
-  @limits -= other.limits
+fn Time.sub(edit self, other: Time, cap: Integer) {
+  @caps -= other.caps
   if other.rest.is_zero() { return }
   @rest = @rest.sub(other.rest)
-  if @rest.sign() < 0 { (@limits, @rest) = (@limits - 1, @rest.add(limit)) }
+  if @rest.sign() < 0 { (@caps, @rest) = (@caps - 1, @rest.add(cap)) }
 }

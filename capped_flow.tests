@@ -1,7 +1,7 @@
 import random
 
 type Few = Int where 0 <= it <= 20
-type Limit = Int where 1 <= it <= 9
+type Cap = Int where 1 <= it <= 9
 type Supply = List<Few> where it.size <= 5
 type Demand = List<Few> where it.size <= 6
 
@@ -9,7 +9,7 @@ fn integers(numbers: [Int]) -> List<Integer> { numbers.map(number => Integer.fro
 
 // Tries every set of inspectors, with the sites that the others can't serve. Of the cuts that fall
 // shortest, the first has the fewest members.
-fn model(allowed: [List<Bool>], limit: Int, supply: [Int], demand: [Int]) -> Cut? {
+fn model(allowed: [List<Bool>], cap: Int, supply: [Int], demand: [Int]) -> Cut? {
   var worst: Cut? = none, most = 0
   for bits in 0..(1 << supply.size) {
     inspectors = List.filled_by(supply.size, who => ((bits >> who) & 1) == 1)
@@ -17,7 +17,7 @@ fn model(allowed: [List<Bool>], limit: Int, supply: [Int], demand: [Int]) -> Cut
     for who, row in allowed {
       if inspectors[who] { spare += supply[who] }
       for at, is_allowed in row {
-        if is_allowed and not inspectors[who] { lacking[at] -= limit }
+        if is_allowed and not inspectors[who] { lacking[at] -= cap }
       }
     }
 
@@ -30,29 +30,29 @@ fn model(allowed: [List<Bool>], limit: Int, supply: [Int], demand: [Int]) -> Cut
   worst
 }
 
-fn expect_like_model(allowed: [List<Bool>], limit: Int, supply: [Int], demand: [Int]) {
-  expect find(allowed, Integer.from_int(limit), integers(supply), integers(demand))
-    == model(allowed, limit, supply, demand)
+fn expect_like_model(allowed: [List<Bool>], cap: Int, supply: [Int], demand: [Int]) {
+  expect find(allowed, Integer.from_int(cap), integers(supply), integers(demand))
+    == model(allowed, cap, supply, demand)
 }
 
 test "the bottleneck is the smallest of the cuts that fall shortest" (
   supply: Supply,
   demand: Demand,
   bars: [[Bool; 6]; 5],
-  limit: Limit,
+  cap: Cap,
 ) {
   allowed = List.filled_by(supply.size, who => List.filled_by(demand.size, at => not bars[who][at]))
-  expect_like_model(allowed, limit, supply.map(time => Int(time)), demand.map(need => Int(need)))
+  expect_like_model(allowed, cap, supply.map(time => Int(time)), demand.map(need => Int(need)))
 }
 
 // Generated inputs are seldom this tight, and it takes a tight one to pass time along a chain.
 test "it is when there's only just enough time, or only just too little" {
   var rng = random.new(1)
   for _ in 0..3000 {
-    limit = rng.between(1, 9)
+    cap = rng.between(1, 9)
     allowed = List.filled_by(5, _ => List.filled_by(7, _ => rng.below(2) == 0))
     shares =
-      allowed.map(row => row.map(is_allowed => if is_allowed { rng.below(limit + 1) } else { 0 }))
+      allowed.map(row => row.map(is_allowed => if is_allowed { rng.below(cap + 1) } else { 0 }))
     var demand = List.filled_by(7, at => shares.sum(row => row[at]))
     var supply = shares.map(row => row.sum())
     if rng.below(2) == 0 {
@@ -60,11 +60,11 @@ test "it is when there's only just enough time, or only just too little" {
       supply[rng.below(5)] += 1
     }
 
-    expect_like_model(allowed, limit, supply, demand)
+    expect_like_model(allowed, cap, supply, demand)
   }
 }
 
-test "an amount may be more times the limit than an Int holds" {
+test "an amount may be more times the cap than an Int holds" {
   (one, huge) = (Integer.from_int(1), Integer.from_int(10).pow(40))
   expect find([[true, true]], one, [huge], [one, one]) is none
   expect find([[true, true]], one, [huge], [one, huge])

@@ -31,9 +31,11 @@ test "a flow keeps to its routes, and fills the cut at its bottleneck" (
     expect row.sum(share => small(share)) + small(flow.spare[who]) == supply[who]
     if bottleneck.inspectors[who] is not none { cut += supply[who] }
     for at, share in row {
-      most = if allowed[who][at] { 10 } else { 0 }
-      expect 0 <= small(share) <= most
-      if bottleneck.inspectors[who] is none and bottleneck.sites[at] is not none { cut += most }
+      expect small(share) == 0 or (small(share) > 0 and allowed[who][at])
+
+      // With no cap on a share, one route across the cut would let any amount through.
+      is_across = bottleneck.inspectors[who] is none and bottleneck.sites[at] is not none
+      expect not (is_across and allowed[who][at])
     }
   }
 

@@ -1,5 +1,6 @@
 // Gives sites as much as they need of the inspectors' time, when not everyone may go everywhere.
-// This is a maximum flow, in exact numbers. site.stet explains shares.
+// This is a maximum flow, in exact numbers, with no cap on any one share. It's proved, since the
+// counts of extra staff and the audit rest on it. site.stet explains shares.
 //
 // Every table here has a row for each inspector, and a column for each site. An inspector may only
 // go where `allowed` says.
@@ -8,20 +9,24 @@ import ./exact
 import ./grid { cell, column_total, entry, is_allowed, keeps_to, row_total }
 
 // What each inspector gives each site, the time that each has left, and what each site still needs.
-pub data Flow { shares: List<List<Integer>>, spare: List<Integer>, lacking: List<Integer> }
+pub data UncappedFlow { shares: List<List<Integer>>, spare: List<Integer>, lacking: List<Integer> }
 
 // Where more time could come from. Some sites are the start, at step 0. An inspector who could give
 // more to a site is at that site's step, and the other sites that they'd leave are at the next.
 pub data Reach { sites: List<Int?>, inspectors: List<Int?> }
 
-fn Flow.empty(supply: [Integer], demand: [Integer]) -> Flow {
+fn UncappedFlow.empty(supply: [Integer], demand: [Integer]) -> UncappedFlow {
   shares = List.filled(supply.size, List.filled(demand.size, Integer.from_int(0)))
-  Flow { shares, spare: copy supply, lacking: copy demand }
+  UncappedFlow { shares, spare: copy supply, lacking: copy demand }
 }
 
 // Returns the fullest flow, and its bottleneck: the sites that still lack something, with all the
 // inspectors and sites that they reach. None of those inspectors has time to spare.
-pub fn fullest(allowed: [List<Bool>], supply: [Integer], demand: [Integer]) -> (Flow, Reach) {
+pub fn fullest(
+  allowed: [List<Bool>],
+  supply: [Integer],
+  demand: [Integer],
+) -> (UncappedFlow, Reach) {
   spec is_covered = supply.size == allowed.size
     and (every time in supply { time.value() >= 0 })
     and every need in demand { need.value() >= 0 }
@@ -35,7 +40,7 @@ pub fn fullest(allowed: [List<Bool>], supply: [Integer], demand: [Integer]) -> (
       }
   }
 
-  var flow = Flow.empty(supply, demand)
+  var flow = UncappedFlow.empty(supply, demand)
   loop {
     invariant if is_covered { flow.serves(allowed, supply, demand) }
 
@@ -52,7 +57,7 @@ pub fn fullest(allowed: [List<Bool>], supply: [Integer], demand: [Integer]) -> (
 
 // Uses an inspector's spare time at the sites that reached them. They give a site what it lacks, or
 // else stand in for someone who's a step nearer to one that lacks something.
-fn Flow.pass_on(edit self, allowed: [List<Bool>], reached: Reach, who: Size) {
+fn UncappedFlow.pass_on(edit self, allowed: [List<Bool>], reached: Reach, who: Size) {
   claim @follows(old self, allowed)
 
   step = reached.inspectors[who] else panic("a helper was reached")
@@ -68,7 +73,7 @@ fn Flow.pass_on(edit self, allowed: [List<Bool>], reached: Reach, who: Size) {
   }
 }
 
-fn Flow.give(edit self, allowed: [List<Bool>], who: Size, at: Size) {
+fn UncappedFlow.give(edit self, allowed: [List<Bool>], who: Size, at: Size) {
   proved require is_allowed(allowed, who, at)
   claim @follows(old self, allowed)
 
@@ -79,7 +84,7 @@ fn Flow.give(edit self, allowed: [List<Bool>], who: Size, at: Size) {
   @lacking[at] = @lacking[at].sub(amount)
 }
 
-fn Flow.stand_in(edit self, allowed: [List<Bool>], who: Size, other: Size, at: Size) {
+fn UncappedFlow.stand_in(edit self, allowed: [List<Bool>], who: Size, other: Size, at: Size) {
   proved require is_allowed(allowed, who, at) and who != other
   claim @follows(old self, allowed)
 
@@ -160,31 +165,40 @@ fn is_visited_at(step: Int, inspectors: [Int?], shares: [List<Integer>], at: Siz
 }
 
 // Nothing is negative, and nobody goes where they aren't allowed.
-pub spec fn Flow.is_sound(self, allowed: [List<Bool>]) -> Bool {
+pub spec fn UncappedFlow.is_feasible(self, allowed: [List<Bool>]) -> Bool {
   @spare.size == allowed.size
     and keeps_to(@shares, allowed, @lacking.size)
     and (every who in 0..@spare.size { @spare[who].value() >= 0 })
     and every at in 0..@lacking.size { @lacking[at].value() >= 0 }
 }
 
-pub spec fn Flow.supply(self, who: Int) -> Int { row_total(@shares, who) + entry(@spare, who) }
+pub spec fn UncappedFlow.supply(self, who: Int) -> Int {
+  row_total(@shares, who) + entry(@spare, who)
+}
 
-pub spec fn Flow.demand(self, at: Int) -> Int { column_total(@shares, at) + entry(@lacking, at) }
+pub spec fn UncappedFlow.demand(self, at: Int) -> Int {
+  column_total(@shares, at) + entry(@lacking, at)
+}
 
-pub spec fn Flow.serves(self, allowed: [List<Bool>], supply: [Integer], demand: [Integer]) -> Bool {
-  @is_sound(allowed)
+pub spec fn UncappedFlow.serves(
+  self,
+  allowed: [List<Bool>],
+  supply: [Integer],
+  demand: [Integer],
+) -> Bool {
+  @is_feasible(allowed)
     and @spare.size == supply.size
     and @lacking.size == demand.size
     and (every who in 0..supply.size { @supply(who) == supply[who].value() })
     and every at in 0..demand.size { @demand(at) == demand[at].value() }
 }
 
-// A sound flow stays sound, and no time is made or lost.
-spec fn Flow.follows(self, earlier: Flow, allowed: [List<Bool>]) -> Bool {
+// A feasible flow stays feasible, and no time is made or lost.
+spec fn UncappedFlow.follows(self, earlier: UncappedFlow, allowed: [List<Bool>]) -> Bool {
   @spare.size == earlier.spare.size
     and @lacking.size == earlier.lacking.size
-    and if earlier.is_sound(allowed) {
-      @is_sound(allowed)
+    and if earlier.is_feasible(allowed) {
+      @is_feasible(allowed)
         and (every who in 0..@spare.size { @supply(who) == earlier.supply(who) })
         and every at in 0..@lacking.size { @demand(at) == earlier.demand(at) }
     } else {
