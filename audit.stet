@@ -3,8 +3,9 @@
 part proofs/audit
 
 import big { Integer }
+import ./bottleneck { Bottleneck }
 import ./exact
-import ./uncapped_flow { Reach }
+import ./uncapped_flow
 import ./grid { cell, column_total, is_allowed, keeps_to, row_total }
 import ./schedule { Schedule }
 import ./sharing { Sharing }
@@ -28,22 +29,18 @@ pub fn passes(schedule: Schedule, sites: [Site], allowed: [List<Bool>]) -> Bool 
 
   // For a site to get more, someone it reaches needs spare time, or has to leave another site. That
   // would be an improvement unless the other is at its minimum, or is at least as tempted. What
-  // holds a site back does the same for any that's less tempted, so one reach grows to take them
-  // all in.
-  var reached = Reach {
-    sites: List.filled(sites.size, none),
-    inspectors: List.filled(allowed.size, none),
-  }
-
+  // holds a site back does the same for any that's less tempted, so one bottleneck grows to take
+  // them all in.
+  var bottleneck = Bottleneck.empty(sites.size, allowed.size)
   for done, worst in order {
     invariant every earlier in order[..done] { is_held_back(schedule, sites, allowed, earlier) }
-    invariant reached.is_closed(allowed, schedule.shares, sites.size)
-    invariant reached.inspectors.size == allowed.size
-      and every who in 0..allowed.size { not reached.has_inspector(who) or is_busy[who] }
+    invariant bottleneck.is_closed(allowed, schedule.shares, sites.size)
+    invariant bottleneck.inspectors.size == allowed.size
+      and every who in 0..allowed.size { not bottleneck.has_inspector(who) or is_busy[who] }
 
     invariant every later in order[done..] {
       every at in 0..sites.size {
-        not (reached.has_site(at) and can_give_up[at])
+        not (bottleneck.has_site(at) and can_give_up[at])
           or tempted[at].value() >= tempted[later].value()
       }
     }
@@ -51,35 +48,36 @@ pub fn passes(schedule: Schedule, sites: [Site], allowed: [List<Bool>]) -> Bool 
     site = sites[worst]
     if site.stake().is_zero() or versus(site.maximum, shares[worst], whole) == 0 { continue }
 
-    reached.sites[worst] = 0
-    if brings_anyone_new(worst, reached, allowed) {
-      reached =
-        uncapped_flow.reach(allowed, schedule.shares, reached.sites.map(step => step is not none))
-      for who, step in reached.inspectors {
-        if step is not none and not is_busy[who] { return false }
+    // The site joins the bottleneck. If all who may visit it are there already, it leads to nothing
+    // that hasn't been checked, so there's at most one search for each inspector.
+    bottleneck.sites[worst] = true
+    if brings_anyone_new(worst, bottleneck, allowed) {
+      bottleneck = uncapped_flow.bottleneck_around(bottleneck.sites, allowed, schedule.shares)
+      for who, is_inside in bottleneck.inspectors {
+        if is_inside and not is_busy[who] { return false }
       }
 
-      for at, step in reached.sites {
+      for at, is_inside in bottleneck.sites {
         is_less_tempted = tempted[at].compare(tempted[worst]) < 0
-        if step is not none and can_give_up[at] and is_less_tempted { return false }
+        if is_inside and can_give_up[at] and is_less_tempted { return false }
       }
     }
 
-    proof bottleneck_holds_back(schedule, sites, allowed, reached, worst)
+    proof bottleneck_holds_back(schedule, sites, allowed, bottleneck, worst)
   }
 
   proof held_back_is_best(schedule, sites, allowed)
   true
 }
 
-// Whether someone who hasn't been reached may visit this site.
-fn brings_anyone_new(at: Size, reached: Reach, allowed: [List<Bool>]) -> Bool {
+// Whether someone outside the bottleneck may visit this site.
+fn brings_anyone_new(at: Size, bottleneck: Bottleneck, allowed: [List<Bool>]) -> Bool {
   claim result == any who in 0..allowed.size {
-    is_allowed(allowed, who, at) and not reached.has_inspector(who)
+    is_allowed(allowed, who, at) and not bottleneck.has_inspector(who)
   }
 
   for who, row in allowed {
-    if row[at] and reached.inspectors[who] is none { return true }
+    if row[at] and not bottleneck.inspectors[who] { return true }
   }
 
   false

@@ -4,10 +4,7 @@
 // Spreading a team's time takes hundreds of these, and most shares in each are nothing or the whole
 // cap. So it counts time in caps, and only needs long arithmetic for what's left over.
 import big { Integer }
-
-// Sites that need more than some inspectors have to spare. The rest has to come from the other
-// inspectors, by the shares that cross to those sites.
-pub data Cut { sites: List<Bool>, inspectors: List<Bool> }
+import ./bottleneck { Bottleneck }
 
 // So many times the cap, and a rest that's less than it.
 data Time { caps: Int, rest: Integer }
@@ -19,9 +16,15 @@ data CappedFlow { cap: Integer, shares: List<List<Time>>, spare: List<Time>, lac
 // sites lack something, and a later one's have shares from the inspectors of the step before.
 data Step { sites: List<Size>, inspectors: List<Size> }
 
-// Returns the cut that falls shortest, or none if every site can be served. `allowed` has a row for
-// each inspector, and a column for each site.
-pub fn find(allowed: [List<Bool>], cap: Integer, supply: [Integer], demand: [Integer]) -> Cut? {
+// Returns the bottleneck that falls shortest, or none if every site can be served. An inspector who
+// may visit its sites is only outside it if their shares of those are all at the cap. `allowed` has
+// a row for each inspector, and a column for each site.
+pub fn worst_bottleneck(
+  allowed: [List<Bool>],
+  cap: Integer,
+  supply: [Integer],
+  demand: [Integer],
+) -> Bottleneck? {
   require cap.sign() > 0
 
   var flow = CappedFlow {
@@ -32,9 +35,9 @@ pub fn find(allowed: [List<Bool>], cap: Integer, supply: [Integer], demand: [Int
   }
 
   loop {
-    (steps, cut) = flow.reach(allowed)
+    (steps, reached) = flow.steps_from_lack(allowed)
     if steps.is_empty() { return none }
-    if steps.all(step => step.inspectors.all(who => flow.spare[who].is_zero())) { return cut }
+    if steps.all(step => step.inspectors.all(who => flow.spare[who].is_zero())) { return reached }
 
     // The farthest go first, so that the time they free is passed on in the same round.
     for number, step in reverse steps {
@@ -53,25 +56,21 @@ pub fn find(allowed: [List<Bool>], cap: Integer, supply: [Integer], demand: [Int
   }
 }
 
-// Returns the steps from the sites that lack something, and the cut that has all of their members.
-fn CappedFlow.reach(self, allowed: [List<Bool>]) -> (List<Step>, Cut) {
-  var cut = Cut {
-    sites: List.filled(@lacking.size, false),
-    inspectors: List.filled(@spare.size, false),
-  }
-
-  var steps = List<Step>(), sites = take_in(edit cut.sites, at => not @lacking[at].is_zero())
+// Returns the steps from the sites that lack something, and all of their members together.
+fn CappedFlow.steps_from_lack(self, allowed: [List<Bool>]) -> (List<Step>, Bottleneck) {
+  var reached = Bottleneck.empty(@lacking.size, @spare.size)
+  var steps = List<Step>(), sites = take_in(edit reached.sites, at => not @lacking[at].is_zero())
   while not sites.is_empty() {
     inspectors = take_in(
-      edit cut.inspectors,
+      edit reached.inspectors,
       who => sites.any(at => allowed[who][at] and @shares[who][at].caps == 0),
     )
-    next = take_in(edit cut.sites, at => inspectors.any(who => not @shares[who][at].is_zero()))
+    next = take_in(edit reached.sites, at => inspectors.any(who => not @shares[who][at].is_zero()))
     steps.push(Step { sites, inspectors })
     sites = next
   }
 
-  (steps, cut)
+  (steps, reached)
 }
 
 // Marks those that are reached for the first time, and returns their positions.

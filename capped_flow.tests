@@ -9,8 +9,8 @@ fn integers(numbers: [Int]) -> List<Integer> { numbers.map(number => Integer.fro
 
 // Tries every set of inspectors, with the sites that the others can't serve. Of the cuts that fall
 // shortest, the first has the fewest members.
-fn model(allowed: [List<Bool>], cap: Int, supply: [Int], demand: [Int]) -> Cut? {
-  var worst: Cut? = none, most = 0
+fn model(allowed: [List<Bool>], cap: Int, supply: [Int], demand: [Int]) -> Bottleneck? {
+  var worst: Bottleneck? = none, most = 0
   for bits in 0..(1 << supply.size) {
     inspectors = List.filled_by(supply.size, who => ((bits >> who) & 1) == 1)
     var lacking = copy demand, spare = 0
@@ -23,7 +23,7 @@ fn model(allowed: [List<Bool>], cap: Int, supply: [Int], demand: [Int]) -> Cut? 
 
     short = lacking.sum(lack => max(lack, 0)) - spare
     if short > most {
-      (worst, most) = (Cut { sites: lacking.map(lack => lack > 0), inspectors }, short)
+      (worst, most) = (Bottleneck { sites: lacking.map(lack => lack > 0), inspectors }, short)
     }
   }
 
@@ -31,7 +31,7 @@ fn model(allowed: [List<Bool>], cap: Int, supply: [Int], demand: [Int]) -> Cut? 
 }
 
 fn expect_like_model(allowed: [List<Bool>], cap: Int, supply: [Int], demand: [Int]) {
-  expect find(allowed, Integer.from_int(cap), integers(supply), integers(demand))
+  expect worst_bottleneck(allowed, Integer.from_int(cap), integers(supply), integers(demand))
     == model(allowed, cap, supply, demand)
 }
 
@@ -66,7 +66,7 @@ test "it is when there's only just enough time, or only just too little" {
 
 test "an amount may be more times the cap than an Int holds" {
   (one, huge) = (Integer.from_int(1), Integer.from_int(10).pow(40))
-  expect find([[true, true]], one, [huge], [one, one]) is none
-  expect find([[true, true]], one, [huge], [one, huge])
-    == Cut { sites: [false, true], inspectors: [false] }
+  expect worst_bottleneck([[true, true]], one, [huge], [one, one]) is none
+  expect worst_bottleneck([[true, true]], one, [huge], [one, huge])
+    == Bottleneck { sites: [false, true], inspectors: [false] }
 }

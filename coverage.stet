@@ -4,8 +4,9 @@ part proofs/coverage
 
 import big { Integer }
 import ./allocation { Allocation }
+import ./bottleneck { Bottleneck }
 import ./exact
-import ./uncapped_flow { UncappedFlow, Reach }
+import ./uncapped_flow { UncappedFlow }
 import ./grid { keeps_to, row_total }
 import ./sharing { Sharing }
 import ./site { Site, all_have_room }
@@ -48,7 +49,7 @@ pub fn best(sites: [Site], allowed: [List<Bool>]) -> Coverage {
     routes = group.inspectors.map(who => group.sites.map(at => allowed[who][at]))
     supply = List.filled(group.inspectors.size, unbarred.whole)
     (_, bottleneck) = uncapped_flow.fullest(routes, supply, unbarred.shares)
-    if bottleneck.sites.all(step => step is none) {
+    if not bottleneck.sites.has(true) {
       coverage.settle(group.sites, unbarred)
     } else {
       (short_sites, other_sites) = divided(group.sites, bottleneck.sites)
@@ -64,10 +65,10 @@ pub fn best(sites: [Site], allowed: [List<Bool>]) -> Coverage {
 fn positions(count: Size) -> List<Size> { List.filled_by(count, at => Size(at)) }
 
 // Returns the members that were reached, and the rest.
-fn divided(members: [Size], steps: [Int?]) -> (List<Size>, List<Size>) {
+fn divided(members: [Size], is_reached: [Bool]) -> (List<Size>, List<Size>) {
   var reached = List<Size>(), rest = List<Size>()
   for at, member in members {
-    if steps[at] is none { rest.push(member) } else { reached.push(member) }
+    if is_reached[at] { reached.push(member) } else { rest.push(member) }
   }
 
   (reached, rest)
@@ -129,5 +130,5 @@ fn shortfall(allowed: [List<Bool>], needs: [Integer], whole: Integer) -> Shortfa
   proof sum_bounds(served.lacking, lack => lack.value(), 0, whole.value())
   extra = allocation.staff_for(exact.sum(served.lacking), whole)
   proof lack_takes_this_staff(served, bottleneck, allowed, needs, whole.value(), extra)
-  Shortfall { is_short: bottleneck.sites.map(step => step is not none), extra }
+  Shortfall { is_short: bottleneck.sites, extra }
 }

@@ -3,7 +3,7 @@
 part proofs/sharing
 
 import big { Integer }
-import ./uncapped_flow { Reach }
+import ./bottleneck { Bottleneck }
 import ./grid { cell, column_total, entry, is_allowed, keeps_to, row_total }
 import ./site { Site }
 import ./split { Split }
@@ -89,15 +89,21 @@ pub spec fn is_fewest_to_curb(sites: [Site], allowed: [List<Bool>], hired: Int) 
     }
 }
 
-// Everyone who may visit the reached sites spends their whole day on those, and so do any extras.
-internal spec fn Sharing.is_bottleneck(self, allowed: [List<Bool>], reached: Reach) -> Bool {
-  (every at in 0..@extra.size { reached.has_site(at) or @extra[at] == 0 })
+// Everyone who may visit its sites spends their whole day on those, and so do any extras.
+internal spec fn Sharing.is_bottleneck(
+  self,
+  allowed: [List<Bool>],
+  bottleneck: Bottleneck,
+) -> Bool {
+  (every at in 0..@extra.size { bottleneck.has_site(at) or @extra[at] == 0 })
     and every who in 0..@team.size {
-      if reached.has_inspector(who) {
+      if bottleneck.has_inspector(who) {
         @team[who].sum() == @whole
-          and every at in 0..@extra.size { reached.has_site(at) or item(@team[who], at) == 0 }
+          and every at in 0..@extra.size { bottleneck.has_site(at) or item(@team[who], at) == 0 }
       } else {
-        every at in 0..@extra.size { not (reached.has_site(at) and is_allowed(allowed, who, at)) }
+        every at in 0..@extra.size {
+          not (bottleneck.has_site(at) and is_allowed(allowed, who, at))
+        }
       }
     }
 }
@@ -109,29 +115,29 @@ pub proof fn bottleneck_is_full(
   rival: Sharing,
   allowed: [List<Bool>],
   sites: Int,
-  reached: Reach,
+  bottleneck: Bottleneck,
   our_hires: Int,
   their_hires: Int,
 ) {
-  require ours.fits(allowed, sites, our_hires) and ours.is_bottleneck(allowed, reached)
+  require ours.fits(allowed, sites, our_hires) and ours.is_bottleneck(allowed, bottleneck)
   require rival.fits(allowed, sites, their_hires)
   require every at in 0..sites {
-    if reached.has_site(at) { ours.share(at) * rival.whole <= rival.share(at) * ours.whole }
+    if bottleneck.has_site(at) { ours.share(at) * rival.whole <= rival.share(at) * ours.whole }
   }
 
   claim ours.extra.sum() * rival.whole <= rival.extra.sum() * ours.whole
   claim if any at in 0..sites {
-    reached.has_site(at) and ours.share(at) * rival.whole < rival.share(at) * ours.whole
+    bottleneck.has_site(at) and ours.share(at) * rival.whole < rival.share(at) * ours.whole
   } {
     ours.extra.sum() * rival.whole < rival.extra.sum() * ours.whole
   }
 
-  our_shares = range_list(0, sites).map(at => within(reached, at, ours.share(at)))
-  their_shares = range_list(0, sites).map(at => within(reached, at, rival.share(at)))
+  our_shares = range_list(0, sites).map(at => within(bottleneck, at, ours.share(at)))
+  their_shares = range_list(0, sites).map(at => within(bottleneck, at, rival.share(at)))
   split.sums_compare(our_shares, ours.whole, their_shares, rival.whole)
-  gives_all(ours, allowed, sites, reached, our_hires)
-  gives_at_most(rival, allowed, sites, reached, their_hires)
-  days = helpers(reached, allowed.size)
+  gives_all(ours, allowed, sites, bottleneck, our_hires)
+  gives_at_most(rival, allowed, sites, bottleneck, their_hires)
+  days = helpers(bottleneck, allowed.size)
   prove our_shares.sum() == days * ours.whole + ours.extra.sum()
   prove their_shares.sum() * ours.whole <= (days * rival.whole + rival.extra.sum()) * ours.whole
 }

@@ -8,7 +8,8 @@
 // of those is settled at once. Any other divides the inspectors, so there are fewer such
 // bottlenecks than inspectors.
 import big { Integer }
-import ./capped_flow { Cut }
+import ./bottleneck { Bottleneck }
+import ./capped_flow
 import ./coverage { Coverage }
 import ./exact
 import ./schedule { Schedule }
@@ -41,9 +42,9 @@ pub fn evenly(coverage: Coverage, allowed: [List<Bool>]) -> Schedule {
     blocks.append(group.settle_neediest(allowed))
     if group.needs.is_empty() { continue }
 
-    cut = group.tightest_cut(allowed)
-    blocks.push(group.settle(cut, allowed))
-    for side in [false, true] { pending.push(group.side_of(cut, side, allowed)) }
+    bottleneck = group.tightest_bottleneck(allowed)
+    blocks.push(group.settle(bottleneck, allowed))
+    for side in [false, true] { pending.push(group.side_of(bottleneck, side, allowed)) }
   }
 
   schedule_of(blocks, coverage, allowed)
@@ -75,7 +76,7 @@ fn Group.settle_neediest(edit self, allowed: [List<Bool>]) -> List<Block> {
     tried = rest.split_equally(min(run, @needs.size), allowed)
     cap = Cap { need: tried[tried.size - 1].share, routes: 1 }
     if rest.helpers.all(helper => helper.spare.sign() >= 0)
-        and rest.tighter_cut(cap, allowed) is none {
+        and rest.bottleneck_under(cap, allowed) is none {
       self = rest
       blocks.append(tried)
     } else {
@@ -116,24 +117,24 @@ fn Group.refine_for(edit self, caps: [Cap]) {
   for edit helper in @helpers { helper.spare = helper.spare.mul(factor) }
 }
 
-// The cut that takes the highest cap. Each cap that's too low shows a cut that takes a higher
-// one.
-fn Group.tightest_cut(self, allowed: [List<Bool>]) -> Cut {
-  var cut = Cut {
-    sites: List.filled_by(@needs.size, at => at == 0),
-    inspectors: List.filled(@helpers.size, false),
+// The bottleneck that takes the highest cap. Each cap that's too low shows a bottleneck that takes
+// a higher one.
+fn Group.tightest_bottleneck(self, allowed: [List<Bool>]) -> Bottleneck {
+  var bottleneck = Bottleneck.empty(@needs.size, @helpers.size)
+  bottleneck.sites[0] = true  // The neediest site alone is the first guess.
+  while @bottleneck_under(@cap_for(bottleneck, allowed), allowed) is some(tighter) {
+    bottleneck = tighter
   }
 
-  while @tighter_cut(@cap_for(cut, allowed), allowed) is some(tighter) { cut = tighter }
-  cut
+  bottleneck
 }
 
-// Returns a cut that takes a higher cap than this, or none if the cap serves every site.
-fn Group.tighter_cut(self, cap: Cap, allowed: [List<Bool>]) -> Cut? {
+// Returns a bottleneck that takes a higher cap than this, or none if the cap serves every site.
+fn Group.bottleneck_under(self, cap: Cap, allowed: [List<Bool>]) -> Bottleneck? {
   open = @helpers.map(helper => @needs.map(need => allowed[helper.who][need.at]))
 
   // Multiplying the rest by `routes` saves dividing `need` by it.
-  capped_flow.find(
+  capped_flow.worst_bottleneck(
     open,
     cap.need,
     @helpers.map(helper => helper.spare.mul_int(cap.routes)),
@@ -141,51 +142,51 @@ fn Group.tighter_cut(self, cap: Cap, allowed: [List<Bool>]) -> Cut? {
   )
 }
 
-// The lowest cap that lets enough across the cut.
-fn Group.cap_for(self, cut: Cut, allowed: [List<Bool>]) -> Cap {
-  (outside, inside) = (@inspectors_on(cut, false), @sites_on(cut, true))
+// The lowest cap that lets enough across the bottleneck.
+fn Group.cap_for(self, bottleneck: Bottleneck, allowed: [List<Bool>]) -> Cap {
+  (outside, inside) = (@inspectors_on(bottleneck, false), @sites_on(bottleneck, true))
   routes = outside.sum(who => inside.count(at => allowed[who][at]))
   if routes == 0 { panic("the team can give this coverage") }
 
   var total = Integer.from_int(0)
   for member, need in @needs {
-    if cut.sites[member] { total = total.add(need.lack) }
+    if bottleneck.sites[member] { total = total.add(need.lack) }
   }
 
   for member, helper in @helpers {
-    if cut.inspectors[member] { total = total.sub(helper.spare) }
+    if bottleneck.inspectors[member] { total = total.sub(helper.spare) }
   }
 
   Cap { need: total, routes }
 }
 
-fn Group.inspectors_on(self, cut: Cut, side: Bool) -> List<Size> {
-  on_side(@helpers.map(helper => helper.who), cut.inspectors, side)
+fn Group.inspectors_on(self, bottleneck: Bottleneck, side: Bool) -> List<Size> {
+  on_side(@helpers.map(helper => helper.who), bottleneck.inspectors, side)
 }
 
-fn Group.sites_on(self, cut: Cut, side: Bool) -> List<Size> {
-  on_side(@needs.map(need => need.at), cut.sites, side)
+fn Group.sites_on(self, bottleneck: Bottleneck, side: Bool) -> List<Size> {
+  on_side(@needs.map(need => need.at), bottleneck.sites, side)
 }
 
 fn on_side<T: Copy + Owned>(members: [T], sides: [Bool], side: Bool) -> List<T> {
   List.filled_by(members.size, at => at).filter(at => sides[at] == side).map(at => members[at])
 }
 
-// Shares that cross to the cut's sites are all at the cap, and the cut's inspectors have nothing
-// left for any other site.
-fn Group.settle(edit self, cut: Cut, allowed: [List<Bool>]) -> Block {
-  @refine_for([@cap_for(cut, allowed)])
-  cap = @cap_for(cut, allowed)
+// Shares that cross to the bottleneck's sites are all at the cap, and its own inspectors have
+// nothing left for any other site.
+fn Group.settle(edit self, bottleneck: Bottleneck, allowed: [List<Bool>]) -> Block {
+  @refine_for([@cap_for(bottleneck, allowed)])
+  cap = @cap_for(bottleneck, allowed)
   share = exact.quotient(cap.need, Integer.from_int(cap.routes))
-  (outside, inside) = (@inspectors_on(cut, false), @sites_on(cut, true))
+  (outside, inside) = (@inspectors_on(bottleneck, false), @sites_on(bottleneck, true))
   for member, edit need in @needs {
-    if cut.sites[member] {
+    if bottleneck.sites[member] {
       need.lack = need.lack.sub(share.mul_int(outside.count(who => allowed[who][need.at])))
     }
   }
 
   for member, edit helper in @helpers {
-    if not cut.inspectors[member] {
+    if not bottleneck.inspectors[member] {
       helper.spare = helper.spare.sub(share.mul_int(inside.count(at => allowed[helper.who][at])))
     }
   }
@@ -193,10 +194,10 @@ fn Group.settle(edit self, cut: Cut, allowed: [List<Bool>]) -> Block {
   Block { inspectors: outside, sites: inside, share, scale: @scale }
 }
 
-fn Group.side_of(self, cut: Cut, side: Bool, allowed: [List<Bool>]) -> Group {
+fn Group.side_of(self, bottleneck: Bottleneck, side: Bool, allowed: [List<Bool>]) -> Group {
   Group.new(
-    on_side(@needs, cut.sites, side),
-    on_side(@helpers, cut.inspectors, side),
+    on_side(@needs, bottleneck.sites, side),
+    on_side(@helpers, bottleneck.inspectors, side),
     @scale,
     allowed,
   )

@@ -5,6 +5,7 @@
 // Every table here has a row for each inspector, and a column for each site. An inspector may only
 // go where `allowed` says.
 import big { Integer }
+import ./bottleneck { Bottleneck }
 import ./exact
 import ./grid { cell, column_total, entry, is_allowed, keeps_to, row_total }
 
@@ -13,7 +14,7 @@ pub data UncappedFlow { shares: List<List<Integer>>, spare: List<Integer>, lacki
 
 // Where more time could come from. Some sites are the start, at step 0. An inspector who could give
 // more to a site is at that site's step, and the other sites that they'd leave are at the next.
-pub data Reach { sites: List<Int?>, inspectors: List<Int?> }
+data Distances { sites: List<Int?>, inspectors: List<Int?> }
 
 fn UncappedFlow.empty(supply: [Integer], demand: [Integer]) -> UncappedFlow {
   shares = List.filled(supply.size, List.filled(demand.size, Integer.from_int(0)))
@@ -26,7 +27,7 @@ pub fn fullest(
   allowed: [List<Bool>],
   supply: [Integer],
   demand: [Integer],
-) -> (UncappedFlow, Reach) {
+) -> (UncappedFlow, Bottleneck) {
   spec is_covered = supply.size == allowed.size
     and (every time in supply { time.value() >= 0 })
     and every need in demand { need.value() >= 0 }
@@ -44,30 +45,30 @@ pub fn fullest(
   loop {
     invariant if is_covered { flow.serves(allowed, supply, demand) }
 
-    reached = reach(allowed, flow.shares, flow.lacking.map(lack => not lack.is_zero()))
+    distances = distances_from(flow.lacking.map(lack => not lack.is_zero()), allowed, flow.shares)
     var helpers = List.filled_by(supply.size, who => Size(who))
-    helpers.retain(who => reached.inspectors[who] is not none)
-    if helpers.all(who => flow.spare[who].is_zero()) { return (flow, reached) }
+    helpers.retain(who => distances.inspectors[who] is not none)
+    if helpers.all(who => flow.spare[who].is_zero()) { return (flow, distances.bottleneck()) }
 
     // The farthest go first, so that the time they free is passed on in the same round.
-    helpers.sort_by(who => reached.inspectors[who] else panic("a helper was reached"))
-    for who in reverse helpers { flow.pass_on(allowed, reached, who) }
+    helpers.sort_by(who => distances.inspectors[who] else panic("a helper was reached"))
+    for who in reverse helpers { flow.pass_on(allowed, distances, who) }
   }
 }
 
 // Uses an inspector's spare time at the sites that reached them. They give a site what it lacks, or
 // else stand in for someone who's a step nearer to one that lacks something.
-fn UncappedFlow.pass_on(edit self, allowed: [List<Bool>], reached: Reach, who: Size) {
+fn UncappedFlow.pass_on(edit self, allowed: [List<Bool>], distances: Distances, who: Size) {
   claim @follows(old self, allowed)
 
-  step = reached.inspectors[who] else panic("a helper was reached")
+  step = distances.inspectors[who] else panic("a helper was reached")
   for at in 0..@lacking.size {
-    if reached.sites[at] != step or not allowed[who][at] { continue }
+    if distances.sites[at] != step or not allowed[who][at] { continue }
     if step == 0 {
       @give(allowed, who, at)
     } else {
       for other in 0..@spare.size {
-        if reached.inspectors[other] == step - 1 { @stand_in(allowed, who, other, at) }
+        if distances.inspectors[other] == step - 1 { @stand_in(allowed, who, other, at) }
       }
     }
   }
@@ -96,15 +97,39 @@ fn UncappedFlow.stand_in(edit self, allowed: [List<Bool>], who: Size, other: Siz
   @spare[who] = @spare[who].sub(amount)
 }
 
-// Finds all that the starting sites reach, each by the fewest steps.
-pub fn reach(allowed: [List<Bool>], shares: [List<Integer>], starts: [Bool]) -> Reach {
-  spec is_covered = keeps_to(shares, allowed, starts.size)
+// Returns the starting sites and all that they reach: everyone who may visit one of them, every
+// site that those inspectors visit, and so on. It's a true bottleneck if none has time to spare.
+pub fn bottleneck_around(
+  starts: [Bool],
+  allowed: [List<Bool>],
+  shares: [List<Integer>],
+) -> Bottleneck {
   claim result.sites.size == starts.size and result.inspectors.size == shares.size
   claim every at, is_start in starts {
     if is_start { result.has_site(at) }
   }
 
-  claim if is_covered { result.is_closed(allowed, shares, starts.size) }
+  claim if keeps_to(shares, allowed, starts.size) { result.is_closed(allowed, shares, starts.size) }
+
+  distances_from(starts, allowed, shares).bottleneck()
+}
+
+fn Distances.bottleneck(self) -> Bottleneck {
+  Bottleneck {
+    sites: @sites.map(step => step is not none),
+    inspectors: @inspectors.map(step => step is not none),
+  }
+}
+
+// Finds all that the starting sites reach, each by the fewest steps.
+fn distances_from(starts: [Bool], allowed: [List<Bool>], shares: [List<Integer>]) -> Distances {
+  spec is_covered = keeps_to(shares, allowed, starts.size)
+  claim result.sites.size == starts.size and result.inspectors.size == shares.size
+  claim every at, is_start in starts {
+    if is_start { result.sites[at] is not none }
+  }
+
+  claim if is_covered { result.bottleneck().is_closed(allowed, shares, starts.size) }
 
   var sites: List<Int?> = starts.map(is_start => if is_start { 0 } else { none })
   var inspectors: List<Int?> = List.filled(shares.size, none)
@@ -138,7 +163,7 @@ pub fn reach(allowed: [List<Bool>], shares: [List<Integer>], starts: [Bool]) -> 
     step += 1
   }
 
-  Reach { sites, inspectors }
+  Distances { sites, inspectors }
 }
 
 // Whether an inspector may visit one of the sites at this step.
@@ -204,30 +229,4 @@ spec fn UncappedFlow.follows(self, earlier: UncappedFlow, allowed: [List<Bool>])
     } else {
       true
     }
-}
-
-pub spec fn Reach.has_site(self, at: Int) -> Bool {
-  0 <= at < @sites.size and @sites[at] is not none
-}
-
-pub spec fn Reach.has_inspector(self, who: Int) -> Bool {
-  0 <= who < @inspectors.size and @inspectors[who] is not none
-}
-
-// It has everyone who may visit one of its sites, and every site that one of its inspectors visits.
-pub spec fn Reach.is_closed(
-  self,
-  allowed: [List<Bool>],
-  shares: [List<Integer>],
-  sites: Int,
-) -> Bool {
-  @sites.size == sites and every who in 0..allowed.size {
-    every at in 0..sites {
-      if @has_inspector(who) {
-        @has_site(at) or cell(shares, who, at) == 0
-      } else {
-        not (@has_site(at) and is_allowed(allowed, who, at))
-      }
-    }
-  }
 }

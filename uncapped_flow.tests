@@ -29,12 +29,12 @@ test "a flow keeps to its routes, and fills the cut at its bottleneck" (
   for who, row in flow.shares {
     expect small(flow.spare[who]) >= 0
     expect row.sum(share => small(share)) + small(flow.spare[who]) == supply[who]
-    if bottleneck.inspectors[who] is not none { cut += supply[who] }
+    if bottleneck.inspectors[who] { cut += supply[who] }
     for at, share in row {
       expect small(share) == 0 or (small(share) > 0 and allowed[who][at])
 
       // With no cap on a share, one route across the cut would let any amount through.
-      is_across = bottleneck.inspectors[who] is none and bottleneck.sites[at] is not none
+      is_across = not bottleneck.inspectors[who] and bottleneck.sites[at]
       expect not (is_across and allowed[who][at])
     }
   }
@@ -42,7 +42,7 @@ test "a flow keeps to its routes, and fills the cut at its bottleneck" (
   for at, need in demand {
     expect small(flow.lacking[at]) >= 0
     expect flow.shares.sum(row => small(row[at])) + small(flow.lacking[at]) == need
-    if bottleneck.sites[at] is none { cut += need }
+    if not bottleneck.sites[at] { cut += need }
   }
 
   expect flow.shares.sum(row => row.sum(share => small(share))) == cut

@@ -24,17 +24,17 @@ proof fn bottleneck_holds_back(
   schedule: Schedule,
   sites: [Site],
   allowed: [List<Bool>],
-  reached: Reach,
+  bottleneck: Bottleneck,
   worst: Int,
 ) {
   require is_lawful(schedule, sites, allowed) and 0 <= worst < sites.size
-  require reached.is_closed(allowed, schedule.shares, sites.size) and reached.has_site(worst)
+  require bottleneck.is_closed(allowed, schedule.shares, sites.size) and bottleneck.has_site(worst)
   require every who in 0..allowed.size {
-    if reached.has_inspector(who) { row_total(schedule.shares, who) == schedule.whole.value() }
+    if bottleneck.has_inspector(who) { row_total(schedule.shares, who) == schedule.whole.value() }
   }
 
   require every at, site in sites {
-    not reached.has_site(at)
+    not bottleneck.has_site(at)
       or site.is_minimum(column_total(schedule.shares, at), schedule.whole.value())
       or payoff_at(schedule, sites, at) >= payoff_at(schedule, sites, worst)
   }
@@ -43,11 +43,11 @@ proof fn bottleneck_holds_back(
 
   ours = schedule.sharing(sites.size)
   lawful_is_possible(schedule, sites, allowed)
-  prove ours.is_bottleneck(allowed, reached)
+  prove ours.is_bottleneck(allowed, bottleneck)
   prove every rival: Sharing {
     if rival.is_possible(sites, allowed, 0) { ours.is_unbeaten_at(worst, rival, sites) }
   } by {
-    rival_pays_elsewhere(ours, rival, sites, allowed, reached, worst)
+    rival_pays_elsewhere(ours, rival, sites, allowed, bottleneck, worst)
   }
 }
 
@@ -57,15 +57,15 @@ proof fn rival_pays_elsewhere(
   rival: Sharing,
   sites: [Site],
   allowed: [List<Bool>],
-  reached: Reach,
+  bottleneck: Bottleneck,
   worst: Int,
 ) {
   require ours.is_possible(sites, allowed, 0) and rival.is_possible(sites, allowed, 0)
-  require ours.is_bottleneck(allowed, reached)
+  require ours.is_bottleneck(allowed, bottleneck)
     and 0 <= worst < sites.size
-    and reached.has_site(worst)
+    and bottleneck.has_site(worst)
   require every at, site in sites {
-    not reached.has_site(at)
+    not bottleneck.has_site(at)
       or site.is_minimum(ours.share(at), ours.whole)
       or (site.gain + site.penalty > 0 and ours.payoff(sites, at) >= ours.payoff(sites, worst))
   }
@@ -74,12 +74,12 @@ proof fn rival_pays_elsewhere(
 
   if ours.is_unbeaten_at(worst, rival, sites) { return }
   prove every at in 0..sites.size {
-    if reached.has_site(at) { ours.share(at) * rival.whole <= rival.share(at) * ours.whole }
+    if bottleneck.has_site(at) { ours.share(at) * rival.whole <= rival.share(at) * ours.whole }
   } by {
     split.takes_as_much(sites[at], ours.share(at), ours.whole, rival.share(at), rival.whole)
   }
 
-  sharing.bottleneck_is_full(ours, rival, allowed, sites.size, reached, 0, 0)
+  sharing.bottleneck_is_full(ours, rival, allowed, sites.size, bottleneck, 0, 0)
 }
 
 proof fn held_back_is_best(schedule: Schedule, sites: [Site], allowed: [List<Bool>]) {

@@ -13,7 +13,7 @@ spec fn gives(way: Sharing, needs: [Integer], whole: Int) -> Bool {
 // Extra inspectors can make up what the fullest flow lacks, and nothing else takes less of them.
 proof fn lack_takes_this_staff(
   served: UncappedFlow,
-  bottleneck: Reach,
+  bottleneck: Bottleneck,
   allowed: [List<Bool>],
   needs: [Integer],
   whole: Int,
