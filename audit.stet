@@ -7,6 +7,7 @@ import ./bottleneck { Bottleneck }
 import ./exact
 import ./uncapped_flow
 import ./grid { cell, column_total, is_allowed, keeps_to, row_total }
+import ./positions
 import ./schedule { Schedule }
 import ./sharing { Sharing }
 import ./site { Rate, Site }
@@ -24,7 +25,7 @@ pub fn passes(schedule: Schedule, sites: [Site], allowed: [List<Bool>]) -> Bool 
   tempted = List.filled_by(sites.size, at => sites[at].temptation(shares[at], whole))
   can_give_up = List.filled_by(sites.size, at => not is_minimum(sites[at], shares[at], whole))
 
-  var order = List.filled_by(sites.size, at => Size(at))
+  var order = positions.all(sites.size)
   order.sort_with((a, b) => tempted[a].compare(tempted[b]) > 0)
 
   // For a site to get more, someone it reaches needs spare time, or has to leave another site. That

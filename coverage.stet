@@ -8,6 +8,7 @@ import ./bottleneck { Bottleneck }
 import ./exact
 import ./uncapped_flow { UncappedFlow }
 import ./grid { keeps_to, row_total }
+import ./positions { on_side }
 import ./sharing { Sharing }
 import ./site { Site, all_have_room }
 import ./split
@@ -36,7 +37,7 @@ pub fn best(sites: [Site], allowed: [List<Bool>]) -> Coverage {
   }
 
   var pending: List<Group> = [
-    Group { sites: positions(sites.size), inspectors: positions(allowed.size) },
+    Group { sites: positions.all(sites.size), inspectors: positions.all(allowed.size) },
   ]
   while pending.pop() is some(group) {
     unbarred = allocation.allocate(
@@ -52,26 +53,18 @@ pub fn best(sites: [Site], allowed: [List<Bool>]) -> Coverage {
     if not bottleneck.sites.has(true) {
       coverage.settle(group.sites, unbarred)
     } else {
-      (short_sites, other_sites) = divided(group.sites, bottleneck.sites)
-      (needed, others) = divided(group.inspectors, bottleneck.inspectors)
-      pending.push(Group { sites: short_sites, inspectors: needed })
-      pending.push(Group { sites: other_sites, inspectors: others })
+      for side in [true, false] { pending.push(group.side_of(bottleneck, side)) }
     }
   }
 
   coverage
 }
 
-fn positions(count: Size) -> List<Size> { List.filled_by(count, at => Size(at)) }
-
-// Returns the members that were reached, and the rest.
-fn divided(members: [Size], is_reached: [Bool]) -> (List<Size>, List<Size>) {
-  var reached = List<Size>(), rest = List<Size>()
-  for at, member in members {
-    if is_reached[at] { reached.push(member) } else { rest.push(member) }
+fn Group.side_of(self, bottleneck: Bottleneck, side: Bool) -> Group {
+  Group {
+    sites: on_side(@sites, bottleneck.sites, side),
+    inspectors: on_side(@inspectors, bottleneck.inspectors, side),
   }
-
-  (reached, rest)
 }
 
 // Records the shares of a group's sites, and cuts the day finely enough for every group so far.

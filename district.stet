@@ -7,6 +7,7 @@ part proofs/district
 
 import ./grid { cell, column_total, entry, is_table, row_total }
 import ./lottery { has_no_repeats }
+import ./positions
 import ./rounding
 import ./schedule { Schedule }
 
@@ -46,9 +47,9 @@ pub fn find(schedule: Schedule, sites: Size) -> List<District> {
       }
     }
 
-    inspectors = positions_where(homes.size, who => homes[who] == home)
+    inspectors = positions.matching(homes.size, who => homes[who] == home)
     if inspectors.is_empty() { continue }
-    visited = positions_where(sites, at => inspectors.any(who => goes(schedule, who, at)))
+    visited = positions.matching(sites, at => inspectors.any(who => goes(schedule, who, at)))
     districts.push(District { inspectors, sites: visited })
   }
 
@@ -65,7 +66,7 @@ fn last_sites(schedule: Schedule, sites: Size) -> List<Size?> {
     invariant are_homes(homes, schedule, sites, at)
 
     // This site joins the districts of everyone who goes there.
-    visitors = positions_where(homes.size, who => goes(schedule, who, at))
+    visitors = positions.matching(homes.size, who => goes(schedule, who, at))
     joined = Set.of(visitors.map(who => homes[who]))
     spec before = homes
     homes = List.filled_by(homes.size, who => {
@@ -80,10 +81,6 @@ fn last_sites(schedule: Schedule, sites: Size) -> List<Size?> {
 }
 
 fn goes(schedule: Schedule, who: Size, at: Size) -> Bool { not schedule.shares[who][at].is_zero() }
-
-fn positions_where(count: Size, is_kept: pure fn(Size) -> Bool) -> List<Size> {
-  List.filled_by(count, at => Size(at)).filter(at => is_kept(at))
-}
 
 // Returns each inspector's site, or none if they're idle.
 pub fn draw(schedule: Schedule, districts: [District], sites: ProofOnly<Size>) -> List<Size?>

@@ -2,6 +2,7 @@
 part proofs/lottery
 
 import big { Integer, Nat, power }
+import ./positions
 
 // Returns the positions of the sites to visit. Nothing is kept from one draw to the next.
 pub fn draw(shares: [Integer], whole: Integer) -> List<Size> uses Random {
@@ -82,7 +83,7 @@ pub fn random_order(count: Size) -> List<Size> {
 
   claim never uses Random except [Random.below]
 
-  var order = List.filled_by(count, at => Size(at))
+  var order = positions.all(count)
   for at in 1..count {
     invariant Random.below.calls.size == at - 1 and are_rolls(rolls_made())
     invariant every i in 0..count {

@@ -14,6 +14,7 @@ import ./district { District }
 import ./fraction
 import ./grid
 import ./lottery
+import ./positions
 import ./roster
 import ./schedule { Schedule }
 import ./sharing

@@ -12,6 +12,7 @@ import ./bottleneck { Bottleneck }
 import ./capped_flow
 import ./coverage { Coverage }
 import ./exact
+import ./positions { on_side }
 import ./schedule { Schedule }
 
 // Sites that still lack time, with the neediest first, and the inspectors who could give it. Each
@@ -166,10 +167,6 @@ fn Group.inspectors_on(self, bottleneck: Bottleneck, side: Bool) -> List<Size> {
 
 fn Group.sites_on(self, bottleneck: Bottleneck, side: Bool) -> List<Size> {
   on_side(@needs.map(need => need.at), bottleneck.sites, side)
-}
-
-fn on_side<T: Copy + Owned>(members: [T], sides: [Bool], side: Bool) -> List<T> {
-  List.filled_by(members.size, at => at).filter(at => sides[at] == side).map(at => members[at])
 }
 
 // Shares that cross to the bottleneck's sites are all at the cap, and its own inspectors have

@@ -8,6 +8,7 @@ import big { Integer }
 import ./bottleneck { Bottleneck }
 import ./exact
 import ./grid { cell, column_total, entry, is_allowed, keeps_to, row_total }
+import ./positions
 
 // What each inspector gives each site, the time that each has left, and what each site still needs.
 pub data UncappedFlow { shares: List<List<Integer>>, spare: List<Integer>, lacking: List<Integer> }
@@ -46,8 +47,7 @@ pub fn fullest(
     invariant if is_covered { flow.serves(allowed, supply, demand) }
 
     distances = distances_from(flow.lacking.map(lack => not lack.is_zero()), allowed, flow.shares)
-    var helpers = List.filled_by(supply.size, who => Size(who))
-    helpers.retain(who => distances.inspectors[who] is not none)
+    var helpers = positions.matching(supply.size, who => distances.inspectors[who] is not none)
     if helpers.all(who => flow.spare[who].is_zero()) { return (flow, distances.bottleneck()) }
 
     // The farthest go first, so that the time they free is passed on in the same round.
