@@ -16,8 +16,8 @@ import ./split
 // The shares are in the order of the sites.
 pub data Coverage { whole: Integer, shares: List<Integer> }
 
-// The sites that a team is furthest from serving, and how many extra inspectors would serve all.
-pub data Shortfall { is_short: List<Bool>, extra: Int }
+// Where a team is furthest from serving its sites, and how many extra inspectors would serve all.
+pub data Unserved { bottleneck: Bottleneck, extra: Int }
 
 // The positions of some sites, and of the inspectors who spend their time on those.
 data Group { sites: List<Size>, inspectors: List<Size> }
@@ -47,9 +47,9 @@ pub fn best(sites: [Site], allowed: [List<Bool>]) -> Coverage {
       panic("a group's inspectors can meet its minimums")
     }
 
-    routes = group.inspectors.map(who => group.sites.map(at => allowed[who][at]))
+    group_allowed = group.inspectors.map(who => group.sites.map(at => allowed[who][at]))
     supply = List.filled(group.inspectors.size, unbarred.whole)
-    (_, bottleneck) = uncapped_flow.fullest(routes, supply, unbarred.shares)
+    (_, bottleneck) = uncapped_flow.fullest(group_allowed, supply, unbarred.shares)
     if not bottleneck.sites.has(true) {
       coverage.settle(group.sites, unbarred)
     } else {
@@ -82,13 +82,13 @@ fn Coverage.settle(edit self, sites: [Size], group: Allocation) {
   @whole = @whole.mul(ours)
 }
 
-pub fn short_of_minimums(sites: [Site], allowed: [List<Bool>]) -> Shortfall {
+pub fn short_of_minimums(sites: [Site], allowed: [List<Bool>]) -> Unserved {
   proved require all_have_room(sites)
   claim result.extra >= 0 and sharing.is_fewest_possible(sites, allowed, result.extra)
 
   whole = allocation.parts_in_a_day(sites)
   needs = sites.map(site => site.minimum_share(whole))
-  unmet = shortfall(allowed, needs, whole)
+  unmet = unserved(allowed, needs, whole)
   proof minimums_are_needed(sites, allowed, needs, whole.value(), unmet.extra - 1)
   unmet
 }
@@ -101,14 +101,14 @@ pub fn extra_to_deter(sites: [Site], allowed: [List<Bool>]) -> Int {
 
   whole = allocation.parts_in_a_day(sites)
   needs = sites.map(site => site.share_at(Integer.from_int(0), whole))
-  extra = shortfall(allowed, needs, whole).extra
+  extra = unserved(allowed, needs, whole).extra
   proof level_zero_is_needed(sites, allowed, needs, whole.value(), extra - 1)
   extra
 }
 
 // The bottleneck falls short by all that the fullest flow lacks, which no group exceeds. A group
 // that ties with it has every site that lacks something and all that those reach, so it's larger.
-fn shortfall(allowed: [List<Bool>], needs: [Integer], whole: Integer) -> Shortfall {
+fn unserved(allowed: [List<Bool>], needs: [Integer], whole: Integer) -> Unserved {
   proved require whole.value() > 0 and every need in needs { 0 <= need.value() <= whole.value() }
   claim result.extra >= 0
   claim any way: Sharing {
@@ -123,5 +123,5 @@ fn shortfall(allowed: [List<Bool>], needs: [Integer], whole: Integer) -> Shortfa
   proof sum_bounds(served.lacking, lack => lack.value(), 0, whole.value())
   extra = allocation.staff_for(exact.sum(served.lacking), whole)
   proof lack_takes_this_staff(served, bottleneck, allowed, needs, whole.value(), extra)
-  Shortfall { is_short: bottleneck.sites, extra }
+  Unserved { bottleneck, extra }
 }

@@ -2,7 +2,7 @@
 //
 // It finds the lowest cap on any one share that still serves every site. At that cap there's a
 // bottleneck, and every way to serve the sites has the same shares across it. So it settles those,
-// and does the same for the group on each side.
+// and does the same for what's unsettled on each side.
 //
 // Most bottlenecks are just the neediest site, split equally among all who may go there, and a run
 // of those is settled at once. Any other divides the inspectors, so there are fewer such
@@ -17,15 +17,15 @@ import ./schedule { Schedule }
 
 // Sites that still lack time, with the neediest first, and the inspectors who could give it. Each
 // of the coverage's parts of a day is cut into `scale` here.
-data Group { needs: List<Need>, helpers: List<Helper>, scale: Integer }
+data Unsettled { needs: List<Need>, helpers: List<Helper>, scale: Integer }
 
-// `routes` is how many of the group's inspectors may visit the site.
+// A route is an inspector and a site that they may visit. `routes` counts those to this site.
 data Need { at: Size, lack: Integer, routes: Int }
 
 data Helper { who: Size, spare: Integer }
 
-// The cap on a share is `need / routes`.
-data Cap { need: Integer, routes: Int }
+// The cap on a share is `total / routes`, which just lets that total through so many routes.
+data Cap { total: Integer, routes: Int }
 
 // Each of these inspectors has the same share of each of these sites that they may visit.
 data Block { inspectors: List<Size>, sites: List<Size>, share: Integer, scale: Integer }
@@ -36,28 +36,28 @@ pub fn evenly(coverage: Coverage, allowed: [List<Bool>]) -> Schedule {
   needs =
     List.filled_by(coverage.shares.size, at => Need { at, lack: coverage.shares[at], routes: 0 })
   helpers = List.filled_by(allowed.size, who => Helper { who, spare: coverage.whole })
-  var pending: List<Group> = [Group.new(needs, helpers, Integer.from_int(1), allowed)]
+  var pending: List<Unsettled> = [Unsettled.new(needs, helpers, Integer.from_int(1), allowed)]
   var blocks = List<Block>()
   while pending.pop() is some(next) {
-    var group = next
-    blocks.append(group.settle_neediest(allowed))
-    if group.needs.is_empty() { continue }
+    var unsettled = next
+    blocks.append(unsettled.settle_neediest(allowed))
+    if unsettled.needs.is_empty() { continue }
 
-    bottleneck = group.tightest_bottleneck(allowed)
-    blocks.push(group.settle(bottleneck, allowed))
-    for side in [false, true] { pending.push(group.side_of(bottleneck, side, allowed)) }
+    bottleneck = unsettled.tightest_bottleneck(allowed)
+    blocks.push(unsettled.settle(bottleneck, allowed))
+    for side in [false, true] { pending.push(unsettled.side_of(bottleneck, side, allowed)) }
   }
 
   schedule_of(blocks, coverage, allowed)
 }
 
 // Leaves out the sites that lack nothing, and the inspectors who have nothing to spare.
-fn Group.new(
+fn Unsettled.new(
   take needs: List<Need>,
   take helpers: List<Helper>,
   scale: Integer,
   allowed: [List<Bool>],
-) -> Group {
+) -> Unsettled {
   helpers.retain(helper => not helper.spare.is_zero())
   needs.retain(need => not need.lack.is_zero())
   for edit need in needs {
@@ -65,17 +65,17 @@ fn Group.new(
   }
 
   needs.sort_with((a, b) => a.lack.mul_int(b.routes).compare(b.lack.mul_int(a.routes)) > 0)
-  Group { needs, helpers, scale }
+  Unsettled { needs, helpers, scale }
 }
 
 // Splits as many of the neediest sites equally as it can, while the rest can still be served with
 // no larger shares. It tries longer and longer runs until one is too long, and then shorter ones.
-fn Group.settle_neediest(edit self, allowed: [List<Bool>]) -> List<Block> {
+fn Unsettled.settle_neediest(edit self, allowed: [List<Bool>]) -> List<Block> {
   var blocks = List<Block>(), run = 1, is_growing = true
   while run > 0 and not @needs.is_empty() {
     var rest = copy self
     tried = rest.split_equally(min(run, @needs.size), allowed)
-    cap = Cap { need: tried[tried.size - 1].share, routes: 1 }
+    cap = Cap { total: tried[tried.size - 1].share, routes: 1 }
     if rest.helpers.all(helper => helper.spare.sign() >= 0)
         and rest.bottleneck_under(cap, allowed) is none {
       self = rest
@@ -91,8 +91,8 @@ fn Group.settle_neediest(edit self, allowed: [List<Bool>]) -> List<Block> {
 }
 
 // Gives the first sites equal shares from all who may go there, even if they can't spare the time.
-fn Group.split_equally(edit self, count: Size, allowed: [List<Bool>]) -> List<Block> {
-  @refine_for(@needs[..count].map(need => Cap { need: need.lack, routes: need.routes }))
+fn Unsettled.split_equally(edit self, count: Size, allowed: [List<Bool>]) -> List<Block> {
+  @refine_for(@needs[..count].map(need => Cap { total: need.lack, routes: need.routes }))
   inspectors = @helpers.map(helper => helper.who)
   var blocks = List<Block>()
   for need in @needs[..count] {
@@ -109,9 +109,9 @@ fn Group.split_equally(edit self, count: Size, allowed: [List<Bool>]) -> List<Bl
 }
 
 // Cuts the day finely enough that each of these caps is a whole number of parts.
-fn Group.refine_for(edit self, caps: [Cap]) {
+fn Unsettled.refine_for(edit self, caps: [Cap]) {
   factor = exact.common_multiple(
-    caps.map(cap => exact.missing_factor(cap.need.magnitude, u64(cap.routes)))
+    caps.map(cap => exact.missing_factor(cap.total.magnitude, u64(cap.routes)))
   )
   @scale = @scale.mul(factor)
   for edit need in @needs { need.lack = need.lack.mul(factor) }
@@ -120,7 +120,7 @@ fn Group.refine_for(edit self, caps: [Cap]) {
 
 // The bottleneck that takes the highest cap. Each cap that's too low shows a bottleneck that takes
 // a higher one.
-fn Group.tightest_bottleneck(self, allowed: [List<Bool>]) -> Bottleneck {
+fn Unsettled.tightest_bottleneck(self, allowed: [List<Bool>]) -> Bottleneck {
   var bottleneck = Bottleneck.empty(@needs.size, @helpers.size)
   bottleneck.sites[0] = true  // The neediest site alone is the first guess.
   while @bottleneck_under(@cap_for(bottleneck, allowed), allowed) is some(tighter) {
@@ -131,20 +131,20 @@ fn Group.tightest_bottleneck(self, allowed: [List<Bool>]) -> Bottleneck {
 }
 
 // Returns a bottleneck that takes a higher cap than this, or none if the cap serves every site.
-fn Group.bottleneck_under(self, cap: Cap, allowed: [List<Bool>]) -> Bottleneck? {
-  open = @helpers.map(helper => @needs.map(need => allowed[helper.who][need.at]))
+fn Unsettled.bottleneck_under(self, cap: Cap, allowed: [List<Bool>]) -> Bottleneck? {
+  still_allowed = @helpers.map(helper => @needs.map(need => allowed[helper.who][need.at]))
 
-  // Multiplying the rest by `routes` saves dividing `need` by it.
+  // Multiplying the rest by `routes` saves dividing `total` by it.
   capped_flow.worst_bottleneck(
-    open,
-    cap.need,
+    still_allowed,
+    cap.total,
     @helpers.map(helper => helper.spare.mul_int(cap.routes)),
     @needs.map(need => need.lack.mul_int(cap.routes)),
   )
 }
 
 // The lowest cap that lets enough across the bottleneck.
-fn Group.cap_for(self, bottleneck: Bottleneck, allowed: [List<Bool>]) -> Cap {
+fn Unsettled.cap_for(self, bottleneck: Bottleneck, allowed: [List<Bool>]) -> Cap {
   (outside, inside) = (@inspectors_on(bottleneck, false), @sites_on(bottleneck, true))
   routes = outside.sum(who => inside.count(at => allowed[who][at]))
   if routes == 0 { panic("the team can give this coverage") }
@@ -158,23 +158,23 @@ fn Group.cap_for(self, bottleneck: Bottleneck, allowed: [List<Bool>]) -> Cap {
     if bottleneck.inspectors[member] { total = total.sub(helper.spare) }
   }
 
-  Cap { need: total, routes }
+  Cap { total, routes }
 }
 
-fn Group.inspectors_on(self, bottleneck: Bottleneck, side: Bool) -> List<Size> {
+fn Unsettled.inspectors_on(self, bottleneck: Bottleneck, side: Bool) -> List<Size> {
   on_side(@helpers.map(helper => helper.who), bottleneck.inspectors, side)
 }
 
-fn Group.sites_on(self, bottleneck: Bottleneck, side: Bool) -> List<Size> {
+fn Unsettled.sites_on(self, bottleneck: Bottleneck, side: Bool) -> List<Size> {
   on_side(@needs.map(need => need.at), bottleneck.sites, side)
 }
 
 // Shares that cross to the bottleneck's sites are all at the cap, and its own inspectors have
 // nothing left for any other site.
-fn Group.settle(edit self, bottleneck: Bottleneck, allowed: [List<Bool>]) -> Block {
+fn Unsettled.settle(edit self, bottleneck: Bottleneck, allowed: [List<Bool>]) -> Block {
   @refine_for([@cap_for(bottleneck, allowed)])
   cap = @cap_for(bottleneck, allowed)
-  share = exact.quotient(cap.need, Integer.from_int(cap.routes))
+  share = exact.quotient(cap.total, Integer.from_int(cap.routes))
   (outside, inside) = (@inspectors_on(bottleneck, false), @sites_on(bottleneck, true))
   for member, edit need in @needs {
     if bottleneck.sites[member] {
@@ -191,8 +191,8 @@ fn Group.settle(edit self, bottleneck: Bottleneck, allowed: [List<Bool>]) -> Blo
   Block { inspectors: outside, sites: inside, share, scale: @scale }
 }
 
-fn Group.side_of(self, bottleneck: Bottleneck, side: Bool, allowed: [List<Bool>]) -> Group {
-  Group.new(
+fn Unsettled.side_of(self, bottleneck: Bottleneck, side: Bool, allowed: [List<Bool>]) -> Unsettled {
+  Unsettled.new(
     on_side(@needs, bottleneck.sites, side),
     on_side(@helpers, bottleneck.inspectors, side),
     @scale,

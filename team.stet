@@ -80,7 +80,7 @@ pub fn TeamPlan.new(take sites: List<Site>, take team: List<Inspector>) -> TeamP
   allowed = allowed_sites(sites, team)
   unmet = coverage.short_of_minimums(sites, allowed)
   if unmet.extra > 0 {
-    names = positions.matching(sites.size, at => unmet.is_short[at]).map(at => sites[at].name)
+    names = positions.on_side(sites.map(site => site.name), unmet.bottleneck.sites, true)
     fail :unmet_minimums(Shortfall { sites: names, extra_inspectors: unmet.extra })
   }
 
