@@ -1,12 +1,12 @@
-const mill = Site { name: "mill", gain: 90, penalty: 10 }
-const quarry = Site { name: "quarry", gain: 60, penalty: 40 }
-const shed = Site { name: "shed", gain: 0, penalty: 0, minimum: site.Rate { visits: 1, days: 10 } }
+import ./tests/helpers/examples { at_least, at_most, mill, quarry, shed }
+import ./tests/helpers/numbers { integers }
 
 // The second of two inspectors may only visit the shed. The shares are in twentieths of a day.
 fn accepts(first: [Int], second: [Int]) -> Bool {
-  shares = [first, second].map(row => row.map(share => Integer.from_int(share)))
+  shares = [first, second].map(row => integers(row))
+  sites = [mill, quarry, at_least(shed, 1, 10)]
   allowed: List<List<Bool>> = [[true, true, true], [false, false, true]]
-  passes(Schedule { whole: Integer.from_int(20), shares }, [mill, quarry, shed], allowed)
+  passes(Schedule { whole: Integer.from_int(20), shares }, sites, allowed)
 }
 
 expect accepts([13, 7, 0], [0, 0, 2])
@@ -25,7 +25,7 @@ test "the audit refuses a schedule that could be bettered" {
 }
 
 test "the audit refuses a share above a maximum, or below one while there's time to spare" {
-  limited = Site { ..mill, maximum: Rate { visits: 1, days: 2 } }
+  limited = at_most(mill, 1, 2)
   share = each(9, 10, 11, 20)
   schedule = Schedule { whole: Integer.from_int(20), shares: [[Integer.from_int(share)]] }
   expect passes(schedule, [limited], [[true]]) == (share == 10)
@@ -34,7 +34,7 @@ test "the audit refuses a share above a maximum, or below one while there's time
 test "the audit looks past a site that's held back, to one that more inspectors may visit" {
   // The two mills have all of the first inspector's time, and the second may only visit the quarry.
   share = each(19, 20)
-  shares = [[0, 10, 10], [share, 0, 0]].map(row => row.map(part => Integer.from_int(part)))
+  shares = [[0, 10, 10], [share, 0, 0]].map(row => integers(row))
   schedule = Schedule { whole: Integer.from_int(20), shares }
   allowed: List<List<Bool>> = [[true, true, true], [true, false, false]]
   expect passes(schedule, [quarry, mill, mill], allowed) == (share == 20)

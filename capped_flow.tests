@@ -1,11 +1,10 @@
 import random
+import ./tests/helpers/numbers { integers }
 
 type Few = Int where 0 <= it <= 20
 type Cap = Int where 1 <= it <= 9
 type Supply = List<Few> where it.size <= 5
 type Demand = List<Few> where it.size <= 6
-
-fn integers(numbers: [Int]) -> List<Integer> { numbers.map(number => Integer.from_int(number)) }
 
 // Tries every set of inspectors, with the sites that the others can't serve. Of the cuts that fall
 // shortest, the first has the fewest members.

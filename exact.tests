@@ -1,3 +1,5 @@
+import ./tests/helpers/numbers { integers }
+
 test "a division that isn't exact has no result" {
   minus_six = Integer.from_int(-6)
   expect checked_divide(minus_six, Integer.from_int(3)) == Integer.from_int(-2)
@@ -18,8 +20,6 @@ test "a common multiple agrees with the library's greatest common divisor" (numb
 
   expect common_multiple(numbers) == expected
 }
-
-fn integers(numbers: [Int]) -> List<Integer> { numbers.map(number => Integer.from_int(number)) }
 
 test "a common divisor is the greatest one, and zeros don't bear on it" {
   expect common_divisor(Integer.from_int(60), integers([0, 24, 90])).to_int() == 6

@@ -1,7 +1,7 @@
+import ./tests/helpers/numbers { integers }
+
 type Share = Int where 0 <= it <= 12
 type Shares = List<Share> where it.size <= 8
-
-fn integers(numbers: [Int]) -> List<Integer> { numbers.map(number => Integer.from_int(number)) }
 
 test "the points fall at even spacing along the shares" {
   (shares, whole) = (integers([3, 0, 10, 6, 1]), Integer.from_int(10))

@@ -1,4 +1,5 @@
-import ./tests/ratio { Ratio }
+import ./tests/helpers/numbers { small }
+import ./tests/helpers/ratio { Ratio }
 
 type Share = Int where 0 <= it <= 6
 
@@ -31,8 +32,6 @@ test "over all of its rolls, a toss trades nothing on average" {
 
   expect amounts == [1, 1, -2]
 }
-
-fn small(number: Integer) -> Int { number.to_int() else panic("the numbers are small") }
 
 // Follows both ends of every toss, and adds up the chance that each share ends as a whole day.
 fn add_outcomes(table: Schedule, order: Order, odds: Ratio, edit chances: List<List<Ratio>>) {

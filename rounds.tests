@@ -1,16 +1,12 @@
+import ./tests/helpers/examples { at_least, dairy, mill, quarry, shed }
+
+const three_sites: List<Site> = [mill, quarry, dairy]
+
 fn chances(plan: Plan) -> List<Text> { plan.outlooks().map(outlook => "{outlook.chance}") }
 
 fn temptations(plan: Plan) -> List<Text> { plan.outlooks().map(outlook => "{outlook.temptation}") }
 
 fn largest(plan: Plan) -> Fraction { plan.largest_temptation() else panic("there are sites") }
-
-fn three_sites() -> List<Site> {
-  [
-    Site { name: "mill", gain: 90, penalty: 10 },
-    Site { name: "quarry", gain: 60, penalty: 40 },
-    Site { name: "dairy", gain: 10, penalty: 90 },
-  ]
-}
 
 fn weekly_sites(count: Int) -> List<Site> {
   minimum = Rate { visits: 1, days: 7 }
@@ -18,7 +14,7 @@ fn weekly_sites(count: Int) -> List<Site> {
 }
 
 test "the most tempted sites come down to one level, and the rest get no visits" {
-  plan = Plan(three_sites(), 1)
+  plan = Plan(three_sites, 1)
   expect chances(plan) == ["13/20", "7/20", "0"]
   expect temptations(plan) == ["25", "25", "10"]
   expect "{largest(plan)}" == "25"
@@ -26,25 +22,23 @@ test "the most tempted sites come down to one level, and the rest get no visits"
 }
 
 test "a minimum is met before anything else" {
-  var sites = three_sites()
-  sites[2].minimum = Rate { visits: 1, days: 5 }
+  sites = [mill, quarry, at_least(dairy, 1, 5)]
   expect chances(Plan(sites, 1)) == ["11/20", "1/4", "1/5"]
 }
 
 test "coverage goes on rising once everyone is deterred, but never past a visit every day" {
-  plan = Plan(three_sites(), 2)
+  plan = Plan(three_sites, 2)
   expect chances(plan) == ["1", "3/4", "1/4"]
   expect temptations(plan) == ["-10", "-15", "-15"]
-  expect chances(Plan(three_sites(), each(3, 4, Int.max_value()))) == ["1", "1", "1"]
+  expect chances(Plan(three_sites, each(3, 4, Int.max_value()))) == ["1", "1", "1"]
 }
 
 test "with no inspectors, each site is tempted by its whole gain" {
-  expect temptations(Plan(three_sites(), 0)) == ["90", "60", "10"]
+  expect temptations(Plan(three_sites, 0)) == ["90", "60", "10"]
 }
 
 test "a site with nothing at stake only gets its minimum" {
-  shed = Site { name: "shed", gain: 0, penalty: 0, minimum: Rate { visits: 1, days: 30 } }
-  expect chances(Plan(three_sites() + [shed], 9)) == ["1", "1", "1", "1/30"]
+  expect chances(Plan(three_sites + [at_least(shed, 1, 30)], 9)) == ["1", "1", "1", "1/30"]
 }
 
 test "minimums may take all of the staff, but no more" {
@@ -54,7 +48,7 @@ test "minimums may take all of the staff, but no more" {
 }
 
 test "a site can't be listed twice" {
-  expect Plan(three_sites() + three_sites()[1..], 2) fails :duplicate_name("quarry")
+  expect Plan(three_sites + three_sites[1..], 2) fails :duplicate_name("quarry")
   expect "{Problem.duplicate_name("quarry")}" == "more than one site is named quarry"
 }
 
@@ -76,8 +70,8 @@ test "names that are spelled differently are different sites, and come back as t
 }
 
 test "no staff is named for a list that has a site twice" {
-  expect staff_to_deter(three_sites()) == 2
-  expect staff_to_deter(three_sites() + three_sites()[..1]) fails :duplicate_name("mill")
+  expect staff_to_deter(three_sites) == 2
+  expect staff_to_deter(three_sites + three_sites[..1]) fails :duplicate_name("mill")
 }
 
 test "a plan may have no sites" {

@@ -1,10 +1,8 @@
+import ./tests/helpers/numbers { integers, small }
+
 type Few = Int where 0 <= it <= 9
 type Supply = List<Few> where it.size <= 5
 type Demand = List<Few> where it.size <= 6
-
-fn integers(numbers: [Int]) -> List<Integer> { numbers.map(number => Integer.from_int(number)) }
-
-fn small(number: Integer) -> Int { number.to_int() else panic("the numbers are small") }
 
 test "time is passed along a chain of inspectors to the site that lacks it" {
   allowed: List<List<Bool>> = [[true, false, true], [true, true, false], [false, true, false]]

@@ -1,7 +1,8 @@
 // Draws many days, and looks at them as a site that's trying to learn the rota would.
 import clock { FakeRandom }
 import rounds { Plan, Rate, Site, Visit }
-import ./large { unrelated_sites }
+import ./helpers/examples { at_least, at_most, bakery, dairy, mill, quarry, shed, tannery }
+import ./helpers/generated { unrelated_sites }
 
 with Random = FakeRandom.new()
 
@@ -35,7 +36,7 @@ test "each site is visited as often as published, whether or not it was visited 
     Site { name: "mill", gain: 9_000_019, penalty: 1_000_003 },
     Site { name: "quarry", gain: 6_000_011, penalty: 8_000_009 },
     Site { name: "tannery", gain: 5_000_011, penalty: 9_000_041 },
-    Site { name: "dairy", gain: 10, penalty: 90, minimum: Rate { visits: 1, days: 7 } },
+    at_least(dairy, 1, 7),
     Site { name: "bakery", gain: 10, penalty: 90 },
     Site { name: "reactor", gain: 1, penalty: 1, minimum: Rate { visits: 1, days: 1 } },
   ]
@@ -98,9 +99,6 @@ fn expect_equal_turns(plan: Plan, days: Int) {
 
 fn chances(plan: Plan) -> List<Text> { plan.outlooks().map(outlook => "{outlook.chance}") }
 
-const mill = Site { name: "mill", gain: 90, penalty: 10 }
-const quarry = Site { name: "quarry", gain: 60, penalty: 40 }
-
 test "inspectors take equal turns at a site that's visited every day, and at all the others" {
   set_time_limit(120s)
 
@@ -113,14 +111,13 @@ test "inspectors take equal turns at a site that's visited every day, and at all
 }
 
 test "inspectors take equal turns at a site that's visited on most days" {
-  plan = Plan([mill, quarry, Site { ..quarry, name: "tannery" }], 2)
+  plan = Plan([mill, quarry, tannery], 2)
   expect chances(plan) == ["13/15", "17/30", "17/30"]
   expect_equal_turns(plan, 12_000)
 }
 
 test "inspectors take equal turns at a site that's held to its maximum" {
-  bakery = Site { name: "bakery", gain: 30, penalty: 70, maximum: Rate { visits: 1, days: 3 } }
-  plan = Plan([mill, quarry, bakery], 3)
+  plan = Plan([mill, quarry, at_most(bakery, 1, 3)], 3)
   expect chances(plan) == ["1", "1", "1/3"]
   expect Set.of(List.filled_by(1000, _ => plan.draw().size)) == Set.of([2, 3])
   expect_published_chances(plan)
@@ -130,7 +127,7 @@ test "inspectors take equal turns at a site that's held to its maximum" {
 // README.md warns of this, since a visit to one dairy shows that the other is safe.
 test "with three quarries and a staff of two, two dairies are never visited on the same day" {
   quarries = List.filled_by(3, at => Site { ..quarry, name: "quarry {at}" })
-  dairies = List.filled_by(2, at => Site { name: "dairy {at}", gain: 10, penalty: 90 })
+  dairies = List.filled_by(2, at => Site { ..dairy, name: "dairy {at}" })
   plan = Plan(quarries + dairies, 2)
   expect chances(plan) == ["3/5", "3/5", "3/5", "1/10", "1/10"]
   for _ in 0..4000 {
@@ -168,8 +165,7 @@ test "each way to send two of three inspectors is equally likely, whichever came
 }
 
 test "inspectors are idle equally often when the number of visits varies" {
-  shed = Site { name: "shed", gain: 0, penalty: 0, minimum: Rate { visits: 1, days: 2 } }
-  plan = Plan([mill, shed], 3)
+  plan = Plan([mill, at_least(shed, 1, 2)], 3)
   expect chances(plan) == ["1", "1/2"]
 
   days = 12_000

@@ -4,10 +4,9 @@ import clock { FakeRandom }
 import random
 import rounds { Inspector, Plan, Site, TeamPlan, TeamVisit }
 import ./days { is_near }
-import ./ratio { Ratio, total }
-import ./team {
-  ann, at_most, bakery, barred, bob, chances, cy, dairy, mill, quarry, shed, workloads,
-}
+import ./helpers/ratio { Ratio, total }
+import ./helpers/examples { ann, at_most, bakery, barred, bob, cy, dairy, mill, quarry, shed }
+import ./team { chances, workloads }
 import ./team_days { expect_lawful }
 import ./team_model { inspectors_chances }
 

@@ -1,22 +1,8 @@
 // Unrelated amounts are the hardest case, since the fractions then have the most digits.
 import big { Integer }
-import random
-import rounds { Fraction, Plan, Rate, Site }
-import ./ratio { Ratio, total }
-
-pub fn unrelated_sites(count: Int) -> List<Site> {
-  var rng = random.new(1), sites = List<Site>()
-  for at in 0..count {
-    sites.push(Site {
-      name: "{at}",
-      gain: rng.below(10_000_000),
-      penalty: rng.below(100_000_000),
-      minimum: Rate { visits: rng.below(2), days: rng.between(30, 365) },
-    })
-  }
-
-  sites
-}
+import rounds { Fraction, Plan, Site }
+import ./helpers/generated { unrelated_sites }
+import ./helpers/ratio { Ratio, total }
 
 test "eighty sites' chances add up to exactly five inspectors" {
   plan = Plan(unrelated_sites(80), 5)

@@ -3,9 +3,10 @@ import rounds {
   Inspector, Plan, Problem, Site, TeamPlan, TeamProblem, Undeterrable, extra_staff_to_deter,
   staff_to_deter,
 }
-import ./team {
-  ann, at_least, at_most, bakery, barred, bob, chances, cy, dairy, mill, quarry, shed, workloads,
+import ./helpers/examples {
+  ann, at_least, at_most, bakery, barred, bob, cy, dairy, mill, quarry, shed,
 }
+import ./team { chances, workloads }
 
 fn plain_chances(sites: [Site], inspectors: Int) -> Text {
   Plan(sites, inspectors).outlooks().map(outlook => "{outlook.chance}").join(" ")

@@ -1,53 +1,11 @@
 // Compares plans with a slow model, which follows the spec's words a step at a time.
-import rounds { Amount, Outlook, Plan, Rate, Site }
-import ./ratio { Ratio, total }
+import rounds { Amount, Plan, Rate, Site }
+import ./helpers/generated { Sketches, sites_of }
+import ./helpers/model_terms { is_curbed, maximum, minimum, stake, temptation, undeterrable }
+import ./helpers/ratio { Ratio, total }
 
-// Small numbers make ties, and sites that reach their limits together.
-pub type Few = Int where 0 <= it <= 6
-
-pub data Sketch {
-  gain: Few,
-  penalty: Few,
-  visits: Few,
-  days_off: Few,
-  has_minimum: Bool,
-  room: Few?,
-}
-
-pub type Sketches = List<Sketch> where it.size <= 7
 type AnySites = List<(Amount, Amount, Rate)> where it.size <= 5
 type AnyLimitedSites = List<(Amount, Amount, Rate, Rate)> where it.size <= 5
-
-pub fn sites_of(sketches: [Sketch]) -> List<Site> {
-  List.filled_by(sketches.size, at => {
-    Sketch { gain, penalty, visits, days_off, has_minimum, room } = sketches[at]
-    days = max(visits + days_off, 1)
-    minimum = Rate { visits: if has_minimum { visits } else { 0 }, days }
-    site = Site { name: "{at}", gain, penalty, minimum }
-    if room is some(sixths) { limited(site, sixths) } else { site }
-  })
-}
-
-// Gives the site a maximum that's so many sixths of the way from its minimum to a visit every day.
-pub fn limited(site: Site, sixths: Int) -> Site {
-  Rate { visits, days } = site.minimum
-  Site { ..site, maximum: Rate { visits: 6 * visits + sixths * (days - visits), days: 6 * days } }
-}
-
-pub fn minimum(site: Site) -> Ratio { Ratio(site.minimum.visits, site.minimum.days) }
-
-pub fn maximum(site: Site) -> Ratio { Ratio(site.maximum.visits, site.maximum.days) }
-
-pub fn stake(site: Site) -> Ratio { Ratio(site.gain).add(Ratio(site.penalty)) }
-
-pub fn temptation(site: Site, chance: Ratio) -> Ratio {
-  Ratio(1).sub(chance).mul(Ratio(site.gain)).sub(chance.mul(Ratio(site.penalty)))
-}
-
-// The names of the sites that are still tempted at their maximums.
-pub fn undeterrable(sites: [Site]) -> List<Text> {
-  sites.filter(site => Ratio(0).is_below(temptation(site, maximum(site)))).map(site => site.name)
-}
 
 // Each step raises the most tempted sites together, until they meet the next site, one of them is
 // at its maximum, or the staff is used up.
@@ -146,11 +104,6 @@ test "everyone is deterred by just the staffs that are large enough" (sketches: 
     expect deters_everyone(sites, inspectors) == (tempted.is_empty() and inspectors >= needed)
     expect curbs_everyone(sites, inspectors) == (inspectors >= needed)
   }
-}
-
-// The site is deterred, or has all the visits that its maximum allows.
-pub fn is_curbed(site: Site, outlook: Outlook) -> Bool {
-  outlook.temptation.sign() <= 0 or Ratio.of(outlook.chance) == maximum(site)
 }
 
 fn curbs_everyone(sites: [Site], inspectors: Int) -> Bool {

@@ -1,27 +1,7 @@
 // Worked examples for a named team.
-import rounds { Bar, Inspector, Rate, Shortfall, Site, TeamPlan, TeamProblem, extra_staff_to_deter }
-
-pub const mill = Site { name: "mill", gain: 90, penalty: 10 }
-pub const quarry = Site { name: "quarry", gain: 60, penalty: 40 }
-pub const tannery = Site { name: "tannery", gain: 60, penalty: 40 }
-pub const bakery = Site { name: "bakery", gain: 30, penalty: 70 }
-pub const dairy = Site { name: "dairy", gain: 10, penalty: 90 }
-pub const shed = Site { name: "shed", gain: 0, penalty: 0 }
-
-pub const ann = Inspector { name: "Ann" }
-pub const bob = Inspector { name: "Bob" }
-pub const cy = Inspector { name: "Cy" }
-
-pub fn barred(inspector: Inspector, sites: [Site]) -> Inspector {
-  Inspector { ..inspector, barred_from: sites.map(site => site.name) }
-}
-
-pub fn at_least(site: Site, visits: Int, days: Int) -> Site {
-  Site { ..site, minimum: Rate { visits, days } }
-}
-
-pub fn at_most(site: Site, visits: Int, days: Int) -> Site {
-  Site { ..site, maximum: Rate { visits, days } }
+import rounds { Bar, Inspector, Shortfall, Site, TeamPlan, TeamProblem, extra_staff_to_deter }
+import ./helpers/examples {
+  ann, at_least, bakery, barred, bob, cy, dairy, mill, quarry, shed, tannery, twenty_sites,
 }
 
 pub fn chances(plan: TeamPlan) -> Text {
@@ -104,12 +84,6 @@ test "a team may have no sites" {
   expect plan.outlooks().is_empty() and plan.largest_temptation() is none
   expect workloads(plan) == plan.team.map(inspector => "{inspector.name}: ")
   expect extra_staff_to_deter([], plan.team) == 0
-}
-
-// Each of five inspectors is barred from one of twenty sites that are alike.
-pub fn twenty_sites() -> TeamPlan {
-  sites = List.filled_by(20, at => Site { name: "{at}", gain: 1, penalty: 1 })
-  TeamPlan(sites, List.filled_by(5, who => Inspector { name: "{who}", barred_from: ["{who}"] }))
 }
 
 test "those who may go make up equally for one who's barred" {

@@ -2,11 +2,10 @@
 import clock { FakeRandom }
 import rounds { Inspector, Site, TeamPlan, TeamVisit }
 import ./days { is_near }
-import ./large { unrelated_sites }
-import ./team {
+import ./helpers/examples {
   ann, at_least, at_most, bakery, barred, bob, cy, dairy, mill, quarry, shed, tannery, twenty_sites,
 }
-import ./team_model { crowded_agency }
+import ./helpers/generated { crowded_agency, unrelated_sites }
 
 with Random = FakeRandom.new()
 

@@ -1,43 +1,9 @@
 // Compares a team's plans with a slow model, which looks at every group of sites.
 import random
 import rounds { Inspector, Plan, Rate, Shortfall, Site, TeamPlan, extra_staff_to_deter }
-import ./model {
-  Sketches, is_curbed, limited, maximum, minimum, sites_of, stake, temptation, undeterrable,
-}
-import ./ratio { Ratio, total }
-
-// For each inspector, which of the sites they're barred from.
-type Bars = List<[Bool; 7]> where it.size <= 4
-
-fn team_of(bars: [[Bool; 7]], sites: [Site]) -> List<Inspector> {
-  List.filled_by(bars.size, who => {
-    positions = List.filled_by(sites.size, at => at).filter(at => bars[who][at])
-    Inspector { name: "{who}", barred_from: positions.map(at => sites[at].name) }
-  })
-}
-
-// Generated inputs are mostly tiny, so these add many in which bars and minimums interact.
-pub fn crowded_agency(seed: Int, has_maximums: Bool) -> (List<Site>, List<Inspector>) {
-  var rng = random.new(u64(seed)), sites = List<Site>(), bars = List<[Bool; 7]>()
-  for at in 0..rng.between(3, 7) {
-    minimum = Rate { visits: if rng.below(3) == 0 { rng.below(5) } else { 0 }, days: 4 }
-    sites.push(Site { name: "{at}", gain: rng.below(7), penalty: rng.below(7), minimum })
-  }
-
-  for _ in 0..rng.between(2, 4) {
-    var row = [false; 7]
-    odds = rng.between(1, 4)
-    for edit is_barred in row { is_barred = rng.below(5) < odds }
-    bars.push(row)
-  }
-
-  for edit site in sites {
-    if has_maximums and rng.below(2) == 0 { site = limited(site, rng.below(6)) }
-  }
-
-  team = team_of(bars, sites)
-  (sites, team)
-}
+import ./helpers/generated { Bars, Sketches, crowded_agency, sites_of, team_of }
+import ./helpers/model_terms { is_curbed, maximum, minimum, stake, temptation, undeterrable }
+import ./helpers/ratio { Ratio, total }
 
 fn may_visit(inspector: Inspector, site: Site) -> Bool { not inspector.barred_from.has(site.name) }
 
@@ -107,7 +73,7 @@ fn model_chances(sites: [Site], team: [Inspector]) -> List<Ratio> {
 }
 
 // The inspectors' chances keep to the bars, fit in a day, and add up to each site's.
-pub fn expect_workable(plan: TeamPlan, chances: [List<Ratio>]) {
+fn expect_workable(plan: TeamPlan, chances: [List<Ratio>]) {
   for who, row in chances {
     expect not Ratio(1).is_below(total(row))
     for at, chance in row {
@@ -123,7 +89,7 @@ pub fn expect_workable(plan: TeamPlan, chances: [List<Ratio>]) {
 
 // Any other chances with the same totals differ from these by handing visits around in circles. So
 // these are the most even if no circle lowers one chance while it raises only smaller ones.
-pub fn expect_even(plan: TeamPlan, chances: [List<Ratio>]) {
+fn expect_even(plan: TeamPlan, chances: [List<Ratio>]) {
   for who, row in chances {
     for at, chance in row {
       expect chance == Ratio(0) or not can_lower(plan, chances, who, at)
