@@ -1,10 +1,7 @@
 import ./tests/helpers/examples { at_least, dairy, mill, quarry, shed }
+import ./tests/helpers/published { chances, temptations }
 
 const three_sites: List<Site> = [mill, quarry, dairy]
-
-fn chances(plan: Plan) -> List<Text> { plan.outlooks().map(outlook => "{outlook.chance}") }
-
-fn temptations(plan: Plan) -> List<Text> { plan.outlooks().map(outlook => "{outlook.temptation}") }
 
 fn largest(plan: Plan) -> Fraction { plan.largest_temptation() else panic("there are sites") }
 
@@ -15,34 +12,34 @@ fn weekly_sites(count: Int) -> List<Site> {
 
 test "the most tempted sites come down to one level, and the rest get no visits" {
   plan = Plan(three_sites, 1)
-  expect chances(plan) == ["13/20", "7/20", "0"]
-  expect temptations(plan) == ["25", "25", "10"]
+  expect chances(plan) == "13/20 7/20 0"
+  expect temptations(plan) == "25 25 10"
   expect "{largest(plan)}" == "25"
   expect plan.outlooks().map(outlook => outlook.site) == ["mill", "quarry", "dairy"]
 }
 
 test "a minimum is met before anything else" {
   sites = [mill, quarry, at_least(dairy, 1, 5)]
-  expect chances(Plan(sites, 1)) == ["11/20", "1/4", "1/5"]
+  expect chances(Plan(sites, 1)) == "11/20 1/4 1/5"
 }
 
 test "coverage goes on rising once everyone is deterred, but never past a visit every day" {
   plan = Plan(three_sites, 2)
-  expect chances(plan) == ["1", "3/4", "1/4"]
-  expect temptations(plan) == ["-10", "-15", "-15"]
-  expect chances(Plan(three_sites, each(3, 4, Int.max_value()))) == ["1", "1", "1"]
+  expect chances(plan) == "1 3/4 1/4"
+  expect temptations(plan) == "-10 -15 -15"
+  expect chances(Plan(three_sites, each(3, 4, Int.max_value()))) == "1 1 1"
 }
 
 test "with no inspectors, each site is tempted by its whole gain" {
-  expect temptations(Plan(three_sites, 0)) == ["90", "60", "10"]
+  expect temptations(Plan(three_sites, 0)) == "90 60 10"
 }
 
 test "a site with nothing at stake only gets its minimum" {
-  expect chances(Plan(three_sites + [at_least(shed, 1, 30)], 9)) == ["1", "1", "1", "1/30"]
+  expect chances(Plan(three_sites + [at_least(shed, 1, 30)], 9)) == "1 1 1 1/30"
 }
 
 test "minimums may take all of the staff, but no more" {
-  expect chances(Plan(weekly_sites(7), 1)) == List.filled(7, "1/7")
+  expect chances(Plan(weekly_sites(7), 1)) == List.filled(7, "1/7").join(" ")
   expect Plan(weekly_sites(8), 1) fails :too_few_inspectors(2)
   expect "{Problem.too_few_inspectors(2)}" == "the sites' minimum coverage takes 2 inspectors"
 }
@@ -87,8 +84,8 @@ test "the largest amounts and periods stay exact" {
   ]
 
   plan = Plan(sites, 1)
-  expect chances(plan) == ["1/{most}", "{most - 1}/{most}"]
-  expect temptations(plan) == ["{most - 2}", "{1 - most}"]
+  expect chances(plan) == "1/{most} {most - 1}/{most}"
+  expect temptations(plan) == "{most - 2} {1 - most}"
 }
 
 // Counting visits over random days can't see a start that's unfair, since the shuffle hides nearly

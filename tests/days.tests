@@ -1,33 +1,20 @@
 // Draws many days, and looks at them as a site that's trying to learn the rota would.
 import clock { FakeRandom }
 import rounds { Plan, Rate, Site, Visit }
+import ./helpers/draws { count_pairs, expect_chance, is_near }
 import ./helpers/examples { at_least, at_most, bakery, dairy, mill, quarry, shed, tannery }
 import ./helpers/generated { unrelated_sites }
+import ./helpers/published { chances }
 
 with Random = FakeRandom.new()
 
 fn is_visited(visits: [Visit], name: Str) -> Bool { visits.any(visit => visit.site == name) }
 
-// Allows so many standard deviations, which is none at all for a chance of 0 or 1.
-pub fn is_near(hits: Int, days: Int, chance: F64, deviations: F64 = 4.0) -> Bool {
-  expected = F64(days) * chance
-  (F64(hits) - expected).abs() <= deviations * (expected * (1.0 - chance)).sqrt()
-}
-
 fn expect_published_chances(plan: Plan) {
   days = List.filled_by(4000, _ => plan.draw())
   for outlook in plan.outlooks() {
     visited = days.map(visits => is_visited(visits, outlook.site))
-    for yesterday in [false, true] {
-      var hits = 0, count = 0
-      for day in 1..visited.size {
-        if visited[day - 1] != yesterday { continue }
-        count += 1
-        if visited[day] { hits += 1 }
-      }
-
-      expect is_near(hits, count, outlook.chance.to_float())
-    }
+    expect_chance(visited, outlook.chance.to_float())
   }
 }
 
@@ -67,12 +54,8 @@ test "among eighty sites that are alike, no pair or inspector can be learned" {
   var pairs = Map<(Text, Text), Int>(), assignments = Map<(Int, Text), Int>()
   for _ in 0..days {
     visits = plan.draw()
-    for visit in visits {
-      assignments.increment((visit.inspector, visit.site))
-      for other in visits {
-        if visit.site < other.site { pairs.increment((visit.site, other.site)) }
-      }
-    }
+    for visit in visits { assignments.increment((visit.inspector, visit.site)) }
+    count_pairs(visits.map(visit => visit.site), edit pairs)
   }
 
   expect assignments.size == 5 * 80
@@ -97,8 +80,6 @@ fn expect_equal_turns(plan: Plan, days: Int) {
   }
 }
 
-fn chances(plan: Plan) -> List<Text> { plan.outlooks().map(outlook => "{outlook.chance}") }
-
 test "inspectors take equal turns at a site that's visited every day, and at all the others" {
   set_time_limit(120s)
 
@@ -106,19 +87,19 @@ test "inspectors take equal turns at a site that's visited every day, and at all
   var sites = List.filled_by(79, at => Site { name: "{at}", gain: 1, penalty: 1 })
   sites.push(Site { name: "reactor", gain: 1, penalty: 1, minimum: Rate { visits: 1, days: 1 } })
   plan = Plan(sites, staff)
-  expect chances(plan) == List.filled(79, "{staff - 1}/79") + ["1"]
+  expect chances(plan) == "{staff - 1}/79 ".repeat(79) + "1"
   expect_equal_turns(plan, 6000)
 }
 
 test "inspectors take equal turns at a site that's visited on most days" {
   plan = Plan([mill, quarry, tannery], 2)
-  expect chances(plan) == ["13/15", "17/30", "17/30"]
+  expect chances(plan) == "13/15 17/30 17/30"
   expect_equal_turns(plan, 12_000)
 }
 
 test "inspectors take equal turns at a site that's held to its maximum" {
   plan = Plan([mill, quarry, at_most(bakery, 1, 3)], 3)
-  expect chances(plan) == ["1", "1", "1/3"]
+  expect chances(plan) == "1 1 1/3"
   expect Set.of(List.filled_by(1000, _ => plan.draw().size)) == Set.of([2, 3])
   expect_published_chances(plan)
   expect_equal_turns(plan, 12_000)
@@ -129,7 +110,7 @@ test "with three quarries and a staff of two, two dairies are never visited on t
   quarries = List.filled_by(3, at => Site { ..quarry, name: "quarry {at}" })
   dairies = List.filled_by(2, at => Site { ..dairy, name: "dairy {at}" })
   plan = Plan(quarries + dairies, 2)
-  expect chances(plan) == ["3/5", "3/5", "3/5", "1/10", "1/10"]
+  expect chances(plan) == "3/5 3/5 3/5 1/10 1/10"
   for _ in 0..4000 {
     visits = plan.draw()
     expect visits.size == 2 and not dairies.all(site => is_visited(visits, site.name))
@@ -166,7 +147,7 @@ test "each way to send two of three inspectors is equally likely, whichever came
 
 test "inspectors are idle equally often when the number of visits varies" {
   plan = Plan([mill, at_least(shed, 1, 2)], 3)
-  expect chances(plan) == ["1", "1/2"]
+  expect chances(plan) == "1 1/2"
 
   days = 12_000
   var times = Map<Text, Int>(), worked = List.filled(3, 0)

@@ -3,12 +3,10 @@
 import clock { FakeRandom }
 import random
 import rounds { Inspector, Plan, Site, TeamPlan, TeamVisit }
-import ./days { is_near }
-import ./helpers/ratio { Ratio, total }
+import ./helpers/draws { expect_lawful, is_near }
 import ./helpers/examples { ann, at_most, bakery, barred, bob, cy, dairy, mill, quarry, shed }
-import ./team { chances, workloads }
-import ./team_days { expect_lawful }
-import ./team_model { inspectors_chances }
+import ./helpers/published { chances, inspectors_chances, workloads }
+import ./helpers/ratio { Ratio, total }
 
 with Random = FakeRandom.new()
 

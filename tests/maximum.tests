@@ -1,61 +1,53 @@
 // Worked examples for sites that have a maximum.
 import rounds {
-  Inspector, Plan, Problem, Site, TeamPlan, TeamProblem, Undeterrable, extra_staff_to_deter,
+  Inspector, Plan, Problem, TeamPlan, TeamProblem, Undeterrable, extra_staff_to_deter,
   staff_to_deter,
 }
 import ./helpers/examples {
   ann, at_least, at_most, bakery, barred, bob, cy, dairy, mill, quarry, shed,
 }
-import ./team { chances, workloads }
-
-fn plain_chances(sites: [Site], inspectors: Int) -> Text {
-  Plan(sites, inspectors).outlooks().map(outlook => "{outlook.chance}").join(" ")
-}
-
-fn temptations(sites: [Site], inspectors: Int) -> Text {
-  Plan(sites, inspectors).outlooks().map(outlook => "{outlook.temptation}").join(" ")
-}
+import ./helpers/published { chances, temptations, workloads }
 
 test "the time that a maximum frees goes to the other sites" {
   sites = [mill, quarry, at_most(bakery, 1, 3)]
-  expect plain_chances(sites, 2) == "59/60 41/60 1/3"
-  expect temptations(sites, 2) == "-25/3 -25/3 -10/3"
+  expect chances(Plan(sites, 2)) == "59/60 41/60 1/3"
+  expect temptations(Plan(sites, 2)) == "-25/3 -25/3 -10/3"
   expect staff_to_deter(sites) == 2
 }
 
 test "a maximum of a visit every day is the same as none" {
   sites = [mill, quarry, each(bakery, at_most(bakery, 7, 7))]
-  expect plain_chances(sites, 2) == "29/30 2/3 11/30"
+  expect chances(Plan(sites, 2)) == "29/30 2/3 11/30"
   expect staff_to_deter(sites) == 2
 }
 
 test "a maximum that isn't reached changes nothing" {
-  expect plain_chances([mill, quarry, each(bakery, at_most(bakery, 1, 3))], 1) == "19/30 1/3 1/30"
+  expect chances(Plan([mill, quarry, each(bakery, at_most(bakery, 1, 3))], 1)) == "19/30 1/3 1/30"
 }
 
 test "time that no site can take is left idle" {
-  expect plain_chances([mill, quarry, at_most(bakery, 1, 3)], each(3, Int.max_value())) == "1 1 1/3"
+  expect chances(Plan([mill, quarry, at_most(bakery, 1, 3)], each(3, Int.max_value()))) == "1 1 1/3"
 
   sites = [quarry, at_most(bakery, 2, 5), dairy]
-  expect plain_chances(sites, 2) == "1 2/5 3/5" and temptations(sites, 2) == "-40 -10 -50"
-  expect plain_chances([quarry, at_most(bakery, 2, 5), at_most(dairy, 1, 5)], 2) == "1 2/5 1/5"
+  expect chances(Plan(sites, 2)) == "1 2/5 3/5" and temptations(Plan(sites, 2)) == "-40 -10 -50"
+  expect chances(Plan([quarry, at_most(bakery, 2, 5), at_most(dairy, 1, 5)], 2)) == "1 2/5 1/5"
 }
 
 test "a site with nothing at stake gets its minimum, and not its maximum" {
   sites = [bakery, at_most(at_least(dairy, 1, 5), 1, 4), at_most(at_least(shed, 1, 10), 1, 2)]
-  expect plain_chances(sites, 1) == "13/20 1/4 1/10"
-  expect plain_chances(sites, 2) == "1 1/4 1/10"
+  expect chances(Plan(sites, 1)) == "13/20 1/4 1/10"
+  expect chances(Plan(sites, 2)) == "1 1/4 1/10"
 }
 
 test "the other sites still come down when a maximum holds the most tempted one back" {
   sites = [at_most(mill, 1, 10), quarry, bakery]
-  expect plain_chances(sites, 1) == "1/10 3/5 3/10" and temptations(sites, 1) == "80 0 0"
+  expect chances(Plan(sites, 1)) == "1/10 3/5 3/10" and temptations(Plan(sites, 1)) == "80 0 0"
   expect chances(TeamPlan(sites, [ann])) == "1/10 3/5 3/10"
 }
 
 test "a maximum may be no visits at all, or the same as the minimum" {
   sites = [at_most(mill, 0, 1), at_most(at_least(quarry, 1, 3), 2, 6), bakery]
-  expect plain_chances(sites, 1) == "0 1/3 2/3"
+  expect chances(Plan(sites, 1)) == "0 1/3 2/3"
   expect chances(TeamPlan(sites, [ann])) == "0 1/3 2/3"
 }
 
@@ -100,7 +92,7 @@ test "a slip in the names is refused before a minimum that's above its maximum" 
 
 test "a minimum and a maximum are compared exactly, for the longest periods" {
   most = Int.max_value()
-  expect plain_chances([at_most(at_least(mill, most - 2, most - 1), most - 1, most)], 1)
+  expect chances(Plan([at_most(at_least(mill, most - 2, most - 1), most - 1, most)], 1))
     == "{most - 1}/{most}"
   expect Plan(
     [at_most(at_least(mill, most - 1, most), most - 2, most - 1)],
@@ -110,7 +102,7 @@ test "a minimum and a maximum are compared exactly, for the longest periods" {
 
 test "no staff is said to deter a site whose maximum is too low" {
   sites = [at_most(mill, 1, 2), quarry, at_most(bakery, 0, 1), at_most(shed, 0, 1), dairy]
-  expect temptations(sites, 100) == "40 -40 30 0 -90"
+  expect temptations(Plan(sites, 100)) == "40 -40 30 0 -90"
   expect staff_to_deter(sites) fails :undeterrable(left)
     and left == Undeterrable { sites: ["mill", "bakery"], needed: 2 }
 
@@ -120,7 +112,7 @@ test "no staff is said to deter a site whose maximum is too low" {
 
 test "the staff that's needed counts no visits beyond a maximum" {
   sites = [at_most(mill, 2, 5), quarry]
-  expect staff_to_deter([mill, quarry]) == 2 and temptations(sites, 1) == "50 0"
+  expect staff_to_deter([mill, quarry]) == 2 and temptations(Plan(sites, 1)) == "50 0"
   expect staff_to_deter(sites) fails :undeterrable(left) and left.needed == 1
   expect extra_staff_to_deter(sites, [ann]) fails :undeterrable(left) and left.needed == 0
 }

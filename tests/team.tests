@@ -3,15 +3,7 @@ import rounds { Bar, Inspector, Shortfall, Site, TeamPlan, TeamProblem, extra_st
 import ./helpers/examples {
   ann, at_least, bakery, barred, bob, cy, dairy, mill, quarry, shed, tannery, twenty_sites,
 }
-
-pub fn chances(plan: TeamPlan) -> Text {
-  plan.outlooks().map(outlook => "{outlook.chance}").join(" ")
-}
-
-pub fn workloads(plan: TeamPlan) -> List<Text> {
-  plan.workloads()
-    .map(load => "{load.inspector}: {load.chances.map(chance => "{chance}").join(" ")}")
-}
+import ./helpers/published { chances, temptations, workloads }
 
 fn largest(plan: TeamPlan) -> Text { "{plan.largest_temptation() else panic("there are sites")}" }
 
@@ -60,8 +52,7 @@ test "neither the order of the sites and the team nor the unit of money changes 
   expect chances(plan) == "7/15 23/30 23/30 1"
   expect workloads(plan)
     == ["Cy: 1/3 1/3 1/3 0", "Bob: 1/15 13/60 13/60 1/2", "Ann: 1/15 13/60 13/60 1/2"]
-  expect plan.outlooks().map(outlook => "{outlook.temptation}")
-    == ["-5000/3", "-5000/3", "-5000/3", "-1000"]
+  expect temptations(plan) == "-5000/3 -5000/3 -5000/3 -1000"
 }
 
 test "a site that nobody may visit is left with its whole gain" {

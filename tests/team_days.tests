@@ -1,21 +1,13 @@
 // Draws many days for a team, and looks at them as a site that's trying to learn the rota would.
 import clock { FakeRandom }
 import rounds { Inspector, Site, TeamPlan, TeamVisit }
-import ./days { is_near }
+import ./helpers/draws { count_pairs, expect_chance, expect_lawful, is_near }
 import ./helpers/examples {
   ann, at_least, at_most, bakery, barred, bob, cy, dairy, mill, quarry, shed, tannery, twenty_sites,
 }
 import ./helpers/generated { crowded_agency, unrelated_sites }
 
 with Random = FakeRandom.new()
-
-// The visits are in the team's order, repeat no inspector or site, and keep to the bars.
-pub fn expect_lawful(plan: TeamPlan, visits: [TeamVisit]) {
-  working = plan.team.filter(inspector => visits.any(visit => visit.inspector == inspector.name))
-  expect visits.map(visit => visit.inspector) == working.map(inspector => inspector.name)
-  expect Set.of(visits.map(visit => visit.site)).size == visits.size
-  for at, visit in visits { expect not working[at].barred_from.has(visit.site) }
-}
 
 fn expect_published_chances(plan: TeamPlan, count: Int) {
   days = List.filled_by(count, _ => plan.draw())
@@ -27,20 +19,6 @@ fn expect_published_chances(plan: TeamPlan, count: Int) {
       visit = TeamVisit { inspector: load.inspector, site: outlook.site }
       expect_chance(days.map(visits => visits.has(visit)), load.chances[at].to_float())
     }
-  }
-}
-
-// The chance is the same whether or not it happened yesterday.
-fn expect_chance(happened: [Bool], chance: F64) {
-  for yesterday in [false, true] {
-    var hits = 0, count = 0
-    for day in 1..happened.size {
-      if happened[day - 1] != yesterday { continue }
-      count += 1
-      if happened[day] { hits += 1 }
-    }
-
-    expect is_near(hits, count, chance)
   }
 }
 
@@ -112,16 +90,12 @@ test "a team's days don't come from a short list" {
   set_time_limit(120s)
 
   plan = twenty_sites()
-  var days = Set<List<TeamVisit>>(), pairs = Set<(Text, Text)>()
+  var days = Set<List<TeamVisit>>(), pairs = Map<(Text, Text), Int>()
   for _ in 0..2000 {
     visits = plan.draw()
     expect_lawful(plan, visits)
     days.add(visits)
-    for visit in visits {
-      for other in visits {
-        if visit.site < other.site { pairs.add((visit.site, other.site)) }
-      }
-    }
+    count_pairs(visits.map(visit => visit.site), edit pairs)
   }
 
   expect pairs.size == 20 * 19 / 2
@@ -138,12 +112,7 @@ test "a team visits each pair of six sites that are alike on a fifth of the days
   plan = TeamPlan(sites, [ann, bob, cy])
   var pairs = Map<(Text, Text), Int>()
   for _ in 0..days {
-    visits = plan.draw()
-    for visit in visits {
-      for other in visits {
-        if visit.site < other.site { pairs.increment((visit.site, other.site)) }
-      }
-    }
+    count_pairs(plan.draw().map(visit => visit.site), edit pairs)
   }
 
   expect pairs.size == 15

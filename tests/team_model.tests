@@ -3,6 +3,7 @@ import random
 import rounds { Inspector, Plan, Rate, Shortfall, Site, TeamPlan, extra_staff_to_deter }
 import ./helpers/generated { Bars, Sketches, crowded_agency, sites_of, team_of }
 import ./helpers/model_terms { is_curbed, maximum, minimum, stake, temptation, undeterrable }
+import ./helpers/published { inspectors_chances }
 import ./helpers/ratio { Ratio, total }
 
 fn may_visit(inspector: Inspector, site: Site) -> Bool { not inspector.barred_from.has(site.name) }
@@ -114,10 +115,6 @@ fn can_lower(plan: TeamPlan, chances: [List<Ratio>], relieved: Int, first: Int) 
   }
 
   false
-}
-
-pub fn inspectors_chances(plan: TeamPlan) -> List<List<Ratio>> {
-  plan.workloads().map(load => load.chances.map(chance => Ratio.of(chance)))
 }
 
 // The extra inspectors that a team is told it needs, and the sites that even they wouldn't deter.
