@@ -249,7 +249,7 @@ A draw has inspectors trade chances until each is 0 or 1, and a random *toss* de
 - Whole draws are tested as well as proved. For eighty sites, the tests count each site's visits over every start, and over thousands of random days. They count each inspector's visits to each site too, over every roster of up to four inspectors, and over thousands of random days.
 
 **For a team**
-- That `TeamPlan.new` and `extra_staff_to_deter` come to an end and don't panic is only tested. So is a plan's speed, in built programs with up to 100 inspectors or 3,000 sites, and a draw's, with 30 inspectors and 200 sites. slow/many_teams.sh, which is run by hand, times the plans that take longest.
+- That `TeamPlan.new` and `extra_staff_to_deter` come to an end and don't panic is only tested. So is a plan's speed, in built programs with up to 100 inspectors or 3,000 sites, and a draw's, with 30 inspectors and 200 sites. slow/large_teams.sh, which is run by hand, times the plans that take longest.
 - That the inspectors' chances are spread as evenly as they can be is only tested. For generated teams, the tests look for any way to hand visits around that would be more even.
 - The sites' chances, the group that a refusal names and the number to hire are compared with a model that looks at every group of sites. It's also tested that a team with no bars gets a plain staff's chances, and that the plan for a team which hires that number deters everyone.
 - That a district's number of visits is the sum of its chances, rounded up or down, is only tested. For generated teams, the tests also compare each district's days with the rest of the team's, and find no link.

@@ -1,7 +1,10 @@
 // Plans for agencies with thousands of sites, and ranks their sites. It fails if either takes ten
 // seconds, or gives the wrong answer.
-import rounds { Fraction, Inspector, Plan, Rate, Site, TeamPlan }
-import ./numbered
+import random
+import rounds { Fraction, Plan, Rate, Site, TeamPlan }
+import ./common/bars { Bars }
+import ./common/numbered
+import ./common/timing
 
 type Unmet { expected: Text }
 
@@ -10,17 +13,16 @@ Unmet is Shown {
 }
 
 fn main() {
-  free = timed("100 inspectors", numbered.sites(1000), numbered.team(100, 1000, (_, _) => false))
+  free = timed("100 inspectors", numbered.sites(1000), 100, :no_bars)
   check(has_plain_chances(free) and is_shared_equally(free), "each has a hundredth")
   check(count_at(free, Rate { visits: 0, days: 1 }) == 512, "512 sites have no chance")
 
-  limited = timed("100 inspectors, with limits", numbered.with_limits(1000), free.team)
+  limited = timed("100 inspectors, with limits", numbered.with_limits(1000), 100, :no_bars)
   check(has_plain_chances(limited) and is_shared_equally(limited), "each has a hundredth")
   check(count_at(limited, numbered.most) == 634, "634 sites are at their maximum")
   check(count_at(limited, numbered.least) == 252, "252 sites are at their minimum")
 
-  team = numbered.team(50, 1000, (who, site) => (site - who) % 50 == 0)
-  barred = timed("50 inspectors, with limits and bars", limited.sites, team)
+  barred = timed("50 inspectors, with limits and bars", limited.sites, 50, :every_fiftieth)
   check(has_plain_chances(barred), "the sites have a plain staff's chances")
   check(count_at(barred, numbered.most) == 248, "248 sites are at their maximum")
   check(count_at(barred, numbered.least) == 583, "583 sites are at their minimum")
@@ -32,11 +34,11 @@ fn main() {
 }
 
 fn check_ties(has_bars: Bool) {
-  team = numbered.team(30, 3000, (who, site) => has_bars and who == site)
   plan = timed(
     "3,000 ties, with {if has_bars { "a bar each" } else { "no bars" }}",
     numbered.alike(3000),
-    team,
+    30,
+    if has_bars { :one_each } else { :no_bars },
   )
   check(count_at(plan, Rate { visits: 1, days: 100 }) == 3000, "every site has 1/100")
   for who, load in plan.workloads() {
@@ -56,7 +58,7 @@ fn check_most_tempted() {
   started = Clock.monotonic()
   var ranked = Plan.new(numbered.sites(5000), 250).outlooks()
   ranked.sort_with((a, b) => a.temptation.compare(b.temptation) > 0)
-  check_time("5,000 sites, planned and ranked", started)
+  timing.check("5,000 sites, planned and ranked", started, under: 10s)
 
   worst = ranked[0].temptation
   check(worst.to_float().to_fixed(2) == "63916527.31", "the worst is about 63,916,527.31")
@@ -68,7 +70,8 @@ fn check_most_tempted() {
 // Each list of fractions that either kind of plan publishes can be ranked in time.
 fn check_every_ranking() {
   sites = numbered.with_close_gains(5000)
-  team = TeamPlan.new(sites, numbered.team(2, 5000, (who, site) => site == who))
+  var rng = random.new(1)
+  team = TeamPlan.new(sites, Bars.one_each.team(2, sites, edit rng))
   for (kind, outlooks) in [
     ("a team", team.outlooks()),
     ("a staff", Plan.new(sites, 250).outlooks()),
@@ -83,21 +86,17 @@ fn check_every_ranking() {
 fn check_ranking(name: Str, take fractions: List<Fraction>) {
   started = Clock.monotonic()
   fractions.sort_with((a, b) => a.compare(b) < 0)
-  check_time("{name}, ranked", started)
+  timing.check("{name}, ranked", started, under: 10s)
   check(fractions.map(fraction => fraction.to_float()).is_sorted(), "they're in order")
 }
 
-fn timed(name: Str, sites: [Site], team: [Inspector]) -> TeamPlan {
+fn timed(name: Str, sites: [Site], size: Size, pattern: Bars) -> TeamPlan {
+  var rng = random.new(1)
+  team = pattern.team(size, sites, edit rng)
   started = Clock.monotonic()
   plan = TeamPlan.new(sites, team)
-  check_time(name, started)
+  timing.check(name, started, under: 10s)
   plan
-}
-
-fn check_time(name: Str, started: MonotonicTime) {
-  taken = Clock.monotonic() - started
-  Console.print("{name}: {taken}")
-  check(taken < 10s, "it takes under ten seconds")
 }
 
 fn check(holds: Bool, expected: Str) {

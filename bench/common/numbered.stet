@@ -28,12 +28,3 @@ pub fn with_close_gains(count: Size) -> List<Site> {
 pub fn alike(count: Size) -> List<Site> {
   List.filled_by(count, at => Site { name: "{at + 1}", gain: 1, penalty: 1 })
 }
-
-// The inspectors are numbered from 1 too.
-pub fn team(size: Size, sites: Size, is_barred: fn(Int, Int) -> Bool) -> List<rounds.Inspector> {
-  numbers = List.filled_by(sites, at => at + 1)
-  List.filled_by(size, who => rounds.Inspector {
-    name: "{who + 1}",
-    barred_from: numbers.filter(site => is_barred(who + 1, site)).map(site => "{site}"),
-  })
-}

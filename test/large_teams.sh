@@ -3,5 +3,5 @@
 set -eu
 
 mkdir -p tmp
-stet build bench/many_teams.stet -o tmp/many_teams
-tmp/many_teams fifty alike
+stet build bench/large_teams.stet -o tmp/large_teams
+tmp/large_teams fifty alike
