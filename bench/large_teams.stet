@@ -21,6 +21,7 @@ table Agency  | inspectors: Size | sites: Size {
 const patterns: List<Bars> = [
   :no_bars,
   :one_each,
+  :every_fiftieth,
   :few,
   :half,
   :most,

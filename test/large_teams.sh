@@ -5,3 +5,4 @@ set -eu
 mkdir -p tmp
 stet build bench/large_teams.stet -o tmp/large_teams
 tmp/large_teams fifty alike
+tmp/large_teams unlimited limited no_bars

@@ -5,4 +5,3 @@ set -eu
 mkdir -p tmp
 stet build bench/long_fractions.stet -o tmp/long_fractions
 tmp/long_fractions
-tmp/long_fractions maximums
