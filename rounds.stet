@@ -1,9 +1,11 @@
 // Sets inspection chances so that cutting corners pays as little as possible anywhere, and draws
 // daily assignments with exactly those chances.
+//
+// This file has the calls for a plain staff, and team.stet has those for a named team.
 
 pub module
 
-part team
+part team, checks, soundness, terms, theorems
 
 import big { Integer }
 import unicode
@@ -96,56 +98,6 @@ pub fn Plan.new(take sites: List<Site>, inspectors: Int) -> Plan fails Problem {
   check_sites(sites)
   allocated = allocation.allocate(sites, inspectors) catch e { fail :too_few_inspectors(e.needed) }
   Plan { sites, inspectors, allocation: allocated }
-}
-
-fn check_sites(sites: [Site]) fails Problem {
-  claim succeeds == are_sound(sites)
-  claim if fails problem { is_site_slip(problem, sites) }
-
-  if repeated_name(sites) is some(name) { fail :duplicate_name(name) }
-  if crossed_limits(sites) is some(name) { fail :minimum_above_maximum(name) }
-}
-
-// Returns the name of the first site whose minimum is above its maximum.
-fn crossed_limits(sites: [Site]) -> Text? {
-  claim (result is none) == site.all_have_room(sites)
-  claim if result is some(name) { is_first_crossed(sites, name) }
-
-  at = try sites.find_where(site => site.has_crossed_limits())
-  sites[at].name
-}
-
-// A site that was listed twice would be staffed twice, and could be visited twice in a day.
-fn repeated_name(sites: [Site]) -> Text? {
-  claim (result is none) == has_distinct_names(sites)
-  claim if result is some(name) { is_listed_twice(sites, name) }
-
-  at = try first_repeat(sites.map(site => site.name[..]))
-  sites[at].name
-}
-
-// Returns the position of the first name that's the same as an earlier one.
-fn first_repeat(names: [Str]) -> Size? {
-  claim (result is none) == every j in 0..names.size {
-    every i in 0..j { not is_same_name(names[i], names[j]) }
-  }
-
-  claim if result is some(j) {
-    j < names.size and any i in 0..j { is_same_name(names[i], names[j]) }
-  }
-
-  var seen = Set<Text>()
-  for at, name in names {
-    invariant every other: Text {
-      seen.has(other) == any i in 0..at { unicode.nfc_spec(names[i]) == other }
-    }
-
-    spelling = unicode.nfc(name)
-    if seen.has(spelling) { return at }
-    seen.add(spelling)
-  }
-
-  none
 }
 
 // Returns each site's chance and remaining temptation, in the order that the sites were given.
@@ -333,143 +285,4 @@ fn undeterrable_sites(sites: [Site]) -> List<Text> {
   claim result == undeterrable_names(sites)
 
   sites.filter(site => not site.can_be_deterred()).map(site => site.name)
-}
-
-// The rest of this file is for claims, and is never compiled.
-
-// Any chances at all, to compare a plan with.
-pub type Split = split.Split
-
-// The plan's chances.
-pub spec fn Plan.split(self) -> Split { @allocation.split() }
-
-// Whether a day that has this order and this start includes a visit to site `at`.
-spec fn Plan.is_visited(self, at: Int, order: [Size], start: Int) -> Bool {
-  lottery.is_picked(at, @allocation.shares, @allocation.whole.value(), order, start)
-}
-
-spec fn Plan.starts_with_visit(self, at: Int, order: [Size]) -> Int {
-  range_list(0, @split().whole).count(start => @is_visited(at, order, start))
-}
-
-// Unicode counts these as the same text, though an accent may be stored differently in each.
-pub spec fn is_same_name(a: Str, b: Str) -> Bool { unicode.nfc_spec(a) == unicode.nfc_spec(b) }
-
-pub spec fn has_distinct_names(sites: [Site]) -> Bool {
-  every j in 0..sites.size {
-    every i in 0..j { not is_same_name(sites[i].name, sites[j].name) }
-  }
-}
-
-spec fn is_listed_twice(sites: [Site], name: Str) -> Bool {
-  any j in 0..sites.size {
-    sites[j].name == name and any i in 0..j { is_same_name(sites[i].name, name) }
-  }
-}
-
-pub spec fn is_within(chance: Fraction, rate: Rate) -> Bool {
-  chance.numerator() * rate.days <= rate.visits * chance.denominator()
-}
-
-spec fn is_first_crossed(sites: [Site], name: Str) -> Bool {
-  any at, crossed in sites {
-    crossed.name == name and not crossed.has_room() and site.all_have_room(sites[..at])
-  }
-}
-
-// The problem is a real slip in the names or a site's limits, and none of an earlier kind applies.
-spec fn is_site_slip(problem: Problem, sites: [Site]) -> Bool {
-  match problem {
-    :duplicate_name(name) => is_listed_twice(sites, name)
-    :minimum_above_maximum(name) => has_distinct_names(sites) and is_first_crossed(sites, name)
-    :too_few_inspectors(_) | :undeterrable(_) => false
-  }
-}
-
-pub spec fn are_sound(sites: [Site]) -> Bool {
-  has_distinct_names(sites) and site.all_have_room(sites)
-}
-
-pub spec fn undeterrable_names(sites: [Site]) -> [Text] {
-  sites.filter(site => not site.is_deterrable()).map(site => site.name)
-}
-
-// No way to use the same staff, or fewer, leaves a smaller largest temptation.
-pub proof fn no_plan_is_better(plan: Plan, rival: Split) {
-  require rival.is_possible(plan.sites, plan.inspectors)
-  claim if plan.largest_temptation() returns some(largest) {
-    rival.tempts(plan.sites, largest.numerator(), largest.denominator())
-  }
-
-  prove every at in 0..plan.sites.size {
-    rival.tempts(plan.sites, plan.split().payoff(plan.sites, at), plan.split().whole)
-  } by {
-    split.balanced_is_best(
-      plan.split(),
-      rival,
-      plan.sites,
-      plan.inspectors,
-      plan.allocation.level.value(),
-      at,
-    )
-  }
-}
-
-// Nor can it lower the second largest without raising the largest, and so on. That matters when a
-// maximum holds the largest where it is.
-pub proof fn no_plan_is_better_further_down(plan: Plan, rival: Split) {
-  require rival.is_possible(plan.sites, plan.inspectors)
-  claim every at in 0..plan.sites.size { plan.split().is_unbeaten_at(at, rival, plan.sites) } by {
-    split.balanced_is_unbeaten(
-      plan.split(),
-      rival,
-      plan.sites,
-      plan.inspectors,
-      plan.allocation.level.value(),
-      at,
-    )
-  }
-}
-
-// Adding inspectors never raises the largest remaining temptation.
-pub proof fn more_staff_never_tempts_more(fewer: Plan, more: Plan) {
-  require fewer.sites == more.sites and fewer.inspectors <= more.inspectors
-  claim if fewer.largest_temptation() returns some(before)
-      and more.largest_temptation() returns some(after) {
-    not before.is_below(after)
-  }
-
-  no_plan_is_better(more, fewer.split())
-}
-
-// An agency that hires the staff that `staff_to_deter` names always gets a plan for those sites.
-pub proof fn named_staff_gets_a_plan(sites: List<Site>) {
-  claim if staff_to_deter(sites) returns needed {
-    needed >= 0 and not (Plan.new(sites, needed) fails)
-  }
-}
-
-// A plan deters everyone exactly when it has at least the staff that `staff_to_deter` names.
-pub proof fn enough_staff_deters(plan: Plan) {
-  claim if staff_to_deter(plan.sites) returns needed {
-    plan.split().deters(plan.sites) == (plan.inspectors >= needed)
-  }
-
-  // If any split of this staff deters everyone then the plan does, since it's at least as good.
-  prove every way: Split {
-    if way.is_possible(plan.sites, plan.inspectors) and way.deters(plan.sites) {
-      plan.split().deters(plan.sites)
-    }
-  } by {
-    prove every at in 0..plan.sites.size { plan.split().payoff(plan.sites, at) <= 0 } by {
-      split.balanced_is_best(
-        plan.split(),
-        way,
-        plan.sites,
-        plan.inspectors,
-        plan.allocation.level.value(),
-        at,
-      )
-    }
-  }
 }

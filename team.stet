@@ -224,171 +224,3 @@ pub fn extra_staff_to_deter(sites: [Site], team: [Inspector]) -> Int fails TeamP
   proof sharing.curbing_deters(sites, allowed, needed)
   needed
 }
-
-// Checks the names and the sites' limits, and returns a row for each inspector that says which
-// sites they may visit.
-fn allowed_sites(sites: [Site], team: [Inspector]) -> List<List<Bool>> fails TeamProblem {
-  claim fails == has_slip(sites, team)
-  claim if succeeds { result == permissions(sites, team) }
-  claim if fails problem { is_first_slip(problem, sites, team) }
-
-  if repeated_name(sites) is some(name) { fail :duplicate_name(name) }
-  if first_repeat(team.map(inspector => inspector.name[..])) is some(who) {
-    fail :duplicate_inspector(team[who].name)
-  }
-
-  spellings = sites.map(site => unicode.nfc(site.name))
-  listed = Set.of(spellings)
-  var allowed = List<List<Bool>>()
-  for who, inspector in team {
-    invariant allowed == permissions(sites, team[..who])
-    invariant every earlier in team[..who] { are_listed(sites, earlier.barred_from) }
-
-    bars = inspector.barred_from.map(name => unicode.nfc(name))
-    if bars.find_where(bar => not listed.has(bar)) is some(at) {
-      fail :unknown_site(Bar { inspector: inspector.name, site: inspector.barred_from[at] })
-    }
-
-    barred = Set.of(bars)
-    allowed.push(spellings.map(spelling => not barred.has(spelling)))
-  }
-
-  if crossed_limits(sites) is some(name) { fail :minimum_above_maximum(name) }
-  allowed
-}
-
-// The rest of this file is for claims, and is never compiled.
-
-// Any chances at all for a team's inspectors, to compare a plan with.
-pub type Sharing = sharing.Sharing
-
-// The plan's chances.
-pub spec fn TeamPlan.sharing(self) -> Sharing { @schedule.sharing(@sites.size) }
-
-// A visit for each inspector who was sent somewhere, in the team's order.
-spec fn TeamPlan.visits_for(self, sent: [Size?]) -> [TeamVisit] {
-  if sent.is_empty() { return [] }
-  (who, earlier) = (sent.size - 1, @visits_for(sent[..sent.size - 1]))
-  if sent[who] is some(at) and who < @team.size and at < @sites.size {
-    earlier + [TeamVisit { inspector: @team[who].name, site: @sites[at].name }]
-  } else {
-    earlier
-  }
-}
-
-pub spec fn is_barred(inspector: Inspector, name: Str) -> Bool {
-  any bar in inspector.barred_from { is_same_name(bar, name) }
-}
-
-// For each inspector, which sites they may visit.
-pub spec fn permissions(sites: [Site], team: [Inspector]) -> [List<Bool>] {
-  team.map(inspector => sites.map(site => not is_barred(inspector, site.name)))
-}
-
-pub spec fn has_distinct_inspectors(team: [Inspector]) -> Bool {
-  every j in 0..team.size {
-    every i in 0..j { not is_same_name(team[i].name, team[j].name) }
-  }
-}
-
-spec fn is_listed(sites: [Site], name: Str) -> Bool {
-  any site in sites { is_same_name(site.name, name) }
-}
-
-spec fn are_listed(sites: [Site], names: [Text]) -> Bool {
-  every name in names { is_listed(sites, name) }
-}
-
-pub spec fn has_sound_names(sites: [Site], team: [Inspector]) -> Bool {
-  has_distinct_names(sites)
-    and has_distinct_inspectors(team)
-    and every inspector in team { are_listed(sites, inspector.barred_from) }
-}
-
-pub spec fn has_slip(sites: [Site], team: [Inspector]) -> Bool {
-  not (has_sound_names(sites, team) and site.all_have_room(sites))
-}
-
-// The problem is a real slip in the names or a site's limits, and none of an earlier kind applies.
-spec fn is_first_slip(problem: TeamProblem, sites: [Site], team: [Inspector]) -> Bool {
-  match problem {
-    :duplicate_name(name) => is_listed_twice(sites, name)
-    :duplicate_inspector(name) => has_distinct_names(sites) and any j in 0..team.size {
-      team[j].name == name and any i in 0..j { is_same_name(team[i].name, name) }
-    }
-    :unknown_site(bar) => has_distinct_names(sites)
-      and has_distinct_inspectors(team)
-      and is_first_unknown(bar, sites, team)
-    :minimum_above_maximum(name) => has_sound_names(sites, team) and is_first_crossed(sites, name)
-    :unmet_minimums(_) | :undeterrable(_) => false
-  }
-}
-
-spec fn is_first_unknown(bar: Bar, sites: [Site], team: [Inspector]) -> Bool {
-  not is_listed(sites, bar.site) and any who, inspector in team {
-    inspector.name == bar.inspector
-      and (every earlier in team[..who] { are_listed(sites, earlier.barred_from) })
-      and any at, name in inspector.barred_from {
-        name == bar.site and are_listed(sites, inspector.barred_from[..at])
-      }
-  }
-}
-
-// A plan keeps to the bars and the minimums, and a site's chance is the sum of the team's there.
-pub proof fn plan_is_possible(plan: TeamPlan) {
-  claim plan.sharing().is_possible(plan.sites, permissions(plan.sites, plan.team), 0)
-  claim every at in 0..plan.sites.size {
-    plan.sharing().share(at) == plan.sharing().team_share(at)
-      and plan.sharing().share(at) == grid.column_total(plan.schedule.shares, at)
-  }
-
-  audit.lawful_is_possible(plan.schedule, plan.sites, permissions(plan.sites, plan.team))
-}
-
-// No way to use the same team leaves a smaller largest temptation.
-pub proof fn no_team_plan_is_better(plan: TeamPlan, rival: Sharing) {
-  require rival.is_possible(plan.sites, permissions(plan.sites, plan.team), 0)
-  claim if plan.largest_temptation() returns some(largest) {
-    any at in 0..plan.sites.size {
-      rival.payoff(plan.sites, at) * largest.denominator() >= largest.numerator() * rival.whole
-    }
-  }
-
-  prove plan.sharing().is_unbeaten_by(rival, plan.sites)
-}
-
-// Lifting any number of bars never raises the largest remaining temptation.
-pub proof fn fewer_bars_never_tempt_more(strict: TeamPlan, free: TeamPlan) {
-  require strict.sites == free.sites and strict.team.size == free.team.size
-  require every who, inspector in free.team {
-    every bar in inspector.barred_from { is_barred(strict.team[who], bar) }
-  }
-
-  claim if strict.largest_temptation() returns some(before)
-      and free.largest_temptation() returns some(after) {
-    not before.is_below(after)
-  }
-
-  plan_is_possible(strict)
-  no_team_plan_is_better(free, strict.sharing())
-}
-
-// Nor does adding an inspector, with any bars and at any place in the team.
-pub proof fn larger_team_never_tempts_more(fewer: TeamPlan, more: TeamPlan, added: Int) {
-  require fewer.sites == more.sites and 0 <= added < more.team.size
-  require more.team.without(added) == fewer.team
-  claim if fewer.largest_temptation() returns some(before)
-      and more.largest_temptation() returns some(after) {
-    not before.is_below(after)
-  }
-
-  plan_is_possible(fewer)
-  sharing.idle_inspector_changes_nothing(
-    fewer.sharing(),
-    fewer.sites,
-    permissions(fewer.sites, fewer.team),
-    permissions(more.sites, more.team),
-    added,
-  )
-  no_team_plan_is_better(more, fewer.sharing().with_idle(added))
-}
