@@ -2,12 +2,65 @@
 // that means.
 part of rounds
 
+// The sites' names and each inspector's bars, spelled so that `==` finds the same names. Checking
+// the bars and looking them up both need these, and they're too costly to work out twice.
+data Spellings { sites: List<Text>, bars: List<List<Text>> }
+
 fn check_sites(sites: [Site]) fails Problem {
   claim succeeds == are_sound(sites)
-  claim if fails problem { is_site_slip(problem, sites) }
+  claim if fails problem { says_why_unsound(problem, sites) }
 
   if repeated_name(sites) is some(name) { fail :duplicate_name(name) }
   if crossed_limits(sites) is some(name) { fail :minimum_above_maximum(name) }
+}
+
+// A team's names are checked after the sites' names, and before the sites' limits.
+fn check_team(sites: [Site], team: [Inspector]) -> Spellings fails TeamProblem {
+  claim never panics
+  claim succeeds == are_sound_together(sites, team)
+  claim if succeeds { result.are_of(sites, team) }
+  claim if fails problem { says_why_unsound_together(problem, sites, team) }
+
+  check_sites(sites) catch problem {
+    match problem {
+      :duplicate_name(name) => fail :duplicate_name(name)
+      :minimum_above_maximum(name) => {
+        _ = check_inspectors(sites, team)
+        fail :minimum_above_maximum(name)
+      }
+      :too_few_inspectors(_) | :undeterrable(_) => panic("a check on input counts no staff")
+    }
+  }
+
+  check_inspectors(sites, team)
+}
+
+// A bar that named no site would be ignored, and could let someone go where they mustn't.
+fn check_inspectors(sites: [Site], team: [Inspector]) -> Spellings fails TeamProblem {
+  proved require has_distinct_names(sites)
+  claim succeeds == has_sound_names(sites, team)
+  claim if succeeds { result.are_of(sites, team) }
+  claim if fails problem { says_why_unsound_together(problem, sites, team) }
+
+  if first_repeat(team.map(inspector => inspector.name[..])) is some(who) {
+    fail :duplicate_inspector(team[who].name)
+  }
+
+  spellings = Spellings {
+    sites: sites.map(site => unicode.nfc(site.name)),
+    bars: team.map(inspector => inspector.barred_from.map(name => unicode.nfc(name))),
+  }
+
+  listed = Set.of(spellings.sites.map(spelling => spelling[..]))
+  for who, inspector in team {
+    invariant every earlier in team[..who] { are_listed(sites, earlier.barred_from) }
+
+    if spellings.bars[who].find_where(bar => not listed.has(bar)) is some(at) {
+      fail :unknown_site(Bar { inspector: inspector.name, site: inspector.barred_from[at] })
+    }
+  }
+
+  spellings
 }
 
 // Returns the name of the first site whose minimum is above its maximum.
@@ -50,36 +103,4 @@ fn first_repeat(names: [Str]) -> Size? {
   }
 
   none
-}
-
-// Checks the names and the sites' limits, and returns a row for each inspector that says which
-// sites they may visit.
-fn allowed_sites(sites: [Site], team: [Inspector]) -> List<List<Bool>> fails TeamProblem {
-  claim fails == has_slip(sites, team)
-  claim if succeeds { result == permissions(sites, team) }
-  claim if fails problem { is_first_slip(problem, sites, team) }
-
-  if repeated_name(sites) is some(name) { fail :duplicate_name(name) }
-  if first_repeat(team.map(inspector => inspector.name[..])) is some(who) {
-    fail :duplicate_inspector(team[who].name)
-  }
-
-  spellings = sites.map(site => unicode.nfc(site.name))
-  listed = Set.of(spellings)
-  var allowed = List<List<Bool>>()
-  for who, inspector in team {
-    invariant allowed == permissions(sites, team[..who])
-    invariant every earlier in team[..who] { are_listed(sites, earlier.barred_from) }
-
-    bars = inspector.barred_from.map(name => unicode.nfc(name))
-    if bars.find_where(bar => not listed.has(bar)) is some(at) {
-      fail :unknown_site(Bar { inspector: inspector.name, site: inspector.barred_from[at] })
-    }
-
-    barred = Set.of(bars)
-    allowed.push(spellings.map(spelling => not barred.has(spelling)))
-  }
-
-  if crossed_limits(sites) is some(name) { fail :minimum_above_maximum(name) }
-  allowed
 }

@@ -88,7 +88,7 @@ pub fn Plan.new(take sites: List<Site>, inspectors: Int) -> Plan fails Problem {
 
   // A refusal names a site that's listed twice or whose minimum is above its maximum, or else the
   // fewest inspectors who can meet the minimums.
-  claim if not are_sound(old sites) { fails problem and is_site_slip(problem, old sites) }
+  claim if not are_sound(old sites) { fails problem and says_why_unsound(problem, old sites) }
   claim if fails problem and are_sound(old sites) {
     problem is :too_few_inspectors(needed)
       and needed > inspectors
@@ -256,7 +256,7 @@ pub fn staff_to_deter(sites: [Site]) -> Int fails Problem {
   claim never panics except ["deep recursion"]
   claim terminates
   claim succeeds == (are_sound(sites) and undeterrable_names(sites).is_empty())
-  claim if not are_sound(sites) { fails problem and is_site_slip(problem, sites) }
+  claim if not are_sound(sites) { fails problem and says_why_unsound(problem, sites) }
   claim if fails problem and are_sound(sites) {
     problem is :undeterrable(left)
       and left.sites == undeterrable_names(sites)

@@ -6,8 +6,13 @@ pub spec fn are_sound(sites: [Site]) -> Bool {
   has_distinct_names(sites) and site.all_have_room(sites)
 }
 
+spec fn are_sound_together(sites: [Site], team: [Inspector]) -> Bool {
+  has_sound_names(sites, team) and site.all_have_room(sites)
+}
+
+// This is only kept because importers' proofs may use it.
 pub spec fn has_slip(sites: [Site], team: [Inspector]) -> Bool {
-  not (has_sound_names(sites, team) and site.all_have_room(sites))
+  not are_sound_together(sites, team)
 }
 
 pub spec fn has_sound_names(sites: [Site], team: [Inspector]) -> Bool {
@@ -16,8 +21,8 @@ pub spec fn has_sound_names(sites: [Site], team: [Inspector]) -> Bool {
     and every inspector in team { are_listed(sites, inspector.barred_from) }
 }
 
-// The problem is a real slip in the names or a site's limits, and none of an earlier kind applies.
-spec fn is_site_slip(problem: Problem, sites: [Site]) -> Bool {
+// The problem is true of the names or a site's limits, and none of an earlier kind applies.
+spec fn says_why_unsound(problem: Problem, sites: [Site]) -> Bool {
   match problem {
     :duplicate_name(name) => is_listed_twice(sites, name)
     :minimum_above_maximum(name) => has_distinct_names(sites) and is_first_crossed(sites, name)
@@ -25,8 +30,8 @@ spec fn is_site_slip(problem: Problem, sites: [Site]) -> Bool {
   }
 }
 
-// The problem is a real slip in the names or a site's limits, and none of an earlier kind applies.
-spec fn is_first_slip(problem: TeamProblem, sites: [Site], team: [Inspector]) -> Bool {
+// The problem is true of the names or a site's limits, and none of an earlier kind applies.
+spec fn says_why_unsound_together(problem: TeamProblem, sites: [Site], team: [Inspector]) -> Bool {
   match problem {
     :duplicate_name(name) => is_listed_twice(sites, name)
     :duplicate_inspector(name) => has_distinct_names(sites) and any j in 0..team.size {
@@ -42,6 +47,11 @@ spec fn is_first_slip(problem: TeamProblem, sites: [Site], team: [Inspector]) ->
 
 // Unicode counts these as the same text, though an accent may be stored differently in each.
 pub spec fn is_same_name(a: Str, b: Str) -> Bool { unicode.nfc_spec(a) == unicode.nfc_spec(b) }
+
+spec fn Spellings.are_of(self, sites: [Site], team: [Inspector]) -> Bool {
+  @sites == sites.map(site => unicode.nfc_spec(site.name))
+    and @bars == team.map(inspector => inspector.barred_from.map(name => unicode.nfc_spec(name)))
+}
 
 pub spec fn has_distinct_names(sites: [Site]) -> Bool {
   every j in 0..sites.size {

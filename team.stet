@@ -61,13 +61,13 @@ pub fn TeamPlan.new(take sites: List<Site>, take team: List<Inspector>) -> TeamP
     fails TeamProblem {
   claim if succeeds { result.sites == old sites and result.team == old team }
 
-  // A slip in the names or a site's limits is always refused, and comes before the minimums.
-  claim if has_slip(old sites, old team) {
-    fails problem and is_first_slip(problem, old sites, old team)
+  // Input that isn't sound is always refused, and that comes before the minimums.
+  claim if not are_sound_together(old sites, old team) {
+    fails problem and says_why_unsound_together(problem, old sites, old team)
   }
 
   // Otherwise it only refuses minimums that the team can't meet in any way.
-  claim if fails problem and not has_slip(old sites, old team) {
+  claim if fails problem and are_sound_together(old sites, old team) {
     problem is :unmet_minimums(short)
       and short.extra_inspectors > 0
       and sharing.is_fewest_possible(
@@ -77,7 +77,7 @@ pub fn TeamPlan.new(take sites: List<Site>, take team: List<Inspector>) -> TeamP
       )
   }
 
-  allowed = allowed_sites(sites, team)
+  allowed = allowed_sites(check_team(sites, team))
   unmet = coverage.short_of_minimums(sites, allowed)
   if unmet.extra > 0 {
     names = positions.on_side(sites.map(site => site.name), unmet.bottleneck.sites, true)
@@ -198,9 +198,12 @@ pub fn TeamPlan.draw(self) -> List<TeamVisit> uses Random {
 // `:unmet_minimums`.
 pub fn extra_staff_to_deter(sites: [Site], team: [Inspector]) -> Int fails TeamProblem {
   spec allowed = permissions(sites, team)
-  claim succeeds == (not has_slip(sites, team) and undeterrable_names(sites).is_empty())
-  claim if has_slip(sites, team) { fails problem and is_first_slip(problem, sites, team) }
-  claim if fails problem and not has_slip(sites, team) {
+  claim succeeds == (are_sound_together(sites, team) and undeterrable_names(sites).is_empty())
+  claim if not are_sound_together(sites, team) {
+    fails problem and says_why_unsound_together(problem, sites, team)
+  }
+
+  claim if fails problem and are_sound_together(sites, team) {
     problem is :undeterrable(left)
       and left.sites == undeterrable_names(sites)
       and sharing.is_fewest_to_curb(sites, allowed, left.needed)
@@ -218,9 +221,21 @@ pub fn extra_staff_to_deter(sites: [Site], team: [Inspector]) -> Int fails TeamP
     }
   }
 
-  needed = coverage.extra_to_deter(sites, allowed_sites(sites, team))
+  needed = coverage.extra_to_deter(sites, allowed_sites(check_team(sites, team)))
   tempted = undeterrable_sites(sites)
   if not tempted.is_empty() { fail :undeterrable(Undeterrable { sites: tempted, needed }) }
   proof sharing.curbing_deters(sites, allowed, needed)
   needed
+}
+
+// Returns a row for each inspector, which says which sites they may visit.
+fn allowed_sites(take spellings: Spellings) -> List<List<Bool>> {
+  claim every sites: List<Site>, team: List<Inspector> {
+    if (old spellings).are_of(sites, team) { result == permissions(sites, team) }
+  }
+
+  spellings.bars.map(bars => {
+    barred = Set.of(bars.map(bar => bar[..]))
+    spellings.sites.map(spelling => not barred.has(spelling))
+  })
 }
