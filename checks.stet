@@ -11,7 +11,7 @@ fn check_sites(sites: [Site]) fails Problem {
   claim if fails problem { says_why_unsound(problem, sites) }
 
   if repeated_name(sites) is some(name) { fail :duplicate_name(name) }
-  if crossed_limits(sites) is some(name) { fail :minimum_above_maximum(name) }
+  if first_without_room(sites) is some(name) { fail :minimum_above_maximum(name) }
 }
 
 // A team's names are checked after the sites' names, and before the sites' limits.
@@ -64,11 +64,11 @@ fn check_inspectors(sites: [Site], team: [Inspector]) -> Spellings fails TeamPro
 }
 
 // Returns the name of the first site whose minimum is above its maximum.
-fn crossed_limits(sites: [Site]) -> Text? {
+fn first_without_room(sites: [Site]) -> Text? {
   claim (result is none) == site.all_have_room(sites)
-  claim if result is some(name) { is_first_crossed(sites, name) }
+  claim if result is some(name) { is_first_without_room(sites, name) }
 
-  at = try sites.find_where(site => site.has_crossed_limits())
+  at = try sites.find_where(site => not site.leaves_room())
   sites[at].name
 }
 

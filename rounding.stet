@@ -181,34 +181,34 @@ fn find_cycle(table: Schedule, order: Order, first_row: Size, first_column: Size
 fn toss(table: Schedule, take cycle: List<Trade>) -> Toss {
   proved require is_cycle(table, cycle)
   claim never panics
-  claim result.cycle == old cycle and has_room(table, result.cycle, result.amount.value())
+  claim result.cycle == old cycle and can_trade(table, result.cycle, result.amount.value())
 
   // It takes one roll, and the table and the cycle settle what each roll would trade.
   claim lottery.random_below.calls.size == 1
   claim never uses Random except [lottery.random_below]
   claim any lottery.random_below(rolls) returned roll {
-    (forward, back) = room(table, old cycle)
+    (forward, back) = leeway(table, old cycle)
     rolls.value() == forward.value() + back.value()
       and result.amount.value() == traded(roll.value(), forward.value(), back.value())
   }
 
-  (forward, back) = room(table, cycle)
+  (forward, back) = leeway(table, cycle)
   roll = lottery.random_below(forward.add(back))
   Toss { cycle, amount: if roll.compare(back) < 0 { forward } else { back.neg() } }
 }
 
 // How far a cycle can trade in each direction before one of its shares is decided.
-fn room(table: Schedule, cycle: [Trade]) -> (Integer, Integer) {
+fn leeway(table: Schedule, cycle: [Trade]) -> (Integer, Integer) {
   proved require is_cycle(table, cycle)
   claim never panics
   claim terminates
-  claim result.0.value() > 0 and has_room(table, cycle, result.0.value())
-  claim result.1.value() > 0 and has_room(table, cycle, -result.1.value())
+  claim result.0.value() > 0 and can_trade(table, cycle, result.0.value())
+  claim result.1.value() > 0 and can_trade(table, cycle, -result.1.value())
 
   var forward = table.whole, back = table.whole
   for done, step in cycle {
-    invariant forward.value() > 0 and has_room(table, cycle[..done], forward.value())
-    invariant back.value() > 0 and has_room(table, cycle[..done], -back.value())
+    invariant forward.value() > 0 and can_trade(table, cycle[..done], forward.value())
+    invariant back.value() > 0 and can_trade(table, cycle[..done], -back.value())
 
     (from, to) = (table.shares[step.row][step.from], table.shares[step.row][step.to])
     forward = exact.lesser(forward, exact.lesser(from, table.whole.sub(to)))

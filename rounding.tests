@@ -38,7 +38,7 @@ fn add_outcomes(table: Schedule, order: Order, odds: Ratio, edit chances: List<L
   for row in order.rows {
     column = order.columns.first_where(other => is_undecided(table, row, other)) else continue
     cycle = find_cycle(table, order, row, column)
-    (forward, back) = room(table, cycle)
+    (forward, back) = leeway(table, cycle)
     for (amount, rolls) in [(forward, back), (back.neg(), forward)] {
       var after = copy table
       trade(edit after, cycle, amount)

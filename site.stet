@@ -22,11 +22,11 @@ pub data Site {
   maximum: Rate = Rate { visits: 1, days: 1 },
 }
 
-// No chance could suit such a site.
-internal fn Site.has_crossed_limits(self) -> Bool {
-  claim result == not @has_room()
+// Whether the site's limits leave room for any chance at all.
+internal fn Site.leaves_room(self) -> Bool {
+  claim result == @has_room()
 
-  i128(@minimum.visits) * i128(@maximum.days) > i128(@maximum.visits) * i128(@minimum.days)
+  i128(@minimum.visits) * i128(@maximum.days) <= i128(@maximum.visits) * i128(@minimum.days)
 }
 
 // Whether the most visits that the site allows would leave it nothing to gain by cheating.

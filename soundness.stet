@@ -25,7 +25,7 @@ pub spec fn has_sound_names(sites: [Site], team: [Inspector]) -> Bool {
 spec fn says_why_unsound(problem: Problem, sites: [Site]) -> Bool {
   match problem {
     :duplicate_name(name) => is_listed_twice(sites, name)
-    :minimum_above_maximum(name) => has_distinct_names(sites) and is_first_crossed(sites, name)
+    :minimum_above_maximum(name) => has_distinct_names(sites) and is_first_without_room(sites, name)
     :too_few_inspectors(_) | :undeterrable(_) => false
   }
 }
@@ -40,7 +40,8 @@ spec fn says_why_unsound_together(problem: TeamProblem, sites: [Site], team: [In
     :unknown_site(bar) => has_distinct_names(sites)
       and has_distinct_inspectors(team)
       and is_first_unknown(bar, sites, team)
-    :minimum_above_maximum(name) => has_sound_names(sites, team) and is_first_crossed(sites, name)
+    :minimum_above_maximum(name) =>
+      has_sound_names(sites, team) and is_first_without_room(sites, name)
     :unmet_minimums(_) | :undeterrable(_) => false
   }
 }
@@ -65,9 +66,9 @@ spec fn is_listed_twice(sites: [Site], name: Str) -> Bool {
   }
 }
 
-spec fn is_first_crossed(sites: [Site], name: Str) -> Bool {
-  any at, crossed in sites {
-    crossed.name == name and not crossed.has_room() and site.all_have_room(sites[..at])
+spec fn is_first_without_room(sites: [Site], name: Str) -> Bool {
+  any at, first in sites {
+    first.name == name and not first.has_room() and site.all_have_room(sites[..at])
   }
 }
 

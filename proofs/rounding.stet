@@ -36,7 +36,7 @@ spec fn is_cycle(table: Schedule, cycle: [Trade]) -> Bool {
 }
 
 // Trading this much leaves each of the cycle's shares from nothing to a day.
-spec fn has_room(table: Schedule, cycle: [Trade], amount: Int) -> Bool {
+spec fn can_trade(table: Schedule, cycle: [Trade], amount: Int) -> Bool {
   every step in cycle {
     0 <= cell(table.shares, step.row, step.from) - amount <= table.whole.value()
       and 0 <= cell(table.shares, step.row, step.to) + amount <= table.whole.value()
@@ -166,7 +166,7 @@ proof fn trade_keeps_days(
   sites: Int,
 ) {
   require has_a_day_each(before, inspectors, sites) and is_cycle(before, cycle)
-  require has_room(before, cycle, amount)
+  require can_trade(before, cycle, amount)
   require after.whole == before.whole and has_same_rows(after, before)
   require every j in 0..=sites {
     column_total(after.shares, j) == column_total(before.shares, j)

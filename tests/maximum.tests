@@ -74,20 +74,20 @@ test "an inspector is idle once the sites that they may visit are at their maxim
 }
 
 test "the first site whose minimum is above its maximum is refused, whatever the staff" {
-  crossed = at_most(at_least(each(dairy, shed), 1, 5), each(0, 1), 6)
-  sites = [at_least(mill, 1, 1), crossed, at_most(at_least(quarry, 1, 1), 1, 2)]
+  no_room = at_most(at_least(each(dairy, shed), 1, 5), each(0, 1), 6)
+  sites = [at_least(mill, 1, 1), no_room, at_most(at_least(quarry, 1, 1), 1, 2)]
   team = [ann, bob, cy][..each(0, 3)]
-  expect Plan(sites, team.size) fails :minimum_above_maximum(name) and name == crossed.name
-  expect staff_to_deter(sites) fails :minimum_above_maximum(name) and name == crossed.name
-  expect TeamPlan(sites, team) fails :minimum_above_maximum(name) and name == crossed.name
+  expect Plan(sites, team.size) fails :minimum_above_maximum(name) and name == no_room.name
+  expect staff_to_deter(sites) fails :minimum_above_maximum(name) and name == no_room.name
+  expect TeamPlan(sites, team) fails :minimum_above_maximum(name) and name == no_room.name
   expect extra_staff_to_deter(sites, team) fails :minimum_above_maximum(name)
-    and name == crossed.name
+    and name == no_room.name
 }
 
 test "a slip in the names is refused before a minimum that's above its maximum" {
-  crossed = at_most(at_least(dairy, 1, 5), 1, 6)
-  expect Plan([crossed, mill, mill], 1) fails :duplicate_name("mill")
-  expect TeamPlan([crossed], [barred(ann, [mill])]) fails :unknown_site(_)
+  no_room = at_most(at_least(dairy, 1, 5), 1, 6)
+  expect Plan([no_room, mill, mill], 1) fails :duplicate_name("mill")
+  expect TeamPlan([no_room], [barred(ann, [mill])]) fails :unknown_site(_)
 }
 
 test "a minimum and a maximum are compared exactly, for the longest periods" {
@@ -140,9 +140,9 @@ test "a maximum that leaves a temptation of exactly zero deters its site" {
 }
 
 test "the refusals about a maximum can be shown to people" {
-  crossed = "the minimum coverage of dairy is above its maximum"
-  expect "{Problem.minimum_above_maximum("dairy")}" == crossed
-  expect "{TeamProblem.minimum_above_maximum("dairy")}" == crossed
+  no_room = "the minimum coverage of dairy is above its maximum"
+  expect "{Problem.minimum_above_maximum("dairy")}" == no_room
+  expect "{TeamProblem.minimum_above_maximum("dairy")}" == no_room
 
   left = Undeterrable { sites: ["mill", "bakery"], needed: 2 }
   tempted = "no staff can deter mill, bakery within the maximum coverage"

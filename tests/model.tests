@@ -32,8 +32,8 @@ fn model_chances(sites: [Site], inspectors: Int) -> List<Ratio> {
 }
 
 fn expect_like_model(sites: [Site], inspectors: Int) {
-  if sites.first_where(site => maximum(site).is_below(minimum(site))) is some(crossed) {
-    expect Plan(sites, inspectors) fails :minimum_above_maximum(name) and name == crossed.name
+  if sites.first_where(site => maximum(site).is_below(minimum(site))) is some(no_room) {
+    expect Plan(sites, inspectors) fails :minimum_above_maximum(name) and name == no_room.name
     return
   }
 
