@@ -163,9 +163,9 @@ fn allocation_at(sites: [Site], level: Integer, whole: Integer) -> Allocation {
   }
 }
 
-// The fewest inspectors who can give every site its minimum, and leave none a gain from cheating
-// unless it has its maximum.
-pub fn staff_to_deter(sites: [Site]) -> Int {
+// The fewest inspectors who can give every site its minimum, and *curb* it: leave it no gain from
+// cheating, unless it has its maximum. There's such a number even if some site can't be deterred.
+pub fn staff_to_curb(sites: [Site]) -> Int {
   proved require all_have_room(sites)
   claim never panics except ["deep recursion"]
   claim split.is_fewest_to_curb(sites, result)

@@ -94,8 +94,8 @@ pub fn short_of_minimums(sites: [Site], allowed: [List<Bool>]) -> Unserved {
 }
 
 // The fewest extra inspectors, barred from nothing, who let the team give every site its minimum
-// and leave none a gain from cheating unless it has its maximum.
-pub fn extra_to_deter(sites: [Site], allowed: [List<Bool>]) -> Int {
+// and curb it, which leaves it no gain from cheating unless it has its maximum.
+pub fn extra_to_curb(sites: [Site], allowed: [List<Bool>]) -> Int {
   proved require all_have_room(sites)
   claim sharing.is_fewest_to_curb(sites, allowed, result)
 

@@ -19,7 +19,7 @@ pub fn find(schedule: Schedule, sites: Size) -> List<District> {
   proved require is_table(schedule.shares, schedule.shares.size, sites)
   claim are_districts(result, schedule, sites)
 
-  homes = last_sites(schedule, sites)
+  homes = homes_of(schedule, sites)
   var districts = List<District>()
   for home in 0..sites {
     invariant every found in districts {
@@ -56,8 +56,10 @@ pub fn find(schedule: Schedule, sites: Size) -> List<District> {
   districts
 }
 
-// For each inspector, the last of their district's sites, or none if they're always idle.
-fn last_sites(schedule: Schedule, sites: Size) -> List<Size?> {
+// Returns each inspector's home, or none if they're always idle. A home is the position of the last
+// of a district's sites. That can stand for the district, since no two districts share a site. It's
+// the last because a site that joins districts can then be their new home, which no other has yet.
+fn homes_of(schedule: Schedule, sites: Size) -> List<Size?> {
   proved require is_table(schedule.shares, schedule.shares.size, sites)
   claim are_homes(result, schedule, sites, sites)
 

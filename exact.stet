@@ -10,11 +10,12 @@ pub fn divide(multiple: Integer, factor: Integer) -> Integer {
   checked_divide(multiple, factor) else panic("a factor leaves no remainder")
 }
 
-// The same, for a factor that isn't proved to be one, such as a greatest common divisor.
+// The same, for a factor that isn't proved to be one. It might be a greatest common divisor, or a
+// count that the caller has scaled its numbers for.
 pub fn quotient(multiple: Integer, factor: Integer) -> Integer {
   claim factor.value() != 0 and result.value() * factor.value() == multiple.value()
 
-  checked_divide(multiple, factor) else panic("a common divisor leaves no remainder")
+  checked_divide(multiple, factor) else panic("the caller divides by a factor")
 }
 
 // Returns none if the divisor is zero, or would leave a remainder.

@@ -274,7 +274,7 @@ pub fn staff_to_deter(sites: [Site]) -> Int fails Problem {
   }
 
   check_sites(sites)
-  needed = allocation.staff_to_deter(sites)
+  needed = allocation.staff_to_curb(sites)
   tempted = undeterrable_sites(sites)
   if not tempted.is_empty() { fail :undeterrable(Undeterrable { sites: tempted, needed }) }
   proof split.curbing_deters(sites, needed)

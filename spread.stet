@@ -33,10 +33,9 @@ data Block { inspectors: List<Size>, sites: List<Size>, share: Integer, scale: I
 // Makes the largest share as small as it can be, then the second largest, and so on. The team has
 // to be able to give this coverage.
 pub fn evenly(coverage: Coverage, allowed: [List<Bool>]) -> Schedule {
-  needs =
-    List.filled_by(coverage.shares.size, at => Need { at, lack: coverage.shares[at], routes: 0 })
+  lacks = positions.all(coverage.shares.size).map(at => (at, coverage.shares[at]))
   helpers = List.filled_by(allowed.size, who => Helper { who, spare: coverage.whole })
-  var pending: List<Unsettled> = [Unsettled.new(needs, helpers, Integer.from_int(1), allowed)]
+  var pending: List<Unsettled> = [Unsettled.new(lacks, helpers, Integer.from_int(1), allowed)]
   var blocks = List<Block>()
   while pending.pop() is some(next) {
     var unsettled = next
@@ -51,17 +50,19 @@ pub fn evenly(coverage: Coverage, allowed: [List<Bool>]) -> Schedule {
   schedule_of(blocks, coverage, allowed)
 }
 
-// Leaves out the sites that lack nothing, and the inspectors who have nothing to spare.
+// `lacks` has each site's position and what it lacks. This leaves out the sites that lack nothing,
+// and the inspectors who have nothing to spare, so it counts the routes afresh.
 fn Unsettled.new(
-  take needs: List<Need>,
+  take lacks: List<(Size, Integer)>,
   take helpers: List<Helper>,
   scale: Integer,
   allowed: [List<Bool>],
 ) -> Unsettled {
   helpers.retain(helper => not helper.spare.is_zero())
-  needs.retain(need => not need.lack.is_zero())
-  for edit need in needs {
-    need.routes = helpers.count(helper => allowed[helper.who][need.at])
+  var needs = List<Need>()
+  for (at, lack) in take lacks {
+    if lack.is_zero() { continue }
+    needs.push(Need { at, lack, routes: helpers.count(helper => allowed[helper.who][at]) })
   }
 
   needs.sort_with((a, b) => a.lack.mul_int(b.routes).compare(b.lack.mul_int(a.routes)) > 0)
@@ -172,6 +173,7 @@ fn Unsettled.sites_on(self, bottleneck: Bottleneck, side: Bool) -> List<Size> {
 // Shares that cross to the bottleneck's sites are all at the cap, and its own inspectors have
 // nothing left for any other site.
 fn Unsettled.settle(edit self, bottleneck: Bottleneck, allowed: [List<Bool>]) -> Block {
+  // Refining changes the size of a part, so the cap has to be worked out again in the new ones.
   @refine_for([@cap_for(bottleneck, allowed)])
   cap = @cap_for(bottleneck, allowed)
   share = exact.quotient(cap.total, Integer.from_int(cap.routes))
@@ -192,8 +194,9 @@ fn Unsettled.settle(edit self, bottleneck: Bottleneck, allowed: [List<Bool>]) ->
 }
 
 fn Unsettled.side_of(self, bottleneck: Bottleneck, side: Bool, allowed: [List<Bool>]) -> Unsettled {
+  members = positions.matching(@needs.size, member => bottleneck.sites[member] == side)
   Unsettled.new(
-    on_side(@needs, bottleneck.sites, side),
+    members.map(member => (@needs[member].at, @needs[member].lack)),
     on_side(@helpers, bottleneck.inspectors, side),
     @scale,
     allowed,

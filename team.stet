@@ -165,7 +165,8 @@ pub fn TeamPlan.draw(self) -> List<TeamVisit> uses Random {
     }
   }
 
-  // It rounds the published chances once, and the visits are just those, in the team's order.
+  // It draws from the published chances once, which rounds each district by itself. The visits are
+  // just those, in the team's order.
   claim district.draw.calls.size == 1
   claim never uses Random except [district.draw]
   claim any district.draw(rounded, districts, _) returned sent {
@@ -221,7 +222,7 @@ pub fn extra_staff_to_deter(sites: [Site], team: [Inspector]) -> Int fails TeamP
     }
   }
 
-  needed = coverage.extra_to_deter(sites, allowed_sites(check_team(sites, team)))
+  needed = coverage.extra_to_curb(sites, allowed_sites(check_team(sites, team)))
   tempted = undeterrable_sites(sites)
   if not tempted.is_empty() { fail :undeterrable(Undeterrable { sites: tempted, needed }) }
   proof sharing.curbing_deters(sites, allowed, needed)
