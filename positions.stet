@@ -3,7 +3,9 @@
 pub fn all(count: Size) -> List<Size> { List.filled_by(count, at => Size(at)) }
 
 pub fn matching(count: Size, is_kept: pure fn(Size) -> Bool) -> List<Size> {
-  all(count).filter(at => is_kept(at))
+  var kept = all(count)
+  kept.retain(at => is_kept(at))
+  kept
 }
 
 // Returns the members whose flag in `sides` is `side`.

@@ -33,7 +33,7 @@ data Block { inspectors: List<Size>, sites: List<Size>, share: Integer, scale: I
 // Makes the largest share as small as it can be, then the second largest, and so on. The team has
 // to be able to give this coverage.
 pub fn evenly(coverage: Coverage, allowed: [List<Bool>]) -> Schedule {
-  lacks = positions.all(coverage.shares.size).map(at => (at, coverage.shares[at]))
+  lacks = List.filled_by(coverage.shares.size, at => (Size(at), coverage.shares[at]))
   helpers = List.filled_by(allowed.size, who => Helper { who, spare: coverage.whole })
   var pending: List<Unsettled> = [Unsettled.new(lacks, helpers, Integer.from_int(1), allowed)]
   var blocks = List<Block>()
