@@ -36,6 +36,8 @@ pub fn passes(schedule: Schedule, sites: [Site], allowed: [List<Bool>]) -> Bool 
   for done, worst in order {
     invariant every earlier in order[..done] { is_held_back(schedule, sites, allowed, earlier) }
     invariant bottleneck.is_closed(allowed, schedule.shares, sites.size)
+
+    // Nobody inside has time to spare.
     invariant bottleneck.inspectors.size == allowed.size
       and every who in 0..allowed.size { not bottleneck.has_inspector(who) or is_busy[who] }
 

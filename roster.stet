@@ -90,7 +90,7 @@ pub proof fn no_roster_is_rolled_twice(a: [Int], b: [Int], staff: Int) {
 
   // The rolls can be worked out from the roster.
   rolls_for_undoes_rolled(a, staff)
-  rolls_for_undoes_rolled(b, staff)
+  rolls_for_undoes_rolled(b, staff)  // So the same roster gives back the same rolls.
 }
 
 // As many runs of rolls give a visit to one inspector as to any other, since the runs pair off:

@@ -65,6 +65,7 @@ pub fn draw(schedule: Schedule, sites: Size) -> List<Size?> uses Random {
     }
 
     for next, column in order.columns {
+      // A trade never undoes a share that's already decided.
       invariant every earlier in order.rows[..done] {
         every j in 0..=sites { not is_between(table, earlier, j) }
       }

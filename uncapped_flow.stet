@@ -135,8 +135,6 @@ fn distances_from(starts: [Bool], allowed: [List<Bool>], shares: [List<Integer>]
   var inspectors: List<Int?> = List.filled(shares.size, none)
   var step = 0
   while sites.has(step) {
-    invariant sites.size == starts.size and inspectors.size == shares.size
-
     // It's closed, apart from the sites at this step.
     invariant if is_covered {
       every who in 0..shares.size {
