@@ -35,7 +35,8 @@ fn check_team(sites: [Site], team: [Inspector]) -> Spellings fails TeamProblem {
   check_inspectors(sites, team)
 }
 
-// A bar that named no site would be ignored, and could let someone go where they mustn't.
+// Refuses an inspector who's listed twice, and then a bar that names no site. Ignoring such a bar
+// could let someone go where they mustn't.
 fn check_inspectors(sites: [Site], team: [Inspector]) -> Spellings fails TeamProblem {
   proved require has_distinct_names(sites)
   claim succeeds == has_sound_names(sites, team)

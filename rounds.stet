@@ -29,6 +29,9 @@ pub type Rate = site.Rate
 pub type Site = site.Site
 pub type Fraction = fraction.Fraction
 
+// Any chances at all, for a claim to compare a plan with.
+pub type Split = split.Split
+
 // Why there's no plan, or no staff that deters everyone. `too_few_inspectors` holds the number that
 // the minimums alone take.
 pub type Problem =

@@ -48,6 +48,9 @@ pub type TeamPlan {
   claim audit.is_best(@schedule, @sites, permissions(@sites, @team))
   claim district.are_districts(@districts, @schedule, @sites.size)
 
+// Any chances at all for a team's inspectors, for a claim to compare a plan with.
+pub type Sharing = sharing.Sharing
+
 // One inspector's daily chance of going to each site, in the order that the sites were given.
 pub data Workload { inspector: Text, chances: List<Fraction> }
 

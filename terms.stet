@@ -1,9 +1,6 @@
 // The terms in which the claims speak of a plan and its days. None of this is compiled.
 part of rounds
 
-// Any chances at all, to compare a plan with.
-pub type Split = split.Split
-
 // The plan's chances.
 pub spec fn Plan.split(self) -> Split { @allocation.split() }
 
@@ -23,9 +20,6 @@ pub spec fn is_within(chance: Fraction, rate: Rate) -> Bool {
 pub spec fn undeterrable_names(sites: [Site]) -> [Text] {
   sites.filter(site => not site.is_deterrable()).map(site => site.name)
 }
-
-// Any chances at all for a team's inspectors, to compare a plan with.
-pub type Sharing = sharing.Sharing
 
 // The plan's chances.
 pub spec fn TeamPlan.sharing(self) -> Sharing { @schedule.sharing(@sites.size) }
