@@ -14,6 +14,5 @@
 
 ## Other rules
 - The staff is used up even once everyone is deterred, so temptations can go below zero. But a site with no gain and no penalty gets only its minimum, even if that leaves inspectors idle.
-- A team's plan has to take under ten seconds for 100 inspectors and 1,000 sites, or 30 and 3,000 that tie. So does planning for 5,000 sites with a plain staff, and sorting them exactly by temptation or chance.
 - When a name is listed twice, the refusal gives the first entry that repeats an earlier one, as that entry spells it. An inspector may have the same name as a site.
 - A draw can't be seeded or repeated, and each call is a new one. The caller keeps the day's visits, since drawing again until the result suits would change the chances.

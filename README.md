@@ -1,13 +1,21 @@
 # rounds
 
-A Stet package that sets inspection chances so that cutting corners pays as little as possible anywhere, and draws daily assignments with exactly those chances.
+This Stet package is for an agency that has more sites to inspect than inspectors to send, such as five inspectors for eighty sites. The sites can learn any fixed rota, and cut corners on the days when nobody comes.
 
-It gives each site its minimum coverage, and then raises coverage where cheating is most tempting until the staff is used up, but never past [a site's maximum](#a-maximum). To draw a day, it lays the chances end to end in a fresh random order, and samples them at even spacing from a random start. It then draws a roster, which gives those sites to different inspectors, with every way of doing so equally likely. Nothing is rounded along the way.
+You tell it what each site gains by breaking the rules, and what it pays if it's caught. It gives each site a daily chance of a visit, so that cheating pays as little as possible anywhere, and then it draws each day's visits with exactly those chances. It also tells you how many inspectors would deter everyone. You can plan for a plain number of inspectors, or for [a named team](#a-named-team) who can't all go everywhere.
 
-It can also plan for [a named team](#a-named-team), whose inspectors can't all go everywhere.
+**It's proved** that no other use of the staff leaves a smaller largest temptation, that each site's chance is within its limits, and that no draw repeats a site, sends an inspector twice or breaks a bar. It's also proved that each random step of a draw is fair, if `Random` is. A team's chances are found by a search that isn't proved, so they're **checked on every call**. Speed, printed text, and how evenly a team shares its work are **only tested**. [A later section](#whats-proved-and-whats-only-tested) has the details.
 
-## Using it
-Add it to your project with `stet add PATH/TO/THIS/FOLDER agency/rounds`. To draw visits, also put an indented line `may use Random` below its entry in your package.stet.
+## Making a plan and drawing a day
+First make a program, and add this package to it.
+
+```sh
+stet new inspections tool empty
+cd inspections
+stet add PATH/TO/THIS/FOLDER agency/rounds
+```
+
+A draw needs random numbers. So in package.stet, put the indented line `  may use Random` below the line that starts with `package agency/rounds`. Then put this in src/main.stet, and run it with `stet run`.
 
 ```stet
 import agency/rounds { Plan, Rate, Site }
@@ -35,7 +43,10 @@ dairy: chance 1/5, temptation -10
 2 inspectors would deter everyone.
 Inspector 0 visits the mill.
 ```
-The last line changes from run to run. demo/main.stet plans for five inspectors and eighty sites, and `stet build demo/main.stet -o tmp/demo` builds it.
+The last line changes from run to run. For a larger example, `stet run demo/main.stet` in this folder plans for five inspectors and eighty sites.
+
+## A plain staff
+A plain staff is a number of inspectors, each of whom may go anywhere.
 
 | Call | What it does |
 |-|-|
@@ -135,7 +146,6 @@ The last two lines change from run to run. The demo also plans for a team of fiv
 - **Who goes** is spread as evenly as the bars allow, without changing any site's chance. The largest of all the inspectors' chances is as small as it can be, then the second largest, and so on. Unlike a plain staff's, the ways to give out a day's sites needn't be equally likely.
 - **Districts** are drawn separately, so what one does on a day says nothing about what another does. Two inspectors are in the same district if both have a chance above 0 of going to some site, or if a chain of such colleagues links them. A district's number of visits in a day is the sum of its chances, rounded up or down.
 - **Within one district, some sites may never be visited on the same day,** so a visit to one shows that the other is safe. If a district's chances add up to 1, say, it makes exactly one visit a day.
-- **A draw** takes a district's inspectors and sites in a fresh random order, and has inspectors trade chances with each other until each is 0 or 1. A toss decides which way each trade goes, with odds that change no chance on average.
 - **Inspectors' names and bars** compare as sites' names do. Repeating a bar is harmless.
 
 A refusal is the first of these that applies. `TeamPlan.new` never gives the sixth, and `extra_staff_to_deter` never gives the fifth.
@@ -145,6 +155,41 @@ A refusal is the first of these that applies. `TeamPlan.new` never gives the six
 4. `:minimum_above_maximum(name)`: a site's minimum is above its maximum. It's the first such site.
 5. `:unmet_minimums(Shortfall { sites, extra_inspectors })`: the team can't meet the minimums. A group of sites falls short by the sum of its minimums, less the number of inspectors who may visit any of them. This names the group that falls shortest, or the smallest on a tie, in the sites' order. `extra_inspectors` is its shortfall rounded up, which is how many more would meet the minimums.
 6. `:undeterrable(Undeterrable { sites, needed })`: some sites' [maximums](#a-maximum) are too low to deter them.
+
+## What's proved, and what's only tested
+The proofs hold for any sites, and any staff or team. A site's *limits* are its minimum and its maximum.
+
+### Proved
+- **A plain staff's plan is the best.** Each chance is within its site's limits, and each temptation follows from its chance. No other use of the staff leaves a smaller largest temptation, or then a smaller second largest, and so on. So adding an inspector never raises the largest. The staff is used up, unless more visits would help nowhere.
+- **The counts of staff are the fewest that will do.** A plain plan deters everyone exactly when it has at least the staff that `staff_to_deter` returns, and a plan for that many is never refused. `extra_staff_to_deter` returns the fewest with whom the team could deter everyone. The `needed` of an `:undeterrable` is the fewest who could leave each site deterred or at its maximum.
+- **Refusals are right.** Each is given just when it applies, in the order above, and holds the right name, bar, sites or number. But it's only tested which sites `:unmet_minimums` lists, and which name is given if several are repeated.
+- **Every day is lawful.** No site is assigned twice, no inspector has two visits, and every visit goes to someone on the staff who isn't barred from it. The visits come in the staff's order.
+- **A plain staff's draw is fair.** It takes a fresh order for the sites, a start from which to sample them, and a roster of who goes where. None of those is favored or thrown away, and nor is any inspector favored. In any order, the fraction of the starts that lead to a site's visit is exactly its chance.
+- **A team's draw is fair.** It starts afresh from the published chances, and only random tosses change them, until each is 1 for a visit or 0 for none. No toss is thrown away, and on average none changes any chance. The districts are just those that chains of colleagues make, and each is drawn once, from its own chances alone.
+- **Fractions are exact.** That covers `compare` and `sign`, and that `lowest_terms` keeps the value.
+- **Most calls can't panic or hang.** With valid input, `Plan.new`, `staff_to_deter`, `compare`, `sign`, `workloads`, and either kind of plan's `outlooks`, `largest_temptation` and `draw` never panic. All of those but `draw` come to an end.
+
+### Checked on every call
+`TeamPlan.new` checks the answer that its search finds, and would panic rather than return one that fails. It's proved that a plan which passes keeps to the bars, the limits and each inspector's day, and that a site's chance is the sum of the inspectors' chances there. A site with nothing at stake has just its minimum, and each temptation follows from its chance. The plan is the best in the same sense as a plain staff's, so adding an inspector or lifting a bar never raises the largest temptation.
+
+`lowest_terms`, and so printing a fraction, checks that its common divisor divides both parts, and would panic rather than round.
+
+### Only tested
+- `TeamPlan.new` and `extra_staff_to_deter` come to an end and don't panic. What's proved of them holds whenever they give an answer or a refusal.
+- A team's work is spread as evenly as the bars allow, and a team with no bars gets a plain staff's chances.
+- The plan for a team that hires its extra inspectors deters everyone. After an `:undeterrable`, the plan for the staff that's `needed` leaves each site deterred or at its maximum. With one fewer, neither plan does.
+- A district's number of visits is the sum of its chances, rounded up or down.
+- Among sites that are alike, no pair is visited together more often than another, and a team's days don't come from a short list.
+- Fractions print in lowest terms, `to_float` is close, neither panics, and refusals are worded properly.
+- Plans, draws and sorts take no longer than [the benchmarks](#working-on-the-package) allow, and a draw stays quick and small with the largest staff that an `Int` holds.
+
+The tests also compare both kinds of plan with slow models, and count the visits over thousands of random days.
+
+### Where the proofs stop
+- **`Random` is assumed to be fair,** with each number independent of the others. The proofs count its possible answers, and don't speak of probability. That a site or an inspector has exactly the published daily chance follows from those counts, but the prover doesn't check that last step. For a team, the step is to average over all of a day's tosses. That districts are independent follows in the same way from their being drawn separately. A program that provides its own `Random` answers for its being fair, and for its not panicking.
+- **A draw isn't proved to end.** When a random number is too large for a start or a toss, the draw tries another. More than half of the numbers fit, so that takes fewer than two tries on average. Nor is it proved that each toss brings at least one chance to 0 or 1.
+- **Nothing is proved about time or memory.** Except in `sign`, `workloads` and a plain staff's `draw`, the proofs also allow any recursion to run out of stack. The package has none of its own, but the `big` library multiplies and divides that way.
+- **Two libraries' claims are taken as given:** `big`'s about its arithmetic, and `unicode`'s about which texts are the same.
 
 ## Time and memory
 These are from a built program, run alone, and memory is its peak. The same work has taken up to twice as long in other runs, so allow for that. Unless a row says otherwise, the amounts are unrelated, and up to a million dollars in cents.
@@ -179,79 +224,23 @@ These are from a built program, run alone, and memory is its peak. The same work
 
 A draw can take longer than its plan. For 3,000 sites with close gains, and 30 inspectors with 2% of the pairs barred, a plan took 4.7 s, a draw 32 s, and the two 1.8 GB.
 
-## What's proved
-These hold for any sites, and any staff or team. A site's *limits* are its minimum and its maximum.
+## How it works
+A plan gives each site its minimum, and then raises coverage where cheating is most tempting until the staff is used up, but never past a site's maximum. Nothing is rounded along the way.
 
-**Plans for a plain staff**
-- Each site's chance is within its limits, and its published temptation follows from that chance.
-- The staff is used up, unless more visits within the maximums would lower no site's temptation.
-- No other use of the same staff, within the limits, leaves a smaller largest temptation. The second largest is then as small as it can be, and so on.
-- Adding an inspector never raises the largest remaining temptation.
-- A plan is only refused if two sites share a name, a minimum is above its maximum, or the staff can't meet the minimums. The refusal gives that name, the first such site, or the fewest inspectors who could meet them.
-- A fraction's `compare` and `sign` are exact, and `lowest_terms` keeps its value.
+To draw a day for a plain staff, it lays the chances end to end in a fresh random order, and samples them at even spacing from a random start. It then draws a roster, which gives those sites to different inspectors, with every way of doing so equally likely.
 
-**The staff that deters everyone**
-- A plan deters everyone exactly when it has at least the staff that `staff_to_deter` returns. A plan for that many is never refused.
-- `staff_to_deter` fails exactly when two sites share a name, a minimum is above its maximum, or a site is still tempted at its maximum, in that order. It gives that name, the first such site, or all such sites.
-- In the last case, `needed` is the fewest inspectors who could keep to the limits and leave each site either deterred or at its maximum.
+For a team, it takes each district's inspectors and sites in a fresh random order, and has the inspectors trade chances with each other until each is 0 or 1. A toss decides which way each trade goes, with odds that change no chance on average.
 
-**Draws for a plain staff**
+## Working on the package
+Start with rounds.stet and team.stet, which have the calls. Each other source file begins by saying what it does, and NOTES.md lists the rules that must always hold. The helpers that the tests share are in tests/helpers.
 
-A draw takes three things at random: an *order* in which to lay out the sites' chances, a *start* from which to sample them, and a *roster* of who goes where.
-- No site is assigned twice in a day, no inspector has two visits, and visits never outnumber the inspectors. Every visit goes to someone on the staff, and they come in rising order of inspector.
-- Yesterday has no bearing on a draw. It takes one fresh order, start and roster, and never throws one away. The plan, the order and the start decide which sites are visited, and the roster then decides who goes.
-- Each site is visited as often as published. Whatever the order, the fraction of the possible starts that lead to a visit is exactly the site's chance.
-- No order, start or roster is favored. Each comes from just as many of `Random`'s possible answers as any other. The rosters are all the ways to give the day's sites to different inspectors.
-- No inspector is favored. As many of those answers send one inspector to a site as send any other, whatever the site's chance is.
+A change has to pass the gate, which is `stet prove --thorough` and then `stet test --thorough --scripts`. The gate runs every script in test/, but not the one in slow/, so run that by hand.
 
-**A team's refusals, and the extra staff that deters everyone**
-- Two sites or two inspectors that share a name, a bar that names no listed site, and a minimum above its maximum are always refused, in that order. The refusal gives that name, the first such bar and its inspector, or the first such site. `extra_staff_to_deter` fails in the same way.
-- Otherwise a plan is only refused if the team can't meet the minimums, and the refusal gives the fewest extra inspectors who could. Which sites it names is only tested.
-- `extra_staff_to_deter` returns the fewest extra inspectors with whom the team could deter every site, within the limits and bars.
-- Its only other failure comes exactly when a site is still tempted at its maximum. It then gives all such sites, and the fewest extra inspectors who could leave each site either deterred or at its maximum.
-
-**A team's chances, which are checked on every call**
-
-The search for a team's chances isn't proved. `TeamPlan.new` checks its answer, and would panic rather than return one that fails. It's proved that these hold for any plan that passes that check.
-- An inspector's chance is 0 at a site that they're barred from, and their chances add up to at most 1. At each site, the inspectors' chances add up to exactly the site's.
-- Each site's chance is within its limits, and is just its minimum if it has no gain and no penalty. Its published temptation follows from that chance.
-- No other use of the team, within the limits and bars, leaves a smaller largest temptation. The second largest is then as small as it can be, and so on.
-- Adding an inspector or lifting a bar never raises the largest remaining temptation.
-
-The check doesn't look at how evenly a site is shared among the inspectors. That's only tested.
-
-**Draws for a team**
-
-A draw has inspectors trade chances until each is 0 or 1, and a random *toss* decides each trade.
-- Nobody is sent to a site that they're barred from, no site is assigned twice in a day, and nobody has two visits. The visits come in the team's order.
-- Yesterday has no bearing on a draw. It starts from the published chances, only its tosses change them, and no toss is thrown away. An inspector goes to a site just when that chance ends at 1.
-- Districts are drawn separately. A plan's districts are just those that chains of colleagues make. Each is drawn once, from its own chances alone and with its own tosses, and nothing else decides where its inspectors go.
-- Each toss is fair. Averaged over `Random`'s possible answers, it changes no chance, whatever the earlier tosses did.
-
-**Panics and ending**
-- With valid input, `Plan.new`, `staff_to_deter`, a fraction's `compare` and `sign`, and either kind of plan's `outlooks`, `largest_temptation` and `draw` never panic. Nor does `workloads`.
-- All of those but `draw` come to an end.
-- Neither is proved of `TeamPlan.new` or `extra_staff_to_deter`. What's said of those two above holds whenever they give an answer or a refusal.
-
-## Where the proofs stop
-- **`Random` is assumed to be fair,** with each number independent of the others. The proofs count its possible answers, and don't speak of probability. That a site or an inspector has exactly the published daily chance follows from those counts, but the prover doesn't check that last step. For a team, the step is to average over all of a day's tosses. That districts are independent follows in the same way from their being drawn separately. A program that provides its own `Random` answers for its being fair, and for its not panicking.
-- **A draw isn't proved to end.** When a random number is too large for a start or a toss, the draw tries another. More than half of the numbers fit, so that takes fewer than two tries on average. Nor is it proved that each toss brings at least one chance to 0 or 1.
-- **Nothing is proved about time or memory.** Except in `sign`, `workloads` and a plain staff's `draw`, the proofs also allow any recursion to run out of stack. The package has none of its own, but the `big` library multiplies and divides that way.
-- **Two libraries' claims are taken as given:** `big`'s about its arithmetic, and `unicode`'s about which texts are the same.
-
-## What's only tested, or checked as it runs
-- `lowest_terms`, and so printing a fraction, uses a greatest common divisor that `big` doesn't prove. That it divides both parts is checked on every call, which would panic rather than round. That the terms are the lowest is tested, and so are the printed text and `to_float`, and that they don't panic. So is the wording of a refusal.
-- How often two sites are visited together is only tested. Among eighty sites that are alike, no pair of sites comes up more or less often than chance allows.
-- That a draw stays quick and small with the largest staff that an `Int` holds is only tested.
-- That a plan's chances or temptations can be sorted in seconds is only tested, in a built program with 5,000 sites.
-- That the chances equal those of a model which raises coverage a step at a time is tested, with and without maximums.
-- After an `:undeterrable`, a plan with the staff that's `needed` leaves each site deterred or at its maximum, and one with one fewer doesn't. That's only tested, for a plain staff and for a team.
-- Whole draws are tested as well as proved. For eighty sites, the tests count each site's visits over every start, and over thousands of random days. They count each inspector's visits to each site too, over every roster of up to four inspectors, and over thousands of random days.
-
-**For a team**
-- That `TeamPlan.new` and `extra_staff_to_deter` come to an end and don't panic is only tested. So is a plan's speed, in built programs with up to 100 inspectors or 3,000 sites, and a draw's, with 30 inspectors and 200 sites. slow/large_teams.sh, which is run by hand, times the plans that take longest.
-- That the inspectors' chances are spread as evenly as they can be is only tested. For generated teams, the tests look for any way to hand visits around that would be more even.
-- The sites' chances, the group that a refusal names and the number to hire are compared with a model that looks at every group of sites. It's also tested that a team with no bars gets a plain staff's chances, and that the plan for a team which hires that number deters everyone.
-- That a district's number of visits is the sum of its chances, rounded up or down, is only tested. For generated teams, the tests also compare each district's days with the rest of the team's, and find no link.
-- How much the days vary is only tested, and depends on the chances. For twenty alike sites and five inspectors, 2,000 days have every pair of sites, and at least 1,900 of them differ.
-- The tests work out each inspector's chances exactly, over every run of tosses for three inspectors and three sites, and count visits over thousands of random days.
+| Script | What it checks |
+|-|-|
+| test/interface.sh | Importers are offered just the functions that it lists. |
+| test/large_answers.sh | The answers are right for large inputs, which tests/large_answers.stet tries in a built program. |
+| test/large_teams.sh | In bench/large_teams.stet, a plan takes under ten seconds for up to 100 inspectors and 1,000 sites, or 30 and 3,000. |
+| slow/large_teams.sh | The same holds for the agencies and patterns of bars that take longer. |
+| test/long_fractions.sh | In bench/long_fractions.stet, a plan takes under a minute and a draw under a second, for 30 inspectors and 200 sites with the largest amounts. |
+| test/ranking.sh | In bench/ranking.stet, an exact sort of 5,000 sites takes under ten seconds, and so does a plain staff's plan with its sort. |
